@@ -1,0 +1,117 @@
+// What a shop has on hand, and the rules that a plan has to keep.
+
+// Millimeters. They're exact, so a sole that just fits is never lost to rounding.
+pub type Mm = Decimal(3)
+pub type Measure = Mm where it > 0, "must be more than 0"
+pub type Margin = Mm where it >= 0, "can't be negative"
+
+pub data Outline { length: Measure, width: Measure }
+pub data Ticket { id: Text, left: Outline, right: Outline }
+pub data Sole { id: Text, outline: Outline, material: Text, thickness: Measure }
+pub data Shop { tickets: List<Ticket>, soles: List<Sole>, margin: Margin }
+
+// A ticket and the soles for its left and right shoes, as positions in the shop's lists.
+pub data Job { ticket: Size, left: Size, right: Size }
+
+// The margin is needed at the heel and the toe, and on both sides.
+pub spec fn has_margin(sole: Outline, shoe: Outline, margin: Margin) -> Bool {
+  sole.length.units >= shoe.length.units + 2 * margin.units
+    and sole.width.units >= shoe.width.units + 2 * margin.units
+}
+
+pub spec fn is_valid_job(shop: Shop, job: Job) -> Bool {
+  ticket = shop.tickets.get(job.ticket) else return false
+  left = shop.soles.get(job.left) else return false
+  right = shop.soles.get(job.right) else return false
+
+  job.left != job.right
+    and has_margin(left.outline, ticket.left, shop.margin)
+    and has_margin(right.outline, ticket.right, shop.margin)
+    and left.material == right.material
+    and left.thickness == right.thickness
+}
+
+pub spec fn shares_nothing(jobs: [Job]) -> Bool {
+  every i in 0..jobs.size {
+    every j in 0..i {
+      jobs[i].ticket != jobs[j].ticket
+        and jobs[i].left != jobs[j].left
+        and jobs[i].left != jobs[j].right
+        and jobs[i].right != jobs[j].left
+        and jobs[i].right != jobs[j].right
+    }
+  }
+}
+
+pub spec fn is_valid_plan(shop: Shop, jobs: [Job]) -> Bool {
+  shares_nothing(jobs) and every job in jobs { is_valid_job(shop, job) }
+}
+
+// This only subtracts, so that no measurement is too large for it.
+fn spans(sole: Measure, shoe: Measure, margin: Margin) -> Bool {
+  sole >= shoe and sole - shoe - margin >= margin
+}
+
+pub fn Shop.fits(self, sole: Sole, shoe: Outline) -> Bool {
+  claim result == has_margin(sole.outline, shoe, @margin)
+  claim never panics
+
+  spans(sole.outline.length, shoe.length, @margin)
+    and spans(sole.outline.width, shoe.width, @margin)
+}
+
+pub fn Sole.matches(self, other: Sole) -> Bool {
+  @thickness == other.thickness and @material == other.material
+}
+
+// True if the options have this job, whichever way around its two soles go.
+pub spec fn offers(options: [Job], job: Job) -> Bool {
+  options.has(job) or options.has(Job { ticket: job.ticket, left: job.right, right: job.left })
+}
+
+fn Shop.can_do(self, job: Job) -> Bool {
+  require job.ticket < @tickets.size, job.left < @soles.size, job.right < @soles.size
+  claim result == is_valid_job(self, job)
+
+  job.left != job.right
+    and @fits(@soles[job.left], @tickets[job.ticket].left)
+    and @fits(@soles[job.right], @tickets[job.ticket].right)
+    and @soles[job.left].matches(@soles[job.right])
+}
+
+// Returns a job for each pair of soles that would do for a ticket. A pair that works either way
+// around is listed once.
+pub fn Shop.options_for(self, ticket: Size) -> List<Job> {
+  require ticket < @tickets.size
+  claim every job in result { job.ticket == ticket and is_valid_job(self, job) }
+  claim every job: Job {
+    if job.ticket == ticket and is_valid_job(self, job) { offers(result, job) }
+  }
+
+  var options = List<Job>()
+  for second in 0..@soles.size {
+    invariant every job: Job {
+      if job.ticket == ticket and is_valid_job(self, job) and max(job.left, job.right) < second {
+        offers(options, job)
+      }
+    }
+
+    for first in 0..second {
+      invariant every job: Job {
+        is_done = max(job.left, job.right) < second
+          or (max(job.left, job.right) == second and min(job.left, job.right) < first)
+        if job.ticket == ticket and is_valid_job(self, job) and is_done { offers(options, job) }
+      }
+
+      straight = Job { ticket, left: first, right: second }
+      crossed = Job { ticket, left: second, right: first }
+      if @can_do(straight) {
+        options.push(straight)
+      } else if @can_do(crossed) {
+        options.push(crossed)
+      }
+    }
+  }
+
+  options
+}

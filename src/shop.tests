@@ -1,0 +1,29 @@
+import ./samples { outline, sole, ticket }
+
+test "a sole needs the margin on all four edges, and no more" {
+  shop = Shop { tickets: [], soles: [], margin: 2.5 }
+  shoe = outline(270, 95)
+  expect shop.fits(sole("exact", 275, 100), shoe)
+  expect not shop.fits(sole("short", 274.999, 100), shoe)
+  expect not shop.fits(sole("narrow", 275, 99.999), shoe)
+  expect not shop.fits(sole("sideways", 100, 275), shoe)
+}
+
+test "a job takes two different soles of one material and thickness" {
+  soles = [
+    sole("a", 300, 110),
+    sole("leather", 300, 110, material: "leather"),
+    sole("thick", 300, 110, thickness: 5),
+    sole("b", 300, 110),
+  ]
+
+  expect Shop { tickets: [ticket("t", 270, 95)], soles, margin: 3 }.options_for(0)
+    == [Job { ticket: 0, left: 0, right: 3 }]
+}
+
+test "each shoe is measured by itself" {
+  uneven = Ticket { id: "t", left: outline(280, 90), right: outline(260, 100) }
+  soles = [sole("wide", 260, 100), sole("long", 280, 90)]
+  expect Shop { tickets: [uneven], soles, margin: 0 }.options_for(0)
+    == [Job { ticket: 0, left: 1, right: 0 }]
+}
