@@ -1,0 +1,53 @@
+// The search's view of a shop. Each option takes three items, which are a ticket and two soles,
+// and a plan is a choice of options that takes no item twice.
+import ./shop { Job, shares_nothing }
+
+// Tickets have the even numbers and soles the odd ones, so that one list can describe them all.
+pub type Item = Int where it >= 0
+
+pub fn items_of(job: Job) -> [Item; 3] { [2 * job.ticket, 2 * job.left + 1, 2 * job.right + 1] }
+
+pub fn takes(job: Job, item: Item) -> Bool {
+  item == 2 * job.ticket or item == 2 * job.left + 1 or item == 2 * job.right + 1
+}
+
+// Returns the size of a list that has a place for each item of the options.
+pub fn item_count(options: [Job]) -> Int {
+  var count = 0
+  for job in options {
+    count = max(count, 2 * max(job.ticket, max(job.left, job.right)) + 2)
+  }
+
+  count
+}
+
+pub spec fn is_plan_from(options: [Job], jobs: [Job]) -> Bool {
+  shares_nothing(jobs) and every job in jobs { options.has(job) and job.left != job.right }
+}
+
+// True if no plan from the options has more jobs than `count`.
+pub spec fn allows_at_most(options: [Job], count: Int) -> Bool {
+  every jobs: List<Job> {
+    if is_plan_from(options, jobs) { jobs.size <= count }
+  }
+}
+
+pub fn clash(a: Job, b: Job) -> Bool {
+  a.ticket == b.ticket
+    or a.left == b.left
+    or a.left == b.right
+    or a.right == b.left
+    or a.right == b.right
+}
+
+// Makes a plan by taking each wanted job that's an option, and clashes with none taken before it.
+pub fn first_fit(options: [Job], wanted: [Job]) -> List<Job> {
+  claim shares_nothing(result) and every job in result { options.has(job) }
+
+  var jobs = List<Job>()
+  for job in wanted {
+    if not jobs.any(taken => clash(taken, job)) and options.has(job) { jobs.push(job) }
+  }
+
+  jobs
+}

@@ -1,0 +1,17 @@
+test "first fit skips a job that clashes, or that isn't an option" {
+  first = Job { ticket: 0, left: 0, right: 1 }
+  same_ticket = Job { ticket: 0, left: 2, right: 3 }
+  same_sole = Job { ticket: 1, left: 1, right: 2 }
+  made_up = Job { ticket: 1, left: 4, right: 5 }
+  last = Job { ticket: 1, left: 2, right: 3 }
+
+  options = [first, same_ticket, same_sole, last]
+  expect first_fit(options, [first, same_ticket, same_sole, made_up, last]) == [first, last]
+}
+
+test "two jobs clash exactly when they have an item in common" {
+  a = Job { ticket: each(0..2), left: each(0..3), right: each(0..3) }
+  b = Job { ticket: 0, left: 0, right: 1 }
+  expect clash(a, b) == items_of(a).any(item => takes(b, item))
+  expect items_of(a).all(item => item < item_count([a]))
+}
