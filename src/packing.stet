@@ -51,3 +51,26 @@ pub fn first_fit(options: [Job], wanted: [Job]) -> List<Job> {
 
   jobs
 }
+
+// Divides a search in two. The options that take the item are early if they come before the pivot,
+// and late if they don't. A plan takes the item at most once, so it can do without one kind.
+pub data Split { item: Item, pivot: Job }
+
+// Returns the options without the late ones, and the options without the early ones.
+pub fn Split.apply(self, options: [Job]) -> (List<Job>, List<Job>) {
+  claim every job in result.0 { options.has(job) }
+  claim every job in result.1 { options.has(job) }
+  claim every jobs: List<Job> {
+    if is_plan_from(options, jobs) { is_plan_from(result.0, jobs) or is_plan_from(result.1, jobs) }
+  }
+
+  (
+    options.filter(job => not takes(job, @item) or rank(job) < rank(@pivot)),
+    options.filter(job => not takes(job, @item) or rank(job) >= rank(@pivot)),
+  )
+}
+
+// The order of options, which is the one that a shop lists them in.
+pub fn rank(job: Job) -> (Size, Size, Size) {
+  (job.ticket, max(job.left, job.right), min(job.left, job.right))
+}

@@ -1,5 +1,5 @@
 // Short ways for tests to describe a shop.
-import ./shop { Measure, Outline, Sole, Ticket }
+import ./shop { Measure, Mm, Outline, Shop, Sole, Ticket }
 
 pub fn outline(length: Measure, width: Measure) -> Outline { Outline { length, width } }
 
@@ -16,4 +16,38 @@ pub fn sole(
   thickness: Measure = 4,
 ) -> Sole {
   Sole { id, outline: outline(length, width), material, thickness }
+}
+
+// Generated shops use few sizes, so that tickets often compete and soles often just fit.
+pub type Step = Int where 0 <= it <= 3
+pub data Cut { length: Step, width: Step }
+pub data Blank { cut: Cut, is_leather: Bool, is_thick: Bool }
+pub type Pile = List<(Cut, Cut)> where it.size <= 5
+pub type Shelf = List<Blank> where it.size <= 10
+
+fn measure(mm: Int) -> Measure { Measure.of(Mm(mm)) else panic("a size is positive") }
+
+pub fn small_shop(pile: Pile, shelf: Shelf) -> Shop {
+  var shop = Shop { tickets: [], soles: [], margin: 1 }
+  for at, (left, right) in pile {
+    shop.tickets.push(Ticket {
+      id: "T{at}",
+      left: outline(measure(270 + left.length), measure(90 + left.width)),
+      right: outline(measure(270 + right.length), measure(90 + right.width)),
+    })
+  }
+
+  for at, blank in shelf {
+    shop.soles.push(
+      sole(
+        "S{at}",
+        measure(273 + blank.cut.length),
+        measure(93 + blank.cut.width),
+        material: if blank.is_leather { "leather" } else { "rubber" },
+        thickness: if blank.is_thick { 5 } else { 4 },
+      )
+    )
+  }
+
+  shop
 }

@@ -1,0 +1,32 @@
+import ./model
+import ./samples { Pile, Shelf, outline, small_shop, sole, ticket }
+import ./shop { Ticket }
+
+test "an easy ticket doesn't take the only soles that a hard one can use" {
+  tickets = [ticket("small", 240, 85), ticket("large", 290, 105)]
+  soles = [
+    sole("a", 300, 115),
+    sole("b", 300, 115),
+    sole("c", 250, 95, material: "leather"),
+    sole("d", 250, 95, material: "leather"),
+  ]
+
+  expect best_jobs(Shop { tickets, soles, margin: 3 }).sorted_by(job => job.ticket)
+    == [Job { ticket: 0, left: 2, right: 3 }, Job { ticket: 1, left: 0, right: 1 }]
+}
+
+test "one ticket is given up when that finishes two" {
+  uneven = Ticket { id: "uneven", left: outline(290, 105), right: outline(240, 85) }
+  tickets = [ticket("large", 290, 105), uneven, uneven]
+  soles = [sole("a", 290, 105), sole("b", 290, 105), sole("c", 240, 85), sole("d", 240, 85)]
+  expect best_jobs(Shop { tickets, soles, margin: 0 }).map(job => job.ticket).sorted() == [1, 2]
+}
+
+test "a plan finishes as many jobs as trying everything does" (pile: Pile, shelf: Shelf) {
+  sample = small_shop(pile, shelf)
+  jobs = best_jobs(sample)
+  expect jobs.size == model.most_jobs(sample)
+  expect jobs.all(job => model.job_counts(sample, job.ticket, job.left, job.right))
+  expect Set.of(jobs.map(job => job.ticket)).size == jobs.size
+  expect Set.of(jobs.map(job => job.left) + jobs.map(job => job.right)).size == 2 * jobs.size
+}
