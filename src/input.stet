@@ -1,0 +1,87 @@
+// Reads the two CSV files. Both lists come back in an order of their own, so that the order of a
+// file's lines can't change the plan.
+import csv
+import unicode
+import ./shop { Measure, Outline, Sole, Ticket }
+
+pub data Mistake { line: Int, message: Text }
+
+type Name = Text where not unicode.trim(it).is_empty(), "can't be blank"
+
+data TicketRow {
+  id: Name,
+  left_length: Measure,
+  left_width: Measure,
+  right_length: Measure,
+  right_width: Measure,
+}
+
+data SoleRow { id: Name, length: Measure, width: Measure, material: Name, thickness: Measure }
+
+TicketRow is csv.Csv
+SoleRow is csv.Csv
+
+// Shorter ids come first, which puts T9 before T10.
+pub fn read_tickets(text: Str) -> List<Ticket> {
+  tickets = read_rows<TicketRow>(text).map(row => Ticket {
+    id: unicode.trim(row.id),
+    left: Outline { length: row.left_length, width: row.left_width },
+    right: Outline { length: row.right_length, width: row.right_width },
+  })
+
+  tickets.sorted_by(ticket => (ticket.id.size, ticket.id[..]))
+}
+
+// Soles that match are side by side, with the smaller ones first, so the search tries those first.
+pub fn read_soles(text: Str) -> List<Sole> {
+  soles = read_rows<SoleRow>(text).map(row => Sole {
+    id: unicode.trim(row.id),
+    outline: Outline { length: row.length, width: row.width },
+    material: unicode.name_key(row.material),
+    thickness: row.thickness,
+  })
+
+  soles.sorted_by(
+    sole => (
+      (sole.material[..], sole.thickness),
+      (sole.outline.length, sole.outline.width),
+      (sole.id.size, sole.id[..]),
+    )
+  )
+}
+
+fn read_rows<Row: csv.Csv + Owned>(text: Str) -> List<Row> {
+  decode_rows<Row>(text) catch e {
+    fail match e {
+      Mistake(mistake) => mistake
+      csv.ParseError(bad) => Mistake { line: bad.line, message: "{bad.kind.message()}" }
+      csv.RecordError(bad) => Mistake { line: bad.line, message: "{bad.column}: {bad.message}" }
+    }
+  }
+}
+
+fn decode_rows<Row: csv.Csv + Owned>(text: Str) -> List<Row> {
+  var reader = csv.named_reader(text, ',')
+  reader.rename_columns(name => unicode.name_key(name))
+  missing = csv.column_names<Row>().filter(name => not reader.names.has(name))
+  if not missing.is_empty() {
+    fail Mistake { line: reader.line, message: "the header lacks {missing.join(", ")}" }
+  }
+
+  var rows = List<Row>(), lines_by_id = Map<Text, Int>()
+  while reader.next() {
+    // A spreadsheet saves an empty row as a line of commas.
+    if reader.row.all(cell => cell.is_blank()) { continue }
+    rows.push(reader.decode<Row>(csv.RecordOptions { trim_cells: true }))
+
+    // The plan names soles by id, so two with one id would look like a sole promised twice.
+    id = unicode.trim(reader.get("id") else panic("the header was checked"))
+    if lines_by_id.get(id) is some(line) {
+      fail Mistake { line: reader.line, message: "the id {id} is already on line {line}" }
+    }
+
+    lines_by_id[id] = reader.line
+  }
+
+  rows
+}
