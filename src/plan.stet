@@ -1,15 +1,50 @@
 // Plans a shop's work.
 part proofs/plan
 
+import ./leftover { Leftover }
 import ./packing { allows_at_most, is_plan_from }
 import ./search
 import ./shop { Job, Shop, is_valid_job, is_valid_plan, offers }
 
-pub fn best_jobs(shop: Shop) -> List<Job> {
-  claim is_valid_plan(shop, result)
-  claim every other: List<Job> {
-    if is_valid_plan(shop, other) { other.size <= result.size }
+pub data Plan { jobs: List<Job>, leftovers: List<Leftover> }
+
+pub fn make(shop: Shop) -> Plan {
+  claim is_valid_plan(shop, result.jobs)
+  claim is_unbeaten(shop, result.jobs)
+
+  // No customer is forgotten, or told two things.
+  claim every ticket in 0..shop.tickets.size {
+    result.leftovers.count(left_over => left_over.ticket == ticket)
+      == if result.jobs.any(job => job.ticket == ticket) { 0 } else { 1 }
   }
+
+  claim every left_over in result.leftovers { leftover.is_true(shop, result.jobs, left_over) }
+
+  jobs = best_jobs(shop)
+  var leftovers = List<Leftover>()
+  for ticket in 0..shop.tickets.size {
+    invariant every other: Size {
+      leftovers.count(left_over => left_over.ticket == other)
+        == if other >= ticket or jobs.any(job => job.ticket == other) { 0 } else { 1 }
+    }
+
+    if jobs.any(job => job.ticket == ticket) { continue }
+    proof no_pair_is_spare(shop, jobs, ticket)
+    leftovers.push(leftover.explain(shop, jobs, ticket))
+  }
+
+  Plan { jobs, leftovers }
+}
+
+pub spec fn is_unbeaten(shop: Shop, jobs: [Job]) -> Bool {
+  every other: List<Job> {
+    if is_valid_plan(shop, other) { other.size <= jobs.size }
+  }
+}
+
+fn best_jobs(shop: Shop) -> List<Job> {
+  claim is_valid_plan(shop, result)
+  claim is_unbeaten(shop, result)
 
   options = all_options(shop)
   jobs = search.largest_plan(options)

@@ -30,3 +30,26 @@ test "a plan finishes as many jobs as trying everything does" (pile: Pile, shelf
   expect Set.of(jobs.map(job => job.ticket)).size == jobs.size
   expect Set.of(jobs.map(job => job.left) + jobs.map(job => job.right)).size == 2 * jobs.size
 }
+
+test "each ticket that's left over gets its own reason" {
+  tickets = [
+    ticket("huge", 400, 150),
+    Ticket { id: "huge left", left: outline(400, 95), right: outline(270, 95) },
+    Ticket { id: "huge right", left: outline(270, 95), right: outline(270, 150) },
+    ticket("only odd soles fit", 310, 110),
+  ]
+
+  soles = [sole("a", 320, 120), sole("b", 320, 120, thickness: 5)]
+  expect make(Shop { tickets, soles, margin: 3 }).leftovers.map(left_over => left_over.reason)
+    == [:neither_shoe_fits, :left_does_not_fit, :right_does_not_fit, :no_matching_pair]
+}
+
+test "only the jobs that took a ticket's soles are blamed" {
+  tickets = [ticket("large", 290, 105), ticket("large too", 290, 105), ticket("small", 240, 85)]
+  soles = [sole("a", 290, 105), sole("b", 290, 105), sole("c", 240, 85), sole("d", 240, 85)]
+  planned = make(Shop { tickets, soles, margin: 0 })
+  [Leftover { ticket: loser, reason: :soles_taken([rival]) }] =
+    planned.leftovers else panic("one large ticket loses to the other")
+
+  expect loser + rival.ticket == 1
+}

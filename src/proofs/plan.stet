@@ -14,3 +14,22 @@ proof fn either_way_around(options: [Job], jobs: List<Job>, count: Int) {
 
   prove is_plan_from(options, listed)
 }
+
+// A spare pair for a ticket that's left over would make a larger plan.
+proof fn no_pair_is_spare(shop: Shop, jobs: List<Job>, ticket: Size) {
+  require is_valid_plan(shop, jobs), is_unbeaten(shop, jobs), ticket < shop.tickets.size <= 1 << 48
+  require every job in jobs { job.ticket != ticket }
+  claim leftover.take_every_pair(shop, jobs, ticket)
+
+  prove every wanted: Job {
+    if wanted.ticket == ticket and is_valid_job(shop, wanted) {
+      jobs.any(job => packing.clash(job, wanted))
+    }
+  } by {
+    larger = jobs + [wanted]
+    if not jobs.any(job => packing.clash(job, wanted)) {
+      prove is_valid_plan(shop, larger)
+      pigeonhole_in_range(larger, job => job.ticket, 0, shop.tickets.size)
+    }
+  }
+}

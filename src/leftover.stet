@@ -1,0 +1,68 @@
+// Says why a ticket isn't in the plan.
+import ./packing { clash }
+import ./shop { Job, Outline, Shop, has_margin, is_valid_job, is_valid_plan }
+
+pub data Leftover { ticket: Size, reason: Reason }
+
+pub type Reason =
+  | neither_shoe_fits
+  | left_does_not_fit
+  | right_does_not_fit
+  | no_matching_pair
+  // There are pairs that would do, but each has a sole that went to one of these jobs.
+  | soles_taken(rivals: List<Job>)
+
+pub spec fn is_true(shop: Shop, jobs: [Job], leftover: Leftover) -> Bool {
+  ticket = shop.tickets.get(leftover.ticket) else return false
+  left_fits = has_sole_for(shop, ticket.left)
+  right_fits = has_sole_for(shop, ticket.right)
+  match leftover.reason {
+    :neither_shoe_fits => not left_fits and not right_fits
+    :left_does_not_fit => not left_fits and right_fits
+    :right_does_not_fit => left_fits and not right_fits
+    :no_matching_pair => left_fits and right_fits and not has_pair_for(shop, leftover.ticket)
+    :soles_taken(rivals) => has_pair_for(shop, leftover.ticket)
+      and (every rival in rivals { jobs.has(rival) })
+      and take_every_pair(shop, rivals, leftover.ticket)
+  }
+}
+
+spec fn has_sole_for(shop: Shop, shoe: Outline) -> Bool {
+  any sole in shop.soles { has_margin(sole.outline, shoe, shop.margin) }
+}
+
+spec fn has_pair_for(shop: Shop, ticket: Size) -> Bool {
+  any job: Job { job.ticket == ticket and is_valid_job(shop, job) }
+}
+
+pub spec fn take_every_pair(shop: Shop, jobs: [Job], ticket: Size) -> Bool {
+  every wanted: Job {
+    if wanted.ticket == ticket and is_valid_job(shop, wanted) {
+      any job in jobs {
+        job.left == wanted.left
+          or job.left == wanted.right
+          or job.right == wanted.left
+          or job.right == wanted.right
+      }
+    }
+  }
+}
+
+pub fn explain(shop: Shop, jobs: [Job], ticket: Size) -> Leftover {
+  require ticket < shop.tickets.size
+  proved require take_every_pair(shop, jobs, ticket)
+  claim result.ticket == ticket and is_true(shop, jobs, result)
+
+  left_fits = shop.soles.any(sole => shop.fits(sole, shop.tickets[ticket].left))
+  right_fits = shop.soles.any(sole => shop.fits(sole, shop.tickets[ticket].right))
+  options = shop.options_for(ticket)
+  reason: Reason = match (left_fits, right_fits) {
+    (false, false) => :neither_shoe_fits
+    (false, true) => :left_does_not_fit
+    (true, false) => :right_does_not_fit
+    (true, true) if options.is_empty() => :no_matching_pair
+    (true, true) => :soles_taken(jobs.filter(job => options.any(option => clash(job, option))))
+  }
+
+  Leftover { ticket, reason }
+}
