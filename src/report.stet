@@ -1,0 +1,62 @@
+// Writes a plan out for the cobbler.
+import unicode
+import ./leftover { Leftover }
+import ./plan { Plan }
+import ./shop { Job, Mm, Outline, Shop, Sole }
+
+const most_rivals_named = 5
+
+pub fn write(shop: Shop, planned: Plan) -> Text {
+  var text = "{planned.jobs.size} of {shop.tickets.size.with_noun("ticket", "tickets")} "
+    + "can be finished with a {mm(shop.margin)} mm margin.\n"
+
+  if not planned.jobs.is_empty() {
+    rows = planned.jobs.sorted_by(job => job.ticket).map(job => job_row(shop, job))
+    text += section(["Job", "Left sole", "Right sole", "Material", "Thickness"], rows)
+  }
+
+  if not planned.leftovers.is_empty() {
+    rows = planned.leftovers.map(left_over => leftover_row(shop, left_over))
+    text += section(["Left over", "Why"], rows)
+  }
+
+  text
+}
+
+// The table also replaces any control characters that came from the files.
+fn section(take heading: List<Text>, take rows: List<List<Text>>) -> Text {
+  rows.insert(0, heading)
+  "\n" + unicode.format_table(rows, [])
+}
+
+fn job_row(shop: Shop, job: Job) -> List<Text> {
+  left = shop.soles[job.left]
+  right = shop.soles[job.right]
+  [shop.tickets[job.ticket].id, label(left), label(right), left.material, "{mm(left.thickness)} mm"]
+}
+
+fn leftover_row(shop: Shop, left_over: Leftover) -> List<Text> {
+  ticket = shop.tickets[left_over.ticket]
+  left = size(ticket.left)
+  right = size(ticket.right)
+  why = match left_over.reason {
+    :neither_shoe_fits => "no sole leaves the margin on either shoe ({left}, {right})"
+    :left_does_not_fit => "no sole leaves the margin on the left shoe ({left})"
+    :right_does_not_fit => "no sole leaves the margin on the right shoe ({right})"
+    :no_matching_pair => "a sole fits each shoe, but no two of one material and thickness fit both"
+    :soles_taken(rivals) => "each pair that fits has a sole that went to {names(shop, rivals)}"
+  }
+
+  [ticket.id, why]
+}
+
+fn names(shop: Shop, jobs: [Job]) -> Text {
+  if jobs.size > most_rivals_named { return "one of {jobs.size} other jobs" }
+  var ids = jobs.sorted_by(job => job.ticket).map(job => shop.tickets[job.ticket].id)
+  last = ids.pop() else panic("some job took the soles")
+  if ids.is_empty() { last } else { "{ids.join(", ")} or {last}" }
+}
+
+fn label(sole: Sole) -> Text { "{sole.id} ({size(sole.outline)})" }
+fn size(outline: Outline) -> Text { "{mm(outline.length)} x {mm(outline.width)}" }
+fn mm(amount: Mm) -> Text { amount.text().without_trailing_zeros() }
