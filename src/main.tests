@@ -22,11 +22,11 @@ test "the sample's plan" with scenarios {
 
     Job  Left sole       Right sole      Material  Thickness
     T1   S3 (255 x 95)   S4 (260 x 98)   leather   5 mm
-    T2   S1 (300 x 112)  S2 (300 x 112)  rubber    4 mm
     T3   S5 (276 x 102)  S6 (270 x 100)  crepe     6 mm
+    T4   S1 (300 x 112)  S2 (300 x 112)  rubber    4 mm
 
     Left over  Why
-    T4         each pair that fits has a sole that went to T2
+    T2         each pair that fits has a sole that went to T4
     T5         no sole leaves the margin on the left shoe (310 x 112)
     T6         a sole fits each shoe, but no two of one material and thickness fit both
 

@@ -20,7 +20,7 @@ fn larger_plan(options: [Job], to_beat: Size) -> List<Job>? {
     none => allows_at_most(options, to_beat)
   }
 
-  tips = advice.study(options)
+  tips = advice.study(options, to_beat)
   tried = first_fit(options, tips.wanted)
   var best = if tried.size > to_beat { some(tried) } else { none }
   if tips.prices.ceiling(options) is some(ceiling) and ceiling <= (best?.size else to_beat) {
