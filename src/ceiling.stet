@@ -3,13 +3,24 @@
 // Put any price on each item. A plan takes no item twice, so it can't cost more than all the items
 // together, and each of its jobs costs at least as much as the cheapest option. Dividing the one by
 // the other gives a ceiling. Well-chosen prices give a low one, and no prices give a false one.
+//
+// Prices on items can't show that five soles make only two pairs, so groups can have prices too.
 part proofs/ceiling
 
 import ./packing { allows_at_most, is_plan_from, items_of }
 import ./shop { Job, shares_nothing }
 
-// An item past the end of the list is free.
-pub data Prices { items: List<u32> }
+// Some tickets and soles, with a mark of 1 for each member and 0 for any other item. A job that
+// takes two members uses up one of the group's pairs, and an odd member out is of no use.
+pub data Group { marks: List<u32> }
+
+pub fn Group.pair_count(self) -> Int { @marks.sum(mark => Int(mark)) / 2 }
+pub fn Group.pairs_used_by(self, job: Job) -> Int { amount_for(@marks, job) / 2 }
+
+pub data PricedGroup { group: Group, price_per_pair: u32 }
+
+// An item past the end of a list has no price, or no mark.
+pub data Prices { items: List<u32>, groups: List<PricedGroup> = [] }
 
 fn amount_at(amounts: [u32], item: Int) -> Int { Int(amounts.get(item) else 0) }
 
@@ -18,19 +29,34 @@ fn amount_for(amounts: [u32], job: Job) -> Int {
   amount_at(amounts, ticket) + amount_at(amounts, left) + amount_at(amounts, right)
 }
 
+fn Prices.cost(self, job: Job) -> Int {
+  claim result == exact_cost(self, job)
+
+  amount_for(@items, job)
+    + @groups.sum(priced => priced.price_per_pair * priced.group.pairs_used_by(job))
+}
+
+fn Prices.total(self) -> Int {
+  claim result == exact_total(self)
+
+  @items.sum(price => Int(price))
+    + @groups.sum(priced => priced.price_per_pair * priced.group.pair_count())
+}
+
 // Returns none if some option is free, since the prices then show nothing.
 pub fn Prices.ceiling(self, options: [Job]) -> Int? {
   claim if result is some(count) { allows_at_most(options, count) }
 
-  cheapest = options.map(job => amount_for(@items, job)).min() else return 0
-  if cheapest == 0 { return none }
+  cheapest = options.map(job => @cost(job)).min() else return 0
+  if cheapest <= 0 { return none }
 
-  total = @items.sum(price => Int(price))
+  total = @total()
   prove every jobs: List<Job> {
     if is_plan_from(options, jobs) { jobs.size <= total / cheapest }
   } by {
-    plan_is_within_total(@items, jobs)
-    sum_bounds(jobs, job => amount_for(@items, job), cheapest, 1 << 34)
+    plan_is_affordable(self, jobs)
+    prove every job in jobs { cheapest <= exact_cost(self, job) }
+    prove cheapest * jobs.size <= jobs.sum(job => exact_cost(self, job))
   }
 
   total / cheapest

@@ -16,3 +16,13 @@ test "prices that leave an option free show nothing" {
 }
 
 test "no options allow no jobs" { expect Prices { items: [] }.ceiling([]) == 0 }
+
+test "groups show that two sets of three soles allow two jobs, and not three" {
+  options = [job(0, 0, 1), job(1, 1, 2), job(2, 2, 0), job(3, 3, 4), job(4, 4, 5), job(5, 5, 3)]
+  expect Prices { items: [0, 1, 0, 1, 0, 1, 0, 1, 0, 1, 0, 1] }.ceiling(options) == 3
+
+  first = Group { marks: [0, 1, 0, 1, 0, 1] }
+  second = Group { marks: [0, 0, 0, 0, 0, 0, 0, 1, 0, 1, 0, 1] }
+  groups = [first, second].map(group => PricedGroup { group, price_per_pair: 1 })
+  expect Prices { items: [], groups }.ceiling(options) == 2
+}
