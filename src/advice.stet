@@ -1,5 +1,6 @@
 // Guesses that guide the search, which checks each one before it relies on it.
-import ./ceiling { Prices }
+import ./ceiling { PricedGroup, Prices }
+import ./odd_group
 import ./packing { Split, item_count, items_of, rank, takes }
 import ./relaxation { Relaxation, Share }
 import ./shop { Job }
@@ -10,6 +11,9 @@ const nearly_whole = 0.999
 // What a job's worth of prices comes to in whole numbers.
 const price_scale = 100_000_000.0
 
+// Most shops are settled without any groups, so the first round doesn't look for them.
+const patience_by_round = [0, 10, 20, 30]
+
 pub data Advice {
   wanted: List<Job>,  // The jobs to try, with the most promising first.
   prices: Prices,
@@ -18,12 +22,40 @@ pub data Advice {
 
 // Doesn't look for a plan if it seems that none has more jobs than `to_beat`.
 pub fn study(options: [Job], to_beat: Size) -> Advice {
-  relaxed = Relaxation(options)
+  var relaxed = Relaxation(options), wanted = List<Job>()
+  for patience in patience_by_round {
+    tighten(edit relaxed, max(to_beat, wanted.size), patience)
+    if relaxed.ceiling() <= max(to_beat, wanted.size) { break }
+    jobs = round_off(copy relaxed)
+    if jobs.size > wanted.size { wanted = jobs }
+  }
+
   Advice {
-    wanted: if relaxed.ceiling() > to_beat { round_off(relaxed) } else { [] },
-    prices: Prices { items: relaxed.prices.map(whole_price) },
+    wanted,
+    prices: whole_prices(relaxed),
     split: split_shares(relaxed.shares()) else first_clash(options),
   }
+}
+
+// Adds groups until the ceiling is down to `goal`, or `patience` of them in a row don't lower it.
+fn tighten(edit relaxed: Relaxation, goal: Int, patience: Int) {
+  var idle = 0
+  while relaxed.ceiling() > goal and idle < patience {
+    group = odd_group.find(relaxed) else return
+    before = relaxed.value()
+    relaxed.add_group(group)
+    idle = if relaxed.value() < before - 1e-3 { 0 } else { idle + 1 }
+  }
+}
+
+fn whole_prices(relaxed: Relaxation) -> Prices {
+  var groups = List<PricedGroup>()
+  for at, group in relaxed.groups {
+    price_per_pair = whole_price(relaxed.prices[relaxed.item_count + at])
+    if price_per_pair > 1 { groups.push(PricedGroup { group, price_per_pair }) }
+  }
+
+  Prices { items: relaxed.prices[..relaxed.item_count].map(whole_price), groups }
 }
 
 // Makes whole jobs of the shares, by committing to the largest and solving the rest again.

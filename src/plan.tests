@@ -53,3 +53,13 @@ test "only the jobs that took a ticket's soles are blamed" {
 
   expect loser + rival.ticket == 1
 }
+
+test "an odd sole in each of many materials doesn't slow the search" {
+  var sample = Shop { tickets: [], soles: [], margin: 3 }
+  for n in 0..30 { sample.tickets.push(ticket("T{n}", 270, 95)) }
+  for n in 0..60 {
+    sample.soles.push(sole("S{n}", 300, 110, material: "kind {n / 5}"))
+  }
+
+  expect best_jobs(sample).size == 24
+}

@@ -1,0 +1,97 @@
+// Finds a group whose pairs the relaxation overdraws, as when five soles make two and a half jobs.
+//
+// That takes an odd number of items that are all used up, by jobs that each take two of them or
+// none. With a bit for whether each item is a member, those are linear equations modulo 2.
+import ./ceiling { Group }
+import ./packing { Item, items_of }
+import ./relaxation { Relaxation }
+
+const least_overdraft = 0.05
+
+pub fn find(relaxed: Relaxation) -> Group? {
+  shares = relaxed.shares()
+  var unused = List.filled(relaxed.item_count, 1.0)
+  for share in shares {
+    for item in items_of(share.job) { unused[item] -= share.amount }
+  }
+
+  var candidates = Candidates(relaxed.item_count)
+  for item, amount in unused {
+    if amount > 1e-3 { candidates.prefer_even([item]) }
+  }
+
+  for share in shares { candidates.prefer_even(items_of(share.job)) }
+
+  // The relaxation would dodge a group by switching to an option that's as good, or by leaving out
+  // an item that's free. So choose one that closes those ways out too.
+  for job in relaxed.options {
+    if relaxed.gain(job) > -1e-6 { candidates.prefer_even(items_of(job)) }
+  }
+
+  for item in 0..relaxed.item_count {
+    if relaxed.prices[item] < 1e-6 { candidates.prefer_even([item]) }
+  }
+
+  for job in relaxed.options { candidates.prefer_even(items_of(job)) }
+
+  group = try candidates.odd_one()
+  var overdraft = -F64(group.pair_count())
+  for share in shares {
+    overdraft += share.amount * F64(group.pairs_used_by(share.job))
+  }
+
+  if overdraft > least_overdraft { group } else { none }
+}
+
+// Sets of items that meet the equations so far, as does any exclusive or of them. Each set has a
+// bit, and a `Bits` picks out some of the sets.
+type Bits = List<u64>
+
+type Candidates {
+  holding: List<Bits>,  // For each item, the sets that hold it.
+  odd: Bits,            // The sets with an odd number of members.
+  scratch: Bits,
+}
+
+// Starts with a set for each item by itself.
+fn Candidates.new(item_count: Size) -> Candidates {
+  no_sets = List.filled(item_count.ceil_div(64), u64(0))
+  var holding = List.filled(item_count, no_sets), odd = copy no_sets
+  for item, edit sets in holding {
+    sets[item / 64] = u64(1) << (item % 64)
+    flip(edit odd, sets)
+  }
+
+  Candidates { holding, odd, scratch: no_sets }
+}
+
+// Keeps only the sets that hold an even number of these items, unless that leaves no odd set.
+fn Candidates.prefer_even(edit self, items: [Item]) {
+  @scratch.fill(0)
+  for item in items { flip(edit @scratch, @holding[item]) }
+  if @scratch == @odd { return }
+
+  // One of the sets that fail is merged into each of the others, which mends them, and is dropped.
+  dropped = first_bit(@scratch) else return
+  for edit sets in @holding {
+    if has_bit(sets, dropped) { flip(edit sets, @scratch) }
+  }
+
+  if has_bit(@odd, dropped) { flip(edit @odd, @scratch) }
+}
+
+fn Candidates.odd_one(self) -> Group? {
+  chosen = try first_bit(@odd)
+  Group { marks: @holding.map(sets => u32(Int(has_bit(sets, chosen)))) }
+}
+
+fn flip(edit bits: [u64], others: [u64]) {
+  for at, word in others { bits[at] ^= word }
+}
+
+fn has_bit(bits: [u64], at: Size) -> Bool { ((bits[at / 64] >> (at % 64)) & 1) == 1 }
+
+fn first_bit(bits: [u64]) -> Size? {
+  at = try bits.find_where(word => word != 0)
+  64 * at + Int(bits[at].trailing_zeros())
+}

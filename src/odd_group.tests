@@ -1,0 +1,25 @@
+import ./shop { Job }
+
+// Any of the tickets can use any two of the soles.
+fn any_pair(tickets: Size, soles: Size) -> List<Job> {
+  var options = List<Job>()
+  for ticket in 0..tickets {
+    for right in 0..soles {
+      for left in 0..right { options.push(Job { ticket, left, right }) }
+    }
+  }
+
+  options
+}
+
+test "one group takes in all of an odd number of soles, and not just a few of them" {
+  var relaxed = Relaxation(any_pair(8, 11))
+  expect (relaxed.value() - 5.5).abs() < 1e-3
+
+  group = find(relaxed) else panic("eleven soles can't make five and a half pairs")
+  expect group.pair_count() == 5
+  relaxed.add_group(group)
+  expect (relaxed.value() - 5.0).abs() < 1e-3
+}
+
+test "whole jobs overdraw no group" { expect find(Relaxation(any_pair(1, 2))) is none }
