@@ -11,8 +11,8 @@ const nearly_whole = 0.999
 // What a job's worth of prices comes to in whole numbers.
 const price_scale = 100_000_000.0
 
-// Most shops are settled without any groups, so the first round doesn't look for them.
-const patience_by_round = [0, 10, 20, 30]
+// Each round is more patient with groups than the last. The first is often enough, and has none.
+const rounds = 4
 
 pub data Advice {
   wanted: List<Job>,  // The jobs to try, with the most promising first.
@@ -23,10 +23,10 @@ pub data Advice {
 // Doesn't look for a plan if it seems that none has more jobs than `to_beat`.
 pub fn study(options: [Job], to_beat: Size) -> Advice {
   var relaxed = Relaxation(options), wanted = List<Job>()
-  for patience in patience_by_round {
-    tighten(edit relaxed, max(to_beat, wanted.size), patience)
+  for round in 0..rounds {
+    tighten(edit relaxed, max(to_beat, wanted.size), patience: 10 * round)
     if relaxed.ceiling() <= max(to_beat, wanted.size) { break }
-    jobs = round_off(copy relaxed)
+    jobs = round_off(copy relaxed, patience: round)
     if jobs.size > wanted.size { wanted = jobs }
   }
 
@@ -58,8 +58,9 @@ fn whole_prices(relaxed: Relaxation) -> Prices {
   Prices { items: relaxed.prices[..relaxed.item_count].map(whole_price), groups }
 }
 
-// Makes whole jobs of the shares, by committing to the largest and solving the rest again.
-fn round_off(take relaxed: Relaxation) -> List<Job> {
+// Makes whole jobs of the shares, by committing to the largest and solving the rest again. Each
+// commitment can leave new odd groups, and finding them keeps the next from stranding a sole.
+fn round_off(take relaxed: Relaxation, patience: Int) -> List<Job> {
   var jobs = List<Job>()
   loop {
     open = relaxed.shares().filter(share => not jobs.has(share.job))
@@ -69,6 +70,7 @@ fn round_off(take relaxed: Relaxation) -> List<Job> {
 
     relaxed.commit_to(chosen)
     jobs.extend(chosen)
+    tighten(edit relaxed, 0, patience)
   }
 }
 

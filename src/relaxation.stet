@@ -15,6 +15,8 @@ const tolerance = 1e-9
 // A pivot takes the best of about this many columns, since looking at them all costs more.
 const columns_per_look = 2000
 
+const shortlist_size = 16
+
 // Rounding could make the pivots go in circles. Stopping early only makes for poorer advice.
 const most_pivots_per_row = 200
 
@@ -33,7 +35,7 @@ pub type Relaxation {
   pub readonly prices: List<F64>,  // There's one for each item, and then one for each group.
   basis: List<Column>,
   amounts: List<F64>,        // There's one for each column of the basis.
-  inverse: List<List<F64>>,  // The inverse of the basis.
+  inverse: List<List<F64>>,  // For each row, how much of each column of the basis makes up 1 of it.
   next_option: Size = 0,
   rng: random.Rng,
 }
@@ -106,17 +108,11 @@ pub fn Relaxation.commit_to(edit self, jobs: [Job]) {
 // Holds the jobs to a group's count of pairs, which they have to be overdrawing, and solves again.
 pub fn Relaxation.add_group(edit self, take group: Group) {
   row = @prices.size
-  var new_row = List.filled(row, 0.0), excess = -F64(group.pair_count()) - nudge(edit @rng)
-  for at, column in @basis {
-    if column is :option(job) and group.pairs_used_by(job) > 0 {
-      add_scaled(edit new_row, 1.0, @inverse[at])
-      excess += @amounts[at]
-    }
-  }
-
-  new_row.push(-1.0)
-  for edit old_row in @inverse { old_row.push(0.0) }
-  @inverse.push(new_row)
+  draws =
+    @basis.map(column => if column is :option(job) { F64(group.pairs_used_by(job)) } else { 0.0 })
+  excess = dot(draws, @amounts) - F64(group.pair_count()) - nudge(edit @rng)
+  for edit rates in @inverse { rates.push(dot(draws, rates)) }
+  @inverse.push(List.filled_by(row + 1, at => if at == row { -1.0 } else { 0.0 }))
   @basis.push(:excess(row))
   @amounts.push(excess)
   @groups.push(group)
@@ -135,36 +131,61 @@ fn Relaxation.optimize(edit self) {
   }
 }
 
-// Returns a column that's worth more than it costs, or none if the solution is the best.
+// Returns a column that's worth more than it costs, or none if the solution is the best. Of those
+// that gain the most, it takes the steepest, which saves many pivots.
 fn Relaxation.promising_column(edit self) -> Column? {
-  var best: Column? = none, best_gain = tolerance
+  var found = List<(F64, Column)>()
   for row, price in @prices {
-    if -price > best_gain {
-      best = :spare(row)
-      best_gain = -price
-    }
+    if -price > tolerance { found.push((-price, :spare(row))) }
   }
 
+  var bar = tolerance
   for looked_at in 0..@options.size {
-    if looked_at >= columns_per_look and best is not none { break }
+    if looked_at >= columns_per_look and not found.is_empty() { break }
     job = @options[@next_option]
     @next_option = if @next_option + 1 == @options.size { 0 } else { @next_option + 1 }
 
     // Most options cost too much before their groups are counted, and that's quicker to see.
-    if 1.0 - weigh_items(@prices, job) <= best_gain { continue }
+    if 1.0 - weigh_items(@prices, job) <= bar { continue }
     gain = @gain(job)
-    if gain > best_gain {
-      best = :option(job)
-      best_gain = gain
+    if gain > bar {
+      found.push((gain, :option(job)))
+      if found.size >= 2 * shortlist_size {
+        found.sort_by(((most, _)) => -most)
+        found.truncate(shortlist_size)
+        bar = found[shortlist_size - 1].0
+      }
     }
   }
 
-  best
+  (_, steepest) = try found.max_by(((gain, column)) => {
+    rates = @rates(column)
+    gain * gain / (1.0 + dot(rates, rates))
+  })
+
+  steepest
+}
+
+// Returns how fast each column of the basis gives way as this one comes in.
+fn Relaxation.rates(self, column: Column) -> List<F64> {
+  match column {
+    :option(job) => {
+      var rates = List.filled(@basis.size, 0.0)
+      for item in items_of(job) { add_scaled(edit rates, 1.0, @inverse[item]) }
+      for at, group in @groups {
+        if group.pairs_used_by(job) > 0 { add_scaled(edit rates, 1.0, @inverse[@item_count + at]) }
+      }
+
+      rates
+    }
+    :spare(row) => @inverse[row]
+    :excess(_) | :dropped => panic("these never come back into the basis")
+  }
 }
 
 // Brings a column into the basis, in place of the first one that it drives down to nothing.
 fn Relaxation.pivot(edit self, entering: Column) {
-  rates = @inverse.map(row => @dot(row, entering))
+  rates = @rates(entering)
   var leaving: Size? = none, step = F64.infinity()
   for at, rate in rates {
     if rate > 1e-7 and @amounts[at] / rate < step {
@@ -174,24 +195,23 @@ fn Relaxation.pivot(edit self, entering: Column) {
   }
 
   out = leaving else return
-  gain = worth(entering) - @dot(@prices, entering)
-  pivot_row = @inverse[out].map(entry => entry / rates[out])
-  for at, rate in rates {
-    if at == out or rate.abs() < tolerance { continue }
-    add_scaled(edit @inverse[at], -rate, pivot_row)
-    @amounts[at] -= rate * step
+  gain = worth(entering) - dot(@basis.map(worth), rates)
+  for row, edit entries in @inverse {
+    factor = entries[out] / rates[out]
+    if factor.abs() > 1e-13 { add_scaled(edit entries, -factor, rates) }
+    entries[out] = factor
+    @prices[row] += gain * factor
   }
 
-  add_scaled(edit @prices, gain, pivot_row)
-  @inverse[out] = pivot_row
+  add_scaled(edit @amounts, -step, rates)
   @amounts[out] = step
   @basis[out] = entering
 }
 
 // Sets the prices so that each column of the basis costs just what it's worth.
 fn Relaxation.reprice(edit self) {
-  @prices = List.filled(@basis.size, 0.0)
-  for at, column in @basis { add_scaled(edit @prices, worth(column), @inverse[at]) }
+  worths = @basis.map(worth)
+  @prices = @inverse.map(entries => dot(worths, entries))
 }
 
 fn worth(column: Column) -> F64 {
@@ -199,14 +219,6 @@ fn worth(column: Column) -> F64 {
     :option(_) => 1.0
     :spare(_) | :dropped => 0.0
     :excess(_) => -2.0
-  }
-}
-
-fn Relaxation.dot(self, weights: [F64], column: Column) -> F64 {
-  match column {
-    :option(job) => @weigh(weights, job)
-    :spare(row) => weights[row]
-    :excess(_) | :dropped => panic("these never come back into the basis")
   }
 }
 
@@ -229,4 +241,12 @@ fn add_scaled(edit sums: [F64], factor: F64, terms: [F64]) {
   require sums.size == terms.size
 
   for at, term in terms { sums[at] += factor * term }
+}
+
+fn dot(xs: [F64], ys: [F64]) -> F64 {
+  require xs.size == ys.size
+
+  var total = 0.0
+  for at, x in xs { total += x * ys[at] }
+  total
 }
