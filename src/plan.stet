@@ -5,6 +5,7 @@ import ./leftover { Leftover }
 import ./packing { allows_at_most, is_plan_from }
 import ./search
 import ./shop { Job, Shop, is_valid_job, is_valid_plan, offers }
+import ./thrift
 
 pub data Plan { jobs: List<Job>, leftovers: List<Leftover> }
 
@@ -47,13 +48,14 @@ fn best_jobs(shop: Shop) -> List<Job> {
   claim is_unbeaten(shop, result)
 
   options = all_options(shop)
-  jobs = search.largest_plan(options)
+  var jobs = search.largest_plan(options)
   prove every other: List<Job> {
     if is_valid_plan(shop, other) { other.size <= jobs.size }
   } by {
     either_way_around(options, other, jobs.size)
   }
 
+  thrift.trade_down(shop, edit jobs)
   jobs
 }
 

@@ -63,3 +63,9 @@ test "an odd sole in each of many materials doesn't slow the search" {
 
   expect best_jobs(sample).size == 24
 }
+
+test "large soles stay on the shelf if smaller ones will do" {
+  soles = [sole("a", 320, 120), sole("b", 280, 101), sole("c", 310, 115), sole("d", 276, 101)]
+  expect best_jobs(Shop { tickets: [ticket("t", 270, 95)], soles, margin: 3 })
+    == [Job { ticket: 0, left: 1, right: 3 }]
+}

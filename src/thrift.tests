@@ -1,0 +1,17 @@
+import ./samples { sole, ticket }
+
+test "each job moves down to a smaller pair, even one that another job has just freed" {
+  tickets = [ticket("medium", 270, 95), ticket("small", 240, 85)]
+  soles = [
+    sole("large", 300, 110),
+    sole("large too", 300, 110),
+    sole("medium", 270, 95),
+    sole("medium too", 270, 95),
+    sole("small", 240, 85, material: "leather"),
+    sole("small too", 240, 85, material: "leather"),
+  ]
+
+  var jobs: List<Job> = [Job { ticket: 0, left: 0, right: 1 }, Job { ticket: 1, left: 2, right: 3 }]
+  trade_down(Shop { tickets, soles, margin: 0 }, edit jobs)
+  expect jobs == [Job { ticket: 0, left: 2, right: 3 }, Job { ticket: 1, left: 4, right: 5 }]
+}
