@@ -15,3 +15,11 @@ test "two jobs clash exactly when they have an item in common" {
   expect clash(a, b) == items_of(a).any(item => takes(b, item))
   expect items_of(a).all(item => item < item_count([a]))
 }
+
+test "a split shares out the options that take its item, and keeps the rest in both halves" {
+  early = Job { ticket: 0, left: 0, right: 1 }
+  apart = Job { ticket: 0, left: 2, right: 3 }
+  late = Job { ticket: 1, left: 2, right: 0 }
+  halves = Split { item: 1, pivot: late }.apply([early, apart, late])
+  expect halves.0 == [early, apart] and halves.1 == [apart, late]
+}

@@ -1,0 +1,45 @@
+// Real shops are nearly always settled without a split, so these tests make up knottier options.
+import random
+import ./packing { rank }
+
+fn random_options(seed: u64) -> List<Job> {
+  var rng = random.new(seed), options = List<Job>()
+  for _ in 0..45 {
+    a = rng.below(16)
+    b = rng.below(16)
+    if a != b {
+      options.push_unique(Job { ticket: rng.below(8), left: min(a, b), right: max(a, b) })
+    }
+  }
+
+  options.sorted_by(rank)
+}
+
+// Tries the first option both in the plan and out of it.
+fn most_by_trying(options: [Job]) -> Int {
+  first = options.first() else return 0
+  soles = [first.left, first.right]
+  beside = options.filter(
+    job => job.ticket != first.ticket and not soles.has(job.left) and not soles.has(job.right)
+  )
+  max(1 + most_by_trying(beside), most_by_trying(options[1..]))
+}
+
+test "the search agrees with trying everything" (seed: u64) {
+  options = random_options(seed)
+  expect largest_plan(options).size == most_by_trying(options)
+}
+
+test "the search splits where no prices show that a plan is the best" {
+  set_time_limit(120s)
+  var split_count = 0
+  for seed in 0..1500 {
+    options = random_options(u64(seed))
+    tips = advice.study(options, 0)
+    if tips.prices.ceiling(options) == tips.wanted.size { continue }
+    split_count += 1
+    expect largest_plan(options).size == most_by_trying(options)
+  }
+
+  expect split_count > 0
+}
