@@ -55,7 +55,6 @@ pub fn Prices.ceiling(self, options: [Job]) -> Int? {
     if is_plan_from(options, jobs) { jobs.size <= total / cheapest }
   } by {
     plan_is_affordable(self, jobs)
-    prove every job in jobs { cheapest <= exact_cost(self, job) }
     prove cheapest * jobs.size <= jobs.sum(job => exact_cost(self, job))
   }
 

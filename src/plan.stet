@@ -66,13 +66,7 @@ fn all_options(shop: Shop) -> List<Job> {
   }
 
   var options = List<Job>()
-  for ticket in 0..shop.tickets.size {
-    invariant every job: Job {
-      if job.ticket < ticket and is_valid_job(shop, job) { offers(options, job) }
-    }
-
-    options.append(shop.options_for(ticket))
-  }
+  for ticket in 0..shop.tickets.size { options.append(shop.options_for(ticket)) }
 
   options
 }

@@ -90,12 +90,6 @@ pub fn Shop.options_for(self, ticket: Size) -> List<Job> {
 
   var options = List<Job>()
   for second in 0..@soles.size {
-    invariant every job: Job {
-      if job.ticket == ticket and is_valid_job(self, job) and max(job.left, job.right) < second {
-        offers(options, job)
-      }
-    }
-
     for first in 0..second {
       invariant every job: Job {
         is_done = max(job.left, job.right) < second

@@ -51,7 +51,6 @@ proof fn plan_is_within_pairs(marks: [u32], jobs: [Job]) {
   claim jobs.sum(job => amount_for(marks, job) / 2) <= marks.sum() / 2
 
   plan_is_within_total(marks, jobs)
-  prove 2 * jobs.sum(job => amount_for(marks, job) / 2) <= jobs.sum(job => amount_for(marks, job))
 }
 
 // By induction: take the last job out of the plan, and its three items out of the total.
@@ -65,8 +64,6 @@ proof fn plan_is_within_total(amounts: [u32], jobs: [Job]) {
     [ticket, left, right] = items_of(last)
     rest = cleared(cleared(cleared(amounts, ticket), left), right)
     plan_is_within_total(rest, others)
-    prove every job in others { amount_for(rest, job) == amount_for(amounts, job) }
-    sum_same(others, job => amount_for(rest, job), job => amount_for(amounts, job))
   }
 }
 

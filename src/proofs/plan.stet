@@ -28,7 +28,7 @@ proof fn no_pair_is_spare(shop: Shop, jobs: List<Job>, ticket: Size) {
   } by {
     larger = jobs + [wanted]
     if not jobs.any(job => packing.clash(job, wanted)) {
-      prove is_valid_plan(shop, larger)
+      prove is_valid_plan(shop, larger)  // It has one more job, so `jobs` would be beaten.
       pigeonhole_in_range(larger, job => job.ticket, 0, shop.tickets.size)
     }
   }
