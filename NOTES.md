@@ -16,3 +16,17 @@
 5. The order of the lines in my files doesn't change the plan.
 6. Every ticket is either a job or left over, and the reason that I'm given is true.
 7. A mistake in a file is pointed out, and never planned around.
+
+## Other rules
+
+- Materials match whatever their capitals or the spaces around them, and print in lower case. Ids
+  lose the spaces around them, but their capitals count.
+- Thicknesses match only if they're the same number, so 4 matches 4.0 and not 4.001.
+- A size has to be more than 0. The margin may be 0, and has no default.
+- A sole is never turned sideways, and is never cut into two.
+- Tickets are listed by id, with shorter ids first, so T9 comes before T10.
+- No ticket has priority. Which of two tied tickets is served is arbitrary, but the same each time.
+- A job gets the pair with the least area among those that the other jobs leave for it. The plan as
+  a whole may not use the least area.
+- A reason names up to five jobs that took a ticket's soles, and counts them if there are more.
+- Empty rows are skipped. The first mistake in a file stops the run, and no plan is printed.
