@@ -43,14 +43,15 @@ src/plan.stet, in terms from src/shop.stet and src/leftover.stet.
 - Both shoes of each job get the full margin, and its two soles match in material and thickness.
 - No sole is promised twice, and no ticket is served twice.
 - No valid plan finishes more jobs, so the order of the tickets can't change how many are finished.
-- Each ticket is either a job or left over, once, and the reason for leaving it over is true.
+- Each ticket is either a job or left over, once, and the reason for leaving it over is true. A
+  reason that blames other jobs has just those that took a sole from a pair that the ticket could
+  have used, each once.
 
 ## What's only tested
 
 - Reading the files, refusing mistakes in them, and putting the plan into words.
 - That the very same plan is printed, whatever order the lines are in.
-- That a job gets the smallest soles that the others leave for it, and that a leftover ticket's
-  reason names only jobs that took soles it could have used.
+- That a job gets the smallest soles that the others leave for it.
 - That the search ends, without a crash, and how long it takes.
 
 ## How it searches, and how fast

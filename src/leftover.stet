@@ -1,6 +1,6 @@
 // Says why a ticket isn't in the plan.
 import ./packing { clash }
-import ./shop { Job, Outline, Shop, has_margin, is_valid_job, is_valid_plan }
+import ./shop { Job, Outline, Shop, has_margin, is_valid_job, shares_nothing }
 
 pub data Leftover { ticket: Size, reason: Reason }
 
@@ -22,7 +22,7 @@ pub spec fn is_true(shop: Shop, jobs: [Job], leftover: Leftover) -> Bool {
     :right_does_not_fit => left_fits and not right_fits
     :no_matching_pair => left_fits and right_fits and not has_pair_for(shop, leftover.ticket)
     :soles_taken(rivals) => has_pair_for(shop, leftover.ticket)
-      and (every rival in rivals { jobs.has(rival) })
+      and are_the_rivals(shop, jobs, rivals, leftover.ticket)
       and take_every_pair(shop, rivals, leftover.ticket)
   }
 }
@@ -35,21 +35,35 @@ spec fn has_pair_for(shop: Shop, ticket: Size) -> Bool {
   any job: Job { job.ticket == ticket and is_valid_job(shop, job) }
 }
 
+// The rivals are just the jobs that took a sole from a pair that would do for the ticket. None is
+// listed twice, since the report may count them.
+spec fn are_the_rivals(shop: Shop, jobs: [Job], rivals: [Job], ticket: Size) -> Bool {
+  (every rival in rivals { jobs.has(rival) and takes_some_pair(shop, rival, ticket) })
+    and (every job in jobs { rivals.has(job) or not takes_some_pair(shop, job, ticket) })
+    and shares_nothing(rivals)
+}
+
+spec fn takes_some_pair(shop: Shop, job: Job, ticket: Size) -> Bool {
+  any wanted: Job {
+    wanted.ticket == ticket and is_valid_job(shop, wanted) and share_a_sole(job, wanted)
+  }
+}
+
 pub spec fn take_every_pair(shop: Shop, jobs: [Job], ticket: Size) -> Bool {
   every wanted: Job {
     if wanted.ticket == ticket and is_valid_job(shop, wanted) {
-      any job in jobs {
-        job.left == wanted.left
-          or job.left == wanted.right
-          or job.right == wanted.left
-          or job.right == wanted.right
-      }
+      any job in jobs { share_a_sole(job, wanted) }
     }
   }
 }
 
+spec fn share_a_sole(a: Job, b: Job) -> Bool {
+  a.left == b.left or a.left == b.right or a.right == b.left or a.right == b.right
+}
+
 pub fn explain(shop: Shop, jobs: [Job], ticket: Size) -> Leftover {
   require ticket < shop.tickets.size
+  proved require shares_nothing(jobs), every job in jobs { job.ticket != ticket }
   proved require take_every_pair(shop, jobs, ticket)
   claim result.ticket == ticket and is_true(shop, jobs, result)
 
