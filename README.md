@@ -38,7 +38,7 @@ the command line, and with 3 if the plan couldn't be written out.
 ## What's proved
 
 For any tickets, soles and margin, the plan that's worked out keeps these rules. They're stated in
-src/plan.stet, in terms from src/shop.stet and src/leftover.stet.
+src/plan.stet, in terms from src/shop.stet, src/leftover.stet and src/thrift.stet.
 
 - Both shoes of each job get the full margin, and its two soles match in material and thickness.
 - No sole is promised twice, and no ticket is served twice.
@@ -46,12 +46,12 @@ src/plan.stet, in terms from src/shop.stet and src/leftover.stet.
 - Each ticket is either a job or left over, once, and the reason for leaving it over is true. A
   reason that blames other jobs has just those that took a sole from a pair that the ticket could
   have used, each once.
+- No job could change to a pair with less area while the other jobs keep their soles.
 
 ## What's only tested
 
 - Reading the files, refusing mistakes in them, and putting the plan into words.
 - That the very same plan is printed, whatever order the lines are in.
-- That a job gets the smallest soles that the others leave for it.
 - That the search ends, without a crash, and how long it takes.
 
 ## How it searches, and how fast

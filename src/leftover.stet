@@ -1,6 +1,6 @@
 // Says why a ticket isn't in the plan.
 import ./packing { clash }
-import ./shop { Job, Outline, Shop, has_margin, is_valid_job, shares_nothing }
+import ./shop { Job, Outline, Shop, has_margin, is_valid_job, share_a_sole, shares_nothing }
 
 pub data Leftover { ticket: Size, reason: Reason }
 
@@ -55,10 +55,6 @@ pub spec fn take_every_pair(shop: Shop, jobs: [Job], ticket: Size) -> Bool {
       any job in jobs { share_a_sole(job, wanted) }
     }
   }
-}
-
-spec fn share_a_sole(a: Job, b: Job) -> Bool {
-  a.left == b.left or a.left == b.right or a.right == b.left or a.right == b.right
 }
 
 pub fn explain(shop: Shop, jobs: [Job], ticket: Size) -> Leftover {

@@ -12,6 +12,7 @@ pub data Plan { jobs: List<Job>, leftovers: List<Leftover> }
 pub fn make(shop: Shop) -> Plan {
   claim is_valid_plan(shop, result.jobs)
   claim is_unbeaten(shop, result.jobs)
+  claim thrift.is_thrifty(shop, result.jobs)
 
   // No customer is forgotten, or told two things.
   claim every ticket in 0..shop.tickets.size {
@@ -46,6 +47,7 @@ pub spec fn is_unbeaten(shop: Shop, jobs: [Job]) -> Bool {
 fn best_jobs(shop: Shop) -> List<Job> {
   claim is_valid_plan(shop, result)
   claim is_unbeaten(shop, result)
+  claim thrift.is_thrifty(shop, result)
 
   options = all_options(shop)
   var jobs = search.largest_plan(options)

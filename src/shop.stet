@@ -31,6 +31,10 @@ pub spec fn is_valid_job(shop: Shop, job: Job) -> Bool {
     and left.thickness == right.thickness
 }
 
+pub spec fn share_a_sole(a: Job, b: Job) -> Bool {
+  a.left == b.left or a.left == b.right or a.right == b.left or a.right == b.right
+}
+
 pub spec fn shares_nothing(jobs: [Job]) -> Bool {
   every i in 0..jobs.size {
     every j in 0..i {

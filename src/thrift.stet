@@ -1,25 +1,74 @@
 // Breaks ties between plans, so that a large sole isn't cut down while a smaller one would do.
 import ./packing { clash }
-import ./shop { Job, Outline, Shop, is_valid_plan }
+import ./shop { Job, Outline, Shop, is_valid_job, is_valid_plan, share_a_sole }
+
+// True if no job could change to a pair with less area, while the other jobs keep their soles.
+pub spec fn is_thrifty(shop: Shop, jobs: [Job]) -> Bool {
+  every at in 0..jobs.size { has_smallest_pair(shop, jobs, at) }
+}
+
+spec fn has_smallest_pair(shop: Shop, jobs: [Job], at: Int) -> Bool {
+  job = jobs.get(at) else return false
+  every other: Job {
+    is_free = every i in 0..jobs.size { i == at or not share_a_sole(jobs[i], other) }
+    if other.ticket == job.ticket and is_valid_job(shop, other) and is_free {
+      exact_area(shop, job) <= exact_area(shop, other)
+    }
+  }
+}
+
+spec fn total_area(shop: Shop, jobs: [Job]) -> Int { jobs.sum(job => exact_area(shop, job)) }
+
+spec fn exact_area(shop: Shop, job: Job) -> Int {
+  claim result >= 0
+
+  left = shop.soles.get(job.left) else return 0
+  right = shop.soles.get(job.right) else return 0
+  left.outline.length.units * left.outline.width.units
+    + right.outline.length.units * right.outline.width.units
+}
 
 // Gives each job the smallest pair that the other jobs leave for it.
 pub fn trade_down(shop: Shop, edit jobs: List<Job>) {
   proved require is_valid_plan(shop, jobs)
   claim is_valid_plan(shop, jobs) and jobs.size == old jobs.size
+  claim is_thrifty(shop, jobs)
+  claim terminates
 
-  // A trade frees soles that an earlier job may want. It also lowers the total area, so this ends.
+  // A trade frees soles that an earlier job may want, so each one calls for another pass.
   var is_settled = false
   while not is_settled {
+    decreases total_area(shop, jobs) + Int(not is_settled)
+    invariant if is_settled { is_thrifty(shop, jobs) }
+
+    spec area_before = total_area(shop, jobs)
     is_settled = true
     for at in 0..jobs.size {
-      for option in shop.options_for(jobs[at].ticket) {
-        if pair_area(shop, option) < pair_area(shop, jobs[at]) and can_replace(jobs, at, option) {
-          jobs[at] = option
-          is_settled = false
-        }
+      invariant total_area(shop, jobs) + Int(not is_settled) <= area_before
+      invariant not is_settled or every done in 0..at { has_smallest_pair(shop, jobs, done) }
+
+      if best_trade(shop, jobs, at) is some(trade) {
+        jobs[at] = trade
+        is_settled = false
       }
     }
   }
+}
+
+// Returns the smallest pair that the other jobs leave for this one, unless that's no gain.
+fn best_trade(shop: Shop, jobs: [Job], at: Size) -> Job? {
+  proved require at < jobs.size, is_valid_plan(shop, jobs)
+  claim match result {
+    some(trade) => is_valid_plan(shop, jobs.with_item_at(at, trade))
+      and exact_area(shop, trade) < exact_area(shop, jobs[at])
+    none => has_smallest_pair(shop, jobs, at)
+  }
+
+  held = pair_area(shop, jobs[at])
+  trades = shop.options_for(jobs[at].ticket)
+    .filter(option => pair_area(shop, option) < held and can_replace(jobs, at, option))
+
+  trades.min_by(trade => pair_area(shop, trade))
 }
 
 fn can_replace(jobs: [Job], at: Size, option: Job) -> Bool {
@@ -33,6 +82,8 @@ fn can_replace(jobs: [Job], at: Size, option: Job) -> Bool {
 }
 
 fn pair_area(shop: Shop, job: Job) -> i128 {
+  claim result == exact_area(shop, job)
+
   area(shop.soles[job.left].outline) + area(shop.soles[job.right].outline)
 }
 
