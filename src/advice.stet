@@ -1,7 +1,7 @@
 // Guesses that guide the search, which checks each one before it relies on it.
 import ./ceiling { PricedGroup, Prices }
 import ./odd_group
-import ./packing { Split, item_count, items_of, rank, takes }
+import ./packing { Split, items_of, rank, takes }
 import ./relaxation { Relaxation, Share }
 import ./shop { Job }
 
@@ -17,7 +17,7 @@ const rounds = 4
 pub data Advice {
   wanted: List<Job>,  // The jobs to try, with the most promising first.
   prices: Prices,
-  split: Split?,  // This is none if no two options clash.
+  split: Split?,  // This is none if no two shares clash.
 }
 
 // Doesn't look for a plan if it seems that none has more jobs than `to_beat`.
@@ -30,11 +30,7 @@ pub fn study(options: [Job], to_beat: Size) -> Advice {
     if jobs.size > wanted.size { wanted = jobs }
   }
 
-  Advice {
-    wanted,
-    prices: whole_prices(relaxed),
-    split: split_shares(relaxed.shares()) else first_clash(options),
-  }
+  Advice { wanted, prices: whole_prices(relaxed), split: split_shares(relaxed.shares()) }
 }
 
 // Adds groups until the ceiling is down to `goal`, or `patience` of them in a row don't lower it.
@@ -93,19 +89,7 @@ fn split_shares(shares: [Share]) -> Split? {
   none
 }
 
-fn first_clash(options: [Job]) -> Split? {
-  var takers = List<Job?>.filled(item_count(options), none)
-  for job in options {
-    for item in items_of(job) {
-      if takers[item] is some(other) { return between(item, job, other) }
-      takers[item] = job
-    }
-  }
-
-  none
-}
-
-// Each half of this split loses one of the two jobs, so the search always comes to an end.
+// Each half of this split loses one of the two jobs.
 fn between(item: packing.Item, a: Job, b: Job) -> Split {
   Split { item, pivot: if rank(a) < rank(b) { b } else { a } }
 }

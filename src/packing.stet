@@ -40,9 +40,15 @@ pub fn clash(a: Job, b: Job) -> Bool {
     or a.right == b.right
 }
 
+// True if the option can be in a plan that has this job.
+pub fn leaves_room(job: Job, option: Job) -> Bool { job == option or not clash(job, option) }
+
 // Makes a plan by taking each wanted job that's an option, and clashes with none taken before it.
 pub fn first_fit(options: [Job], wanted: [Job]) -> List<Job> {
   claim shares_nothing(result) and every job in result { options.has(job) }
+  claim every job in wanted {
+    if options.has(job) { result.any(taken => clash(taken, job)) }
+  }
 
   var jobs = List<Job>()
   for job in wanted {
@@ -58,16 +64,45 @@ pub data Split { item: Item, pivot: Job }
 
 // Returns the options without the late ones, and the options without the early ones.
 pub fn Split.apply(self, options: [Job]) -> (List<Job>, List<Job>) {
-  claim every job in result.0 { options.has(job) }
-  claim every job in result.1 { options.has(job) }
-  claim every jobs: List<Job> {
-    if is_plan_from(options, jobs) { is_plan_from(result.0, jobs) or is_plan_from(result.1, jobs) }
-  }
+  claim divides(options, result.0, result.1)
 
   (
     options.filter(job => not takes(job, @item) or rank(job) < rank(@pivot)),
     options.filter(job => not takes(job, @item) or rank(job) >= rank(@pivot)),
   )
+}
+
+// True if the halves add no option, and every plan can be made from one of them.
+spec fn divides(options: [Job], first: [Job], second: [Job]) -> Bool {
+  (every job in first { options.has(job) })
+    and (every job in second { options.has(job) })
+    and every jobs: List<Job> {
+      if is_plan_from(options, jobs) { is_plan_from(first, jobs) or is_plan_from(second, jobs) }
+    }
+}
+
+// Divides the options into two smaller lists, or returns none if no two of them clash. If the
+// suggested split won't do that, the halves are the plans with a contested job and those without.
+pub fn divide(options: [Job], suggested: Split?) -> (List<Job>, List<Job>)? {
+  claim match result {
+    some((first, second)) =>
+      divides(options, first, second) and max(first.size, second.size) < options.size
+    none => have_no_clash(options)
+  }
+
+  if suggested is some(split) {
+    (early, late) = split.apply(options)
+    if max(early.size, late.size) < options.size { return (early, late) }
+  }
+
+  contested = try options.first_where(job => options.any(other => not leaves_room(job, other)))
+  (options.filter(job => leaves_room(contested, job)), options.filter(job => job != contested))
+}
+
+pub spec fn have_no_clash(options: [Job]) -> Bool {
+  every job in options {
+    every other in options { leaves_room(job, other) }
+  }
 }
 
 // The order of options, which is the one that a shop lists them in.

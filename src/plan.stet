@@ -1,6 +1,7 @@
 // Plans a shop's work.
 part proofs/plan
 
+import ./advice
 import ./leftover { Leftover }
 import ./packing { allows_at_most, is_plan_from }
 import ./search
@@ -50,7 +51,7 @@ fn best_jobs(shop: Shop) -> List<Job> {
   claim thrift.is_thrifty(shop, result)
 
   options = all_options(shop)
-  var jobs = search.largest_plan(options)
+  var jobs = search.largest_plan(options, advice.study)
   prove every other: List<Job> {
     if is_valid_plan(shop, other) { other.size <= jobs.size }
   } by {

@@ -6,7 +6,7 @@
 // search checks both in whole numbers.
 import random
 import ./ceiling { Group }
-import ./packing { clash, item_count, items_of }
+import ./packing { item_count, items_of, leaves_room }
 import ./shop { Job }
 
 // Anything smaller than this is rounding error.
@@ -120,9 +120,7 @@ pub fn Relaxation.add_group(edit self, take group: Group) {
   @optimize()
 }
 
-fn leaves_room_for(jobs: [Job], option: Job) -> Bool {
-  jobs.all(job => job == option or not clash(job, option))
-}
+fn leaves_room_for(jobs: [Job], option: Job) -> Bool { jobs.all(job => leaves_room(job, option)) }
 
 fn Relaxation.optimize(edit self) {
   for _ in 0..most_pivots_per_row * @prices.size {

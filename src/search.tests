@@ -1,6 +1,7 @@
 // Real shops are nearly always settled without a split, so these tests make up knottier options.
 import random
-import ./packing { rank }
+import ./ceiling { Prices }
+import ./packing { Split, rank }
 
 fn random_options(seed: u64) -> List<Job> {
   var rng = random.new(seed), options = List<Job>()
@@ -27,7 +28,7 @@ fn most_by_trying(options: [Job]) -> Int {
 
 test "the search agrees with trying everything" (seed: u64) {
   options = random_options(seed)
-  expect largest_plan(options).size == most_by_trying(options)
+  expect largest_plan(options, advice.study).size == most_by_trying(options)
 }
 
 test "the search splits where no prices show that a plan is the best" {
@@ -38,8 +39,31 @@ test "the search splits where no prices show that a plan is the best" {
     tips = advice.study(options, 0)
     if tips.prices.ceiling(options) == tips.wanted.size { continue }
     split_count += 1
-    expect largest_plan(options).size == most_by_trying(options)
+    expect largest_plan(options, advice.study).size == most_by_trying(options)
   }
 
   expect split_count > 0
+}
+
+// Few items, so that options often clash or repeat, and made-up advice is often about them.
+type Place = Int where 0 <= it <= 6
+type FewOptions = List<(Place, Place, Place)> where it.size <= 9
+
+fn as_options(drawn: FewOptions) -> List<Job> {
+  drawn
+    .map(((ticket, left, right)) => Job { ticket, left, right })
+    .filter(job => job.left != job.right)
+}
+
+const no_advice = Advice { wanted: [], prices: Prices { items: [] }, split: none }
+
+test "the search needs no advice" (drawn: FewOptions) {
+  options = as_options(drawn)
+  expect largest_plan(options, (_, _) => no_advice).size == most_by_trying(options)
+}
+
+test "a split that leaves every option in one half isn't followed" {
+  options = as_options([(0, 0, 1), (1, 0, 2), (2, 1, 3)])
+  split = Split { item: each(0..8), pivot: each(options) }
+  expect largest_plan(options, (_, _) => Advice { ..no_advice, split }).size == 2
 }
