@@ -12,9 +12,14 @@ import ./shop { Job, shares_nothing }
 
 // Some tickets and soles, with a mark of 1 for each member and 0 for any other item. A job that
 // takes two members uses up one of the group's pairs, and an odd member out is of no use.
-pub data Group { marks: List<u32> }
+pub data Group { marks: List<u32> } where every mark in marks { mark <= 1 }
 
-pub fn Group.pair_count(self) -> Int { @marks.sum(mark => Int(mark)) / 2 }
+pub fn Group.pair_count(self) -> Int {
+  claim 0 <= result <= @marks.size / 2
+
+  @marks.sum(mark => Int(mark)) / 2
+}
+
 pub fn Group.pairs_used_by(self, job: Job) -> Int { amount_for(@marks, job) / 2 }
 
 pub data PricedGroup { group: Group, price_per_pair: u32 }
@@ -29,23 +34,32 @@ fn amount_for(amounts: [u32], job: Job) -> Int {
   amount_at(amounts, ticket) + amount_at(amounts, left) + amount_at(amounts, right)
 }
 
-fn Prices.cost(self, job: Job) -> Int {
+fn Prices.cost(self, job: Job) -> i128 {
   claim result == exact_cost(self, job)
 
   amount_for(@items, job)
-    + @groups.sum(priced => priced.price_per_pair * priced.group.pairs_used_by(job))
+    + @groups.sum(priced => i128(priced.price_per_pair) * priced.group.pairs_used_by(job))
 }
 
-fn Prices.total(self) -> Int {
+// With at most 2^48 items in a list, the highest prices just fit in an i128.
+fn Prices.total(self) -> i128 {
   claim result == exact_total(self)
 
-  @items.sum(price => Int(price))
-    + @groups.sum(priced => priced.price_per_pair * priced.group.pair_count())
+  var total = i128(0)
+  for at, priced in @groups {
+    invariant total == group_total(@groups[..at])
+    invariant 0 <= total <= at * u32.max_value() * (1 << 47)
+
+    total += i128(priced.price_per_pair) * priced.group.pair_count()
+  }
+
+  total + @items.sum(price => i128(price))
 }
 
-// Returns none if some option is free, since the prices then show nothing.
+// Returns none if the prices show nothing, as when some option is free.
 pub fn Prices.ceiling(self, options: [Job]) -> Int? {
   claim if result is some(count) { allows_at_most(options, count) }
+  claim never panics
 
   cheapest = options.map(job => @cost(job)).min() else return 0
   if cheapest <= 0 { return none }
@@ -58,5 +72,5 @@ pub fn Prices.ceiling(self, options: [Job]) -> Int? {
     prove cheapest * jobs.size <= jobs.sum(job => exact_cost(self, job))
   }
 
-  total / cheapest
+  Int.of(total / cheapest)
 }

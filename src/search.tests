@@ -67,3 +67,8 @@ test "a split that leaves every option in one half isn't followed" {
   split = Split { item: each(0..8), pivot: each(options) }
   expect largest_plan(options, (_, _) => Advice { ..no_advice, split }).size == 2
 }
+
+test "nonsense for advice doesn't cost a job" (drawn: FewOptions, nonsense: Advice) {
+  options = as_options(drawn)
+  expect largest_plan(options, (_, _) => nonsense).size == most_by_trying(options)
+}
