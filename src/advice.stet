@@ -14,6 +14,9 @@ const price_scale = 100_000_000.0
 // Each round is more patient with groups than the last. The first is often enough, and has none.
 const rounds = 4
 
+// Rounding could make each new group seem to help. Stopping early only makes for poorer advice.
+const most_groups_per_item = 200
+
 pub data Advice {
   wanted: List<Job>,  // The jobs to try, with the most promising first.
   prices: Prices,
@@ -36,7 +39,8 @@ pub fn study(options: [Job], to_beat: Size) -> Advice {
 // Adds groups until the ceiling is down to `goal`, or `patience` of them in a row don't lower it.
 fn tighten(edit relaxed: Relaxation, goal: Int, patience: Int) {
   var idle = 0
-  while relaxed.ceiling() > goal and idle < patience {
+  for _ in 0..most_groups_per_item * relaxed.item_count {
+    if relaxed.ceiling() <= goal or idle >= patience { return }
     group = odd_group.find(relaxed) else return
     before = relaxed.value()
     relaxed.add_group(group)
@@ -58,9 +62,11 @@ fn whole_prices(relaxed: Relaxation) -> Prices {
 // commitment can leave new odd groups, and finding them keeps the next from stranding a sole.
 fn round_off(take relaxed: Relaxation, patience: Int) -> List<Job> {
   var jobs = List<Job>()
-  loop {
+
+  // Each pass commits to a job, and there are fewer of those than items.
+  for _ in 0..relaxed.item_count {
     open = relaxed.shares().filter(share => not jobs.has(share.job))
-    if open.is_empty() { return jobs }
+    if open.is_empty() { break }
     chosen = open.first_items(max(1, open.count(share => share.amount > nearly_whole)))
       .map(share => share.job)
 
@@ -68,6 +74,8 @@ fn round_off(take relaxed: Relaxation, patience: Int) -> List<Job> {
     jobs.extend(chosen)
     tighten(edit relaxed, 0, patience)
   }
+
+  jobs
 }
 
 // This rounds up, so that no option comes out free.

@@ -22,6 +22,7 @@ pub fn make(shop: Shop) -> Plan {
   }
 
   claim every left_over in result.leftovers { leftover.is_true(shop, result.jobs, left_over) }
+  claim terminates
 
   jobs = best_jobs(shop)
   var leftovers = List<Leftover>()
