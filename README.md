@@ -47,18 +47,20 @@ src/plan.stet, in terms from src/shop.stet, src/leftover.stet and src/thrift.ste
   reason that blames other jobs has just those that took a sole from a pair that the ticket could
   have used, each once.
 - No job could change to a pair with less area while the other jobs keep their soles.
+- Working out the plan always ends, and can only crash by running out of memory or stack.
 
 ## What's only tested
 
 - Reading the files, refusing mistakes in them, and putting the plan into words.
 - That the very same plan is printed, whatever order the lines are in.
-- That the search ends, without a crash, and how long it takes.
+- How long the search takes.
 
 ## How it searches, and how fast
 
 It's an exact branch-and-bound search (src/search.stet). A linear program suggests a plan, along
-with prices that show that none is larger, and proved code checks both. A poor suggestion can cost
-time, but never a job.
+with prices that show that none is larger, and proved code checks both. If they don't settle it,
+the search divides the options in two, by itself if no useful split is suggested. A poor suggestion
+can cost time, memory and stack, but never a job.
 
 Of thousands of generated shops with up to 50 tickets and 100 soles, the slowest took about a
 second. With 100 tickets and 200 or 300 soles, most took under a second, and the slowest 7 seconds.

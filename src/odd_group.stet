@@ -9,6 +9,8 @@ import ./relaxation { Relaxation }
 const least_overdraft = 0.05
 
 pub fn find(relaxed: Relaxation) -> Group? {
+  claim never panics
+
   shares = relaxed.shares()
   var unused = List.filled(relaxed.item_count, 1.0)
   for share in shares {
@@ -52,6 +54,7 @@ type Candidates {
   odd: Bits,            // The sets with an odd number of members.
   scratch: Bits,
 }
+  claim @scratch.size == @odd.size and every sets in @holding { sets.size == @odd.size }
 
 // Starts with a set for each item by itself.
 fn Candidates.new(item_count: Size) -> Candidates {

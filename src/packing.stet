@@ -11,8 +11,15 @@ pub fn takes(job: Job, item: Item) -> Bool {
   item == 2 * job.ticket or item == 2 * job.left + 1 or item == 2 * job.right + 1
 }
 
+// True if a list of this size has a place for each of the job's items.
+pub spec fn has_places(job: Job, count: Int) -> Bool {
+  2 * job.ticket < count and 2 * job.left + 1 < count and 2 * job.right + 1 < count
+}
+
 // Returns the size of a list that has a place for each item of the options.
 pub fn item_count(options: [Job]) -> Int {
+  claim result >= 0 and every job in options { has_places(job, result) }
+
   var count = 0
   for job in options {
     count = max(count, 2 * max(job.ticket, max(job.left, job.right)) + 2)

@@ -22,7 +22,10 @@ pub fn make(shop: Shop) -> Plan {
   }
 
   claim every left_over in result.leftovers { leftover.is_true(shop, result.jobs, left_over) }
+
+  // Every shop gets a plan, unless memory or the stack runs out.
   claim terminates
+  claim never panics except ["deep recursion"]
 
   jobs = best_jobs(shop)
   var leftovers = List<Leftover>()

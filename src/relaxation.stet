@@ -6,7 +6,7 @@
 // search checks both in whole numbers.
 import random
 import ./ceiling { Group }
-import ./packing { item_count, items_of, leaves_room }
+import ./packing { has_places, item_count, items_of, leaves_room }
 import ./shop { Job }
 
 // Anything smaller than this is rounding error.
@@ -39,8 +39,18 @@ pub type Relaxation {
   next_option: Size = 0,
   rng: random.Rng,
 }
+  claim @prices.size == @item_count + @groups.size
+  claim @basis.size == @prices.size and @amounts.size == @prices.size
+  claim @inverse.size == @prices.size and every entries in @inverse { entries.size == @prices.size }
+  claim every job in @options { has_places(job, @item_count) }
+  claim every column in @basis {
+    if column is :option(job) { has_places(job, @item_count) }
+  }
+  claim @next_option == 0 or @next_option < @options.size
 
 pub fn Relaxation.new(take options: List<Job>) -> Relaxation {
+  claim never panics
+
   rows = item_count(options)
 
   // The seed is fixed, so that the same shop always gets the same plan.
@@ -50,6 +60,9 @@ pub fn Relaxation.new(take options: List<Job>) -> Relaxation {
   var amounts = List<F64>()
   for _ in 0..rows { amounts.push(1.0 + nudge(edit rng)) }
 
+  var inverse = List.filled(rows, List.filled(rows, 0.0))
+  for row, edit entries in inverse { entries[row] = 1.0 }
+
   var relaxation = Relaxation {
     options,
     item_count: rows,
@@ -57,7 +70,7 @@ pub fn Relaxation.new(take options: List<Job>) -> Relaxation {
     prices: List.filled(rows, 0.0),
     basis: List.filled_by(rows, row => Column.spare(row)),
     amounts,
-    inverse: List.filled_by(rows, i => List.filled_by(rows, j => if i == j { 1.0 } else { 0.0 })),
+    inverse,
   }
 
   relaxation.optimize()
@@ -79,10 +92,17 @@ pub fn Relaxation.value(self) -> F64 {
 pub fn Relaxation.ceiling(self) -> Int { (@value() + 1e-3).floor().to_int_clamped(0, @item_count) }
 
 // An option that gains less than 0 can't be in any best solution.
-pub fn Relaxation.gain(self, job: Job) -> F64 { 1.0 - @weigh(@prices, job) }
+pub fn Relaxation.gain(self, job: Job) -> F64 {
+  proved require has_places(job, @item_count)
+  claim never panics
+
+  1.0 - @weigh(@prices, job)
+}
 
 // Returns the options that are in use, with the largest share first.
 pub fn Relaxation.shares(self) -> List<Share> {
+  claim every share in result { has_places(share.job, @item_count) }
+
   var shares = List<Share>()
   for at, column in @basis {
     if column is :option(job) and @amounts[at] > 1e-3 {
@@ -95,6 +115,8 @@ pub fn Relaxation.shares(self) -> List<Share> {
 
 // Rules out every option that clashes with one of these jobs, and solves what's left.
 pub fn Relaxation.commit_to(edit self, jobs: [Job]) {
+  claim never panics
+
   @options.retain(option => leaves_room_for(jobs, option))
   @next_option = 0
   for edit column in @basis {
@@ -107,6 +129,8 @@ pub fn Relaxation.commit_to(edit self, jobs: [Job]) {
 
 // Holds the jobs to a group's count of pairs, which they have to be overdrawing, and solves again.
 pub fn Relaxation.add_group(edit self, take group: Group) {
+  claim never panics
+
   row = @prices.size
   draws =
     @basis.map(column => if column is :option(job) { F64(group.pairs_used_by(job)) } else { 0.0 })
@@ -116,6 +140,7 @@ pub fn Relaxation.add_group(edit self, take group: Group) {
   @basis.push(:excess(row))
   @amounts.push(excess)
   @groups.push(group)
+  @prices.push(0.0)
   @reprice()
   @optimize()
 }
@@ -129,16 +154,30 @@ fn Relaxation.optimize(edit self) {
   }
 }
 
+spec fn Relaxation.may_enter(self, column: Column) -> Bool {
+  match column {
+    :option(job) => has_places(job, @item_count)
+    :spare(row) => row < @prices.size
+    :excess(_) | :dropped => false
+  }
+}
+
 // Returns a column that's worth more than it costs, or none if the solution is the best. Of those
 // that gain the most, it takes the steepest, which saves many pivots.
 fn Relaxation.promising_column(edit self) -> Column? {
+  claim if result is some(column) { @may_enter(column) }
+
   var found = List<(F64, Column)>()
   for row, price in @prices {
+    invariant found.all(entry => @may_enter(entry.1))
+
     if -price > tolerance { found.push((-price, :spare(row))) }
   }
 
   var bar = tolerance
   for looked_at in 0..@options.size {
+    invariant found.all(entry => @may_enter(entry.1))
+
     if looked_at >= columns_per_look and not found.is_empty() { break }
     job = @options[@next_option]
     @next_option = if @next_option + 1 == @options.size { 0 } else { @next_option + 1 }
@@ -166,6 +205,8 @@ fn Relaxation.promising_column(edit self) -> Column? {
 
 // Returns how fast each column of the basis gives way as this one comes in.
 fn Relaxation.rates(self, column: Column) -> List<F64> {
+  proved require @may_enter(column)
+
   match column {
     :option(job) => {
       var rates = List.filled(@basis.size, 0.0)
@@ -183,6 +224,8 @@ fn Relaxation.rates(self, column: Column) -> List<F64> {
 
 // Brings a column into the basis, in place of the first one that it drives down to nothing.
 fn Relaxation.pivot(edit self, entering: Column) {
+  proved require @may_enter(entering)
+
   rates = @rates(entering)
   var leaving: Size? = none, step = F64.infinity()
   for at, rate in rates {
