@@ -1,12 +1,21 @@
 // Reads the two CSV files. Both lists come back in an order of their own, so that the order of a
 // file's lines can't change the plan.
 import csv
+import printf
 import unicode
 import ./shop { Measure, Outline, Sole, Ticket }
 
 pub data Mistake { line: Int, message: Text }
 
-type Name = Text where not unicode.trim(it).is_empty(), "can't be blank"
+type Name = Text where not visible(it).is_empty(), "can't be blank"
+
+// Text that's pasted into a spreadsheet often brings along marks that nobody can see.
+fn visible(name: Str) -> Text {
+  unicode.trim(unicode.split_where(name, unicode.is_default_ignorable).join(""))
+}
+
+// Two ids look the same in the plan if this is the same for both.
+fn appearance(id: Str) -> Text { unicode.nfc(printf.replace_control_chars(visible(id))) }
 
 data TicketRow {
   id: Name,
@@ -37,7 +46,7 @@ pub fn read_soles(text: Str) -> List<Sole> {
   soles = read_rows<SoleRow>(text).map(row => Sole {
     id: unicode.trim(row.id),
     outline: Outline { length: row.length, width: row.width },
-    material: unicode.name_key(row.material),
+    material: unicode.name_key(visible(row.material)),
     thickness: row.thickness,
   })
 
@@ -74,13 +83,13 @@ fn decode_rows<Row: csv.Csv + Owned>(text: Str) -> List<Row> {
     if reader.row.all(cell => cell.is_blank()) { continue }
     rows.push(reader.decode<Row>(csv.RecordOptions { trim_cells: true }))
 
-    // The plan names soles by id, so two with one id would look like a sole promised twice.
+    // The plan names soles by id, so two that look alike would read like a sole promised twice.
     id = unicode.trim(reader.get("id") else panic("the header was checked"))
-    if lines_by_id.get(id) is some(line) {
+    if lines_by_id.get(appearance(id)) is some(line) {
       fail Mistake { line: reader.line, message: "the id {id} is already on line {line}" }
     }
 
-    lines_by_id[id] = reader.line
+    lines_by_id[appearance(id)] = reader.line
   }
 
   rows

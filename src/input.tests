@@ -66,3 +66,30 @@ test "any damage to a file is read or refused, without a panic" (position: u8, b
   bytes[Int(position) % bytes.size] = byte
   _ = complaint(bytes.utf8_lossy())
 }
+
+test "two ids that would look the same in the plan are one id used twice" {
+  (first, second) = each(
+    ("S1", "S1\u{200e}"),
+    ("S1", "S\u{200b}1"),
+    ("S1", "\u{feff} S1"),
+    ("\u{e9}", "e\u{301}"),
+    ("S\u{1}", "S\u{2}"),
+  )
+
+  expect complaint(sole_header + "{first},300,110,rubber,4\n{second},300,110,rubber,4\n")
+    == "3: the id {second} is already on line 2"
+}
+
+test "an id's capitals and accents count" {
+  soles = read_soles(sole_header + "e,1,1,a,1\nE,1,1,a,1\n\u{e9},1,1,a,1\n")
+  expect soles.map(read => read.id).join(" ") == "E e \u{e9}"
+}
+
+test "a name that can't be seen is blank" {
+  expect complaint(sole_header + "\u{200e},300,110,rubber,4") == "2: id: can't be blank"
+  expect complaint(sole_header + "S1,300,110,\u{200b} \u{200b},4") == "2: material: can't be blank"
+}
+
+test "an invisible character doesn't make another material" {
+  expect read_soles(sole_header + "S1,300,110,Rubber \u{200b},4") == [sole("S1", 300, 110)]
+}
