@@ -70,7 +70,8 @@ fn read_rows<Row: csv.Csv + Owned>(text: Str) -> List<Row> {
 }
 
 fn decode_rows<Row: csv.Csv + Owned>(text: Str) -> List<Row> {
-  var reader = csv.named_reader(text, ',')
+  lines = clear_empty_rows(text)
+  var reader = csv.named_reader(lines, ',')
   reader.rename_columns(name => unicode.name_key(name))
   missing = csv.column_names<Row>().filter(name => not reader.names.has(name))
   if not missing.is_empty() {
@@ -79,7 +80,7 @@ fn decode_rows<Row: csv.Csv + Owned>(text: Str) -> List<Row> {
 
   var rows = List<Row>(), lines_by_id = Map<Text, Int>()
   while reader.next() {
-    // A spreadsheet saves an empty row as a line of commas.
+    // Some spreadsheets quote every cell, even in an empty row.
     if reader.row.all(cell => cell.is_blank()) { continue }
     rows.push(reader.decode<Row>(csv.RecordOptions { trim_cells: true }))
 
@@ -93,4 +94,17 @@ fn decode_rows<Row: csv.Csv + Owned>(text: Str) -> List<Row> {
   }
 
   rows
+}
+
+const row_filler = ascii_set(", \t\r")
+
+// The CSV reader only skips a line with nothing on it, but an empty row may have spaces or commas.
+fn clear_empty_rows(text: Str) -> Text {
+  var lines = List<Str>(), is_in_quotes = false
+  for line in text.trim_prefix("\u{feff}").split('\n') {
+    lines.push(if is_in_quotes or not line.trim_chars(row_filler).is_empty() { line } else { "" })
+    if line.count("\"") % 2 == 1 { is_in_quotes = not is_in_quotes }
+  }
+
+  lines.join("\n")
 }

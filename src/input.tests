@@ -93,3 +93,15 @@ test "a name that can't be seen is blank" {
 test "an invisible character doesn't make another material" {
   expect read_soles(sole_header + "S1,300,110,Rubber \u{200b},4") == [sole("S1", 300, 110)]
 }
+
+test "an empty row is skipped wherever it is, and still counts as a line" {
+  empty = each("", " \t", ",,", ",,,,", " , ,,,,,,\r") + "\n"
+  text = "\u{feff}" + empty + sole_header + empty + "S1,300,110,rubber,4\n" + empty
+  expect read_soles(text) == [sole("S1", 300, 110)]
+  expect complaint(text + "S2,0,110,rubber,4\n") == "6: length: must be more than 0"
+}
+
+test "a row of quoted blanks is empty, but a line inside a quoted cell isn't a row" {
+  expect read_soles(sole_header + `"","",""," ",""`) == []
+  expect read_soles(sole_header + "\"S\n,\n1\",300,110,rubber,4") == [sole("S\n,\n1", 300, 110)]
+}
