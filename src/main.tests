@@ -1,6 +1,8 @@
 // These tests run the real main on a simulated machine.
 import random
 import server/scenarios { CommandResult, run_command, start_command, write_file }
+import ./audit
+import ./drawn { draw_shop, plain, sole_sheet, ticket_sheet }
 import ./samples { Pile, Shelf, small_shop }
 
 const sample_tickets: [u8] = embed "../sample/tickets.csv"
@@ -89,6 +91,42 @@ test "the order of the lines doesn't change what's printed" (pile: Pile, shelf: 
     write_file("soles", sole_header + soles.join(""))
     expect run_command("tickets soles -m 1") == first
   })
+}
+
+// Writes the shop's files in a new way each time, and returns what's printed for them.
+fn print_plan(edit rng: random.Rng, sample: Shop) -> Text {
+  write_file("tickets", ticket_sheet(edit rng, sample).file(edit rng))
+  write_file("soles", sole_sheet(edit rng, sample).file(edit rng))
+  ran = run_command("tickets soles -m {plain(sample.margin)}")
+  expect ran.exit_code == 0 and ran.stderr == ""
+  ran.stdout
+}
+
+test "every printed word follows from the files, however they're written" (seed: u64)
+    with scenarios {
+  var rng = random.new(seed)
+  sample = draw_shop(edit rng)
+  with_tool(() => {
+    printed = print_plan(edit rng, sample)
+    audit.check_report(sample, printed)
+    expect print_plan(edit rng, sample) == printed
+  })
+}
+
+test "drawn shops get every kind of reason, and each is right" with scenarios {
+  var rng = random.new(1), all_printed = ""
+  with_tool(
+    () => for _ in 0..100 {
+      sample = draw_shop(edit rng)
+      printed = print_plan(edit rng, sample)
+      audit.check_report(sample, printed)
+      all_printed += printed
+    }
+  )
+
+  for words in ["either shoe", "left shoe", "right shoe", "no two of", " or T", ", T", "4.001 mm"] {
+    expect all_printed.contains(words)
+  }
 }
 
 test "a reader that goes away ends the tool with 141" with scenarios {

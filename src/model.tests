@@ -1,7 +1,7 @@
 // The spec, worked out by trying everything. It calls none of the program's functions.
 import ./shop { Outline, Shop }
 
-fn leaves_margin(shop: Shop, sole: Outline, shoe: Outline) -> Bool {
+pub fn leaves_margin(shop: Shop, sole: Outline, shoe: Outline) -> Bool {
   shoe.length + shop.margin + shop.margin <= sole.length
     and shoe.width + shop.margin + shop.margin <= sole.width
 }

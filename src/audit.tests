@@ -1,0 +1,123 @@
+// Checks a printed plan against the shop, as a careful cobbler would. It calls none of the
+// program's functions. Only the choice of jobs is taken from the print, and all else must follow.
+import ./drawn { plain }
+import ./model { job_counts, leaves_margin }
+import ./shop { Job, Outline, Shop, Sole }
+
+type Row = List<Text>
+
+pub fn check_report(shop: Shop, printed: Str) {
+  rows = printed.lines().map(cells_of)
+  jobs = rows.filter_map(row => job_in(shop, row))
+  check_jobs(shop, jobs)
+  expect rows == expected_rows(shop, jobs)
+}
+
+// Columns are at least two spaces apart.
+fn cells_of(line: Str) -> Row {
+  line.split_text("  ").filter(cell => not cell.is_blank()).map(cell => "{cell.trim()}")
+}
+
+fn job_in(shop: Shop, row: Row) -> Job? {
+  [id, left, right, _, _] = row else return none
+  Job {
+    ticket: try shop.tickets.find_where(ticket => ticket.id == id),
+    left: try shop.soles.find_where(sole => sole.id == left.cut(' ').0),
+    right: try shop.soles.find_where(sole => sole.id == right.cut(' ').0),
+  }
+}
+
+fn check_jobs(shop: Shop, jobs: [Job]) {
+  expect jobs.size == model.most_jobs(shop)
+  for job in jobs {
+    expect job_counts(shop, job.ticket, job.left, job.right)
+    expect jobs.count(other => other.ticket == job.ticket or overlap(job, other)) == 1
+    for pair in pairs_for(shop, job.ticket) {
+      is_free = jobs.all(other => other == job or not overlap(pair, other))
+      expect not is_free or area(shop, pair) >= area(shop, job)
+    }
+  }
+}
+
+fn pairs_for(shop: Shop, ticket: Size) -> List<Job> {
+  var pairs = List<Job>()
+  for left in 0..shop.soles.size {
+    for right in 0..shop.soles.size {
+      if job_counts(shop, ticket, left, right) { pairs.push(Job { ticket, left, right }) }
+    }
+  }
+
+  pairs
+}
+
+fn overlap(a: Job, b: Job) -> Bool { [a.left, a.right].any(sole => [b.left, b.right].has(sole)) }
+
+fn area(shop: Shop, job: Job) -> Int {
+  outlines = [shop.soles[job.left].outline, shop.soles[job.right].outline]
+  outlines.sum(outline => outline.length.units * outline.width.units)
+}
+
+fn expected_rows(shop: Shop, jobs: [Job]) -> List<Row> {
+  var done = List<Row>(), left_over = List<Row>()
+  for at, ticket in shop.tickets {
+    if jobs.first_where(job => job.ticket == at) is some(job) {
+      left = shop.soles[job.left]
+      right = shop.soles[job.right]
+      thickness = "{plain(right.thickness)} mm"
+      done.push([ticket.id, label(left), label(right), right.material, thickness])
+    } else {
+      left_over.push([ticket.id, reason(shop, jobs, at)])
+    }
+  }
+
+  tickets = if shop.tickets.size == 1 { "1 ticket" } else { "{shop.tickets.size} tickets" }
+  summary = "{done.size} of {tickets} can be finished with a {plain(shop.margin)} mm margin."
+  var rows: List<Row> = [[summary]]
+  add_table(edit rows, ["Job", "Left sole", "Right sole", "Material", "Thickness"], done)
+  add_table(edit rows, ["Left over", "Why"], left_over)
+  rows
+}
+
+fn add_table(edit rows: List<Row>, heading: Row, body: [Row]) {
+  if body.is_empty() { return }
+  rows.push([])
+  rows.push(heading)
+  rows.extend(body)
+}
+
+fn reason(shop: Shop, jobs: [Job], at: Size) -> Text {
+  ticket = shop.tickets[at]
+  left_fits = shop.soles.any(sole => leaves_margin(shop, sole.outline, ticket.left))
+  right_fits = shop.soles.any(sole => leaves_margin(shop, sole.outline, ticket.right))
+  if not left_fits and not right_fits {
+    return "no sole leaves the margin on either shoe ({size(ticket.left)}, {size(ticket.right)})"
+  }
+
+  if not left_fits {
+    return "no sole leaves the margin on the left shoe ({size(ticket.left)})"
+  }
+
+  if not right_fits {
+    return "no sole leaves the margin on the right shoe ({size(ticket.right)})"
+  }
+
+  pairs = pairs_for(shop, at)
+  if pairs.is_empty() {
+    return "a sole fits each shoe, but no two of one material and thickness fit both"
+  }
+
+  rivals = jobs.filter(job => pairs.any(pair => overlap(job, pair)))
+  expect pairs.all(pair => rivals.any(rival => overlap(rival, pair)))
+
+  // A drawn shop has at most five jobs, so they're all named. test/busy_shop.py has more.
+  var names = ""
+  for nth, rival in rivals {
+    names += if nth == 0 { "" } else if nth == rivals.size - 1 { " or " } else { ", " }
+    names += shop.tickets[rival.ticket].id
+  }
+
+  "each pair that fits has a sole that went to {names}"
+}
+
+fn label(sole: Sole) -> Text { "{sole.id} ({size(sole.outline)})" }
+fn size(outline: Outline) -> Text { "{plain(outline.length)} x {plain(outline.width)}" }

@@ -1,0 +1,98 @@
+// Draws shops, and writes them out as files in the many ways that a person might.
+import random { Rng }
+import unicode
+import ./shop { Margin, Measure, Mm, Outline, Shop, Sole, Ticket }
+
+fn one_of<T: Copy + Owned>(edit rng: Rng, choices: [T]) -> T { choices[rng.below(choices.size)] }
+
+// Sizes are a few steps apart, so that tickets often compete, and soles often just fit or just
+// miss.
+fn cut(edit rng: Rng, spare: Int, step: Int) -> Outline {
+  length = Mm.units(270_000 + spare + step * rng.below(4))
+  width = Mm.units(90_000 + spare + step * rng.below(4))
+  Outline { length, width }
+}
+
+const margins: List<Margin> = [0, 0.125, 2.5, 10]
+const materials: List<Text> = ["rubber", "leather", "cr\u{ea}pe, soft"]
+const thicknesses: List<Measure> = [4, 4.001, 10]
+
+// The ids start at 8, so that some are longer than others. They're in the order of the report.
+pub fn draw_shop(edit rng: Rng) -> Shop {
+  margin = one_of(edit rng, margins)
+  step = one_of(edit rng, [1, 500, 10_000])
+  var drawn = Shop { tickets: [], soles: [], margin }
+  for n in 0..rng.below(8) {
+    left = cut(edit rng, 0, step)
+    right = cut(edit rng, 0, step)
+    drawn.tickets.push(Ticket { id: "T{n + 8}", left, right })
+  }
+
+  spare = 2 * margin.units + step * rng.below(3)
+  stocked_materials = materials[..1 + rng.below(3)]
+  stocked_thicknesses = thicknesses[..1 + rng.below(3)]
+  for n in 0..rng.below(12) {
+    outline = cut(edit rng, spare, step)
+    material = one_of(edit rng, stocked_materials)
+    thickness = one_of(edit rng, stocked_thicknesses)
+    drawn.soles.push(Sole { id: "S{n + 8}", outline, material, thickness })
+  }
+
+  drawn
+}
+
+// The shortest way to write a size.
+pub fn plain(size: Mm) -> Text {
+  var digits = "{size.units / 1000}.{(size.units % 1000).zero_pad(3)}"
+  for _ in 0..3 { digits = digits.trim_suffix("0") }
+  digits.trim_suffix(".")
+}
+
+fn spell_size(edit rng: Rng, size: Mm) -> Text {
+  if rng.below(2) == 0 { plain(size) } else { "{size}" }
+}
+
+fn spell_name(edit rng: Rng, name: Str) -> Text {
+  if rng.below(2) == 0 { name } else { unicode.upper(name) }
+}
+
+pub data Sheet { columns: List<Text>, rows: List<List<Text>> }
+
+pub fn ticket_sheet(edit rng: Rng, drawn: Shop) -> Sheet {
+  var rows = drawn.tickets.map(ticket => {
+    sizes = [ticket.left.length, ticket.left.width, ticket.right.length, ticket.right.width]
+    [ticket.id] + sizes.map(size => spell_size(edit rng, size))
+  })
+
+  rng.shuffle(edit rows)
+  Sheet { columns: ["id", "left_length", "left_width", "right_length", "right_width"], rows }
+}
+
+pub fn sole_sheet(edit rng: Rng, drawn: Shop) -> Sheet {
+  var rows = drawn.soles.map(sole => {
+    sizes = [sole.outline.length, sole.outline.width, sole.thickness]
+    [sole.id, spell_name(edit rng, sole.material)] + sizes.map(size => spell_size(edit rng, size))
+  })
+
+  rng.shuffle(edit rows)
+  Sheet { columns: ["id", "material", "length", "width", "thickness"], rows }
+}
+
+// Shuffles the columns, adds one to be ignored, and pads or quotes some of the cells.
+pub fn Sheet.file(self, edit rng: Rng) -> Text {
+  var order = List.filled_by(@columns.size + 1, at => at), text = ""
+  rng.shuffle(edit order)
+  ending = one_of(edit rng, ["\n", "\r\n"])
+  header = @columns.map(name => spell_name(edit rng, name))
+  for row in [header] + @rows {
+    cells = order.map(at => {
+      cell = row.get(at) else "note"
+      padding = " ".repeat(rng.below(2))
+      if cell.contains(",") { "\"{cell}\"" } else { "{padding}{cell}{padding}" }
+    })
+
+    text += cells.join(",") + ending
+  }
+
+  text
+}
