@@ -2,7 +2,7 @@
 import random
 import server/scenarios { CommandResult, run_command, start_command, write_file }
 import ./audit
-import ./drawn { draw_shop, plain, sole_sheet, ticket_sheet }
+import ./drawn { Sheet, draw_shop, plain, sole_sheet, ticket_sheet }
 import ./samples { Pile, Shelf, small_shop }
 
 const sample_tickets: [u8] = embed "../sample/tickets.csv"
@@ -55,6 +55,8 @@ test "a bad file is named, and no plan is printed" with scenarios {
   with_tool(() => {
     write_file("bad", sole_header + "S1,300,110,rubber,0\n")
     expect run_command("tickets bad -m 3") == refusal("bad, line 2: thickness: must be more than 0")
+    write_file("latin", concat([sole_header, "S1,300,110,cr", [0xea], "pe,4\n"]))
+    expect run_command("tickets latin -m 3") == refusal("latin: it isn't UTF-8 text")
     expect run_command("tickets lost -m 3") == refusal("lost: no such file or folder")
     expect run_command("soles tickets -m 3") == refusal(
       "soles, line 1: the header lacks left_length, left_width, right_length, right_width"
@@ -127,6 +129,45 @@ test "drawn shops get every kind of reason, and each is right" with scenarios {
   for words in ["either shoe", "left shoe", "right shoe", "no two of", " or T", ", T", "4.001 mm"] {
     expect all_printed.contains(words)
   }
+}
+
+// Spoils one cell of a row, and returns the start of the complaint that's due.
+fn spoil(edit rng: random.Rng, edit sheet: Sheet, row: Size) -> Text {
+  at = rng.below(sheet.columns.size)
+  column = sheet.columns[at]
+  if column == "id" and row > 0 and rng.below(2) == 0 {
+    earlier = rng.below(row)
+    sheet.rows[row][at] = sheet.rows[earlier][at]
+    return "the id {sheet.rows[row][at]} is already on line {earlier + 2}"
+  }
+
+  slips = ["", "0", "-270", "27O", "270,5", "270 mm", "270.0001"]
+  is_name = column == "id" or column == "material"
+  sheet.rows[row][at] = if is_name { "" } else { slips[rng.below(slips.size)] }
+  "{column}: "
+}
+
+test "a slip in any cell of either file is pointed out, and no plan is printed" (seed: u64)
+    with scenarios {
+  var rng = random.new(seed)
+  sample = draw_shop(edit rng)
+  name = each("tickets", "soles")
+  var sheet = if name == "tickets" {
+    ticket_sheet(edit rng, sample)
+  } else {
+    sole_sheet(edit rng, sample)
+  }
+
+  if sheet.rows.is_empty() { return }
+
+  row = rng.below(sheet.rows.size)
+  complaint = spoil(edit rng, edit sheet, row)
+  with_tool(() => {
+    write_file(name, sheet.file(edit rng))
+    ran = run_command("tickets soles -m 3")
+    expect ran.exit_code == 2 and ran.stdout == ""
+    expect ran.stderr.starts_with("solematch: {name}, line {row + 2}: {complaint}")
+  })
 }
 
 test "a reader that goes away ends the tool with 141" with scenarios {
