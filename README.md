@@ -32,8 +32,14 @@ Both are CSV, with a header line. Sizes are in millimeters, with up to three dec
 
 The columns can come in any order, and any others are ignored. An id can't repeat within a file.
 
-It exits with 0 after a plan, even if tickets are left over, with 2 for a mistake in a file or on
-the command line, and with 3 if the plan couldn't be written out.
+## Exit codes
+
+| Code | Meaning |
+|-|-|
+| 0 | The plan was printed, even if tickets are left over. |
+| 2 | There's a mistake in a file or on the command line, or a file can't be read. |
+| 3 | The plan couldn't be written out, as on a full disk. |
+| 141 | The program that was reading the plan went away, as `head` may. Nothing more is printed. |
 
 ## What's proved
 

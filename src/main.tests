@@ -175,5 +175,6 @@ test "a reader that goes away ends the tool with 141" with scenarios {
     process = start_command("tickets soles -m 3")
     process.close_output()
     expect process.wait_for_exit(1m) == 141
+    expect process.stderr() == ""
   })
 }

@@ -32,3 +32,12 @@ expect_text err 'no such file or folder'
 
 expect_exit 0 "$PROGRAM" --help
 expect_text out usage
+
+# The plan can't be written to a standard output that's only open for reading, or to a full disk.
+expect_exit 3 sh -c '"$PROGRAM" tickets soles --margin 3 1< /dev/null'
+expect_text err 'solematch: the plan was cut short'
+
+if [ -c /dev/full ]; then
+  expect_exit 3 sh -c '"$PROGRAM" tickets soles --margin 3 > /dev/full'
+  expect_text err 'solematch: the plan was cut short: "standard output": the disk is full'
+fi
