@@ -31,21 +31,68 @@ def write(path, header, rows):
             print(name, *cells, sep=",", file=file)
 
 
+def size(sizes):
+    return f"{sizes[0]} x {sizes[1]}"
+
+
+def area(soles, pair):
+    return sum(soles[name][0] * soles[name][1] for name in pair)
+
+
+def fitting(soles, shoe):
+    return [name for name, sole in soles.items()
+            if sole[0] >= shoe[0] + 2 * MARGIN and sole[1] >= shoe[1] + 2 * MARGIN]
+
+
+def pairs_for(soles, sizes):
+    rights = fitting(soles, sizes[2:])
+    return [(left, right) for left in fitting(soles, sizes[:2]) for right in rights
+            if left != right and soles[left][2:] == soles[right][2:]]
+
+
+# The wording of the other reasons is checked on small shops, in src/audit.tests.
+def check_reason(soles, sizes, jobs, owners, reason):
+    pairs = pairs_for(soles, sizes)
+    if not pairs:
+        assert "went to" not in reason, reason
+        return
+
+    assert all(left in owners or right in owners for left, right in pairs), reason
+    wanted = {sole for pair in pairs for sole in pair}
+    rivals = [name for name, pair in jobs.items() if wanted.intersection(pair)]
+    if len(rivals) > 5:
+        assert reason.endswith(f"went to one of {len(rivals)} other jobs"), reason
+    else:
+        assert re.findall(r"T\d+", reason) == rivals, reason
+
+
 def count_jobs(tickets, soles):
     write("tickets", "id,left_length,left_width,right_length,right_width", tickets)
     write("soles", "id,length,width,material,thickness", soles)
     command = [os.environ["PROGRAM"], "tickets", "soles", "--margin", str(MARGIN)]
     printed = subprocess.check_output(command, text=True, timeout=120)
 
-    jobs = re.findall(r"^(T\d+) +(S\d+) \(.*?\) +(S\d+) ", printed, re.M)
-    for name, left, right in jobs:
-        sizes = soles[left][:2] + soles[right][:2]
-        assert all(have >= need + 2 * MARGIN for have, need in zip(sizes, tickets[name])), name
-        assert soles[left][2:] == soles[right][2:], name
-
-    assert len({sole for job in jobs for sole in job[1:]}) == 2 * len(jobs)
-    assert sorted(re.findall(r"^T\d+", printed, re.M)) == sorted(tickets)
+    rows = [re.split("  +", line) for line in printed.splitlines() if line.startswith("T")]
+    assert sorted(row[0] for row in rows) == sorted(tickets)
+    jobs = {row[0]: (row[1].split()[0], row[2].split()[0]) for row in rows if len(row) == 5}
+    owners = {sole: name for name, pair in jobs.items() for sole in pair}
+    assert len(owners) == 2 * len(jobs)
     assert printed.startswith(f"{len(jobs)} of {len(tickets)} tickets")
+
+    for name, *cells in rows:
+        if name not in jobs:
+            check_reason(soles, tickets[name], jobs, owners, *cells)
+            continue
+
+        material, thickness = soles[jobs[name][0]][2:]
+        labels = [f"{sole} ({size(soles[sole])})" for sole in jobs[name]]
+        assert cells == labels + [material, f"{thickness} mm"], name
+
+        free = [pair for pair in pairs_for(soles, tickets[name])
+                if all(owners.get(sole, name) == name for sole in pair)]
+        assert jobs[name] in free, name
+        assert area(soles, jobs[name]) == min(area(soles, pair) for pair in free), name
+
     return len(jobs)
 
 
@@ -65,3 +112,6 @@ for kinds in [1, 4, 12]:
     tickets = {f"T{n}": ticket(rng) for n in range(100)}
     soles = {f"S{n}": blank(rng, *shoe(rng), rng.randrange(kinds)) for n in range(300)}
     assert count_jobs(tickets, soles) > 0
+
+    # Here the stock is scarce, so many jobs have soles that a leftover ticket could have used.
+    assert count_jobs(tickets, dict(list(soles.items())[:60])) > 0
