@@ -38,6 +38,11 @@ fn load_shop(options: Options) -> Shop {
 }
 
 fn main() -> u8 {
+  // What's proved of `plan.make` holds of the plan that's reported, for the shop that was read.
+  claim before report.write(reported_shop, reported_plan) {
+    load_shop returned reported_shop and plan.make(reported_shop) returned reported_plan
+  }
+
   options = cli.read<Options>("solematch") catch e { return cli.report(e) }
   shop = load_shop(options) catch bad {
     return io.report(2, "solematch: {system.unquoted_line(bad.message)}")
