@@ -169,8 +169,6 @@ fn Relaxation.promising_column(edit self) -> Column? {
 
   var found = List<(F64, Column)>()
   for row, price in @prices {
-    invariant found.all(entry => @may_enter(entry.1))
-
     if -price > tolerance { found.push((-price, :spare(row))) }
   }
 

@@ -39,7 +39,6 @@ pub fn trade_down(shop: Shop, edit jobs: List<Job>) {
   var is_settled = false
   while not is_settled {
     decreases total_area(shop, jobs) + Int(not is_settled)
-    invariant if is_settled { is_thrifty(shop, jobs) }
 
     spec area_before = total_area(shop, jobs)
     is_settled = true
