@@ -131,42 +131,46 @@ test "drawn shops get every kind of reason, and each is right" with scenarios {
   }
 }
 
-// Spoils one cell of a row, and returns the start of the complaint that's due.
-fn spoil(edit rng: random.Rng, edit sheet: Sheet, row: Size) -> Text {
-  at = rng.below(sheet.columns.size)
-  column = sheet.columns[at]
-  if column == "id" and row > 0 and rng.below(2) == 0 {
-    earlier = rng.below(row)
-    sheet.rows[row][at] = sheet.rows[earlier][at]
-    return "the id {sheet.rows[row][at]} is already on line {earlier + 2}"
+const size_slips: List<Text> = ["", "0", "-270", "27O", "270,5", "270 mm", "270.0001"]
+
+// Puts each slip in each column of one row in turn, and then gives that row an earlier one's id.
+fn expect_slips_refused(edit rng: random.Rng, name: Str, sheet: Sheet) {
+  if sheet.rows.is_empty() { return }
+  row = rng.below(sheet.rows.size)
+  for at, column in sheet.columns {
+    for slip in if column == "id" or column == "material" { size_slips[..1] } else { size_slips } {
+      var spoiled = copy sheet
+      spoiled.rows[row][at] = slip
+      expect_refused(name, spoiled.file(edit rng), "line {row + 2}: {column}: ")
+    }
   }
 
-  slips = ["", "0", "-270", "27O", "270,5", "270 mm", "270.0001"]
-  is_name = column == "id" or column == "material"
-  sheet.rows[row][at] = if is_name { "" } else { slips[rng.below(slips.size)] }
-  "{column}: "
+  if row == 0 { return }
+  earlier = rng.below(row)
+  id = sheet.rows[earlier][0]
+  var repeated = copy sheet
+  repeated.rows[row][0] = id
+  complaint = "line {row + 2}: the id {id} is already on line {earlier + 2}"
+  expect_refused(name, repeated.file(edit rng), complaint)
+}
+
+fn expect_refused(name: Str, file: Str, complaint: Str) {
+  write_file(name, file)
+  ran = run_command("tickets soles -m 3")
+  expect ran.exit_code == 2 and ran.stdout == ""
+  expect ran.stderr.starts_with("solematch: {name}, {complaint}")
 }
 
 test "a slip in any cell of either file is pointed out, and no plan is printed" (seed: u64)
     with scenarios {
   var rng = random.new(seed)
   sample = draw_shop(edit rng)
-  name = each("tickets", "soles")
-  var sheet = if name == "tickets" {
-    ticket_sheet(edit rng, sample)
-  } else {
-    sole_sheet(edit rng, sample)
-  }
-
-  if sheet.rows.is_empty() { return }
-
-  row = rng.below(sheet.rows.size)
-  complaint = spoil(edit rng, edit sheet, row)
+  tickets = ticket_sheet(edit rng, sample)
+  soles = sole_sheet(edit rng, sample)
   with_tool(() => {
-    write_file(name, sheet.file(edit rng))
-    ran = run_command("tickets soles -m 3")
-    expect ran.exit_code == 2 and ran.stdout == ""
-    expect ran.stderr.starts_with("solematch: {name}, line {row + 2}: {complaint}")
+    expect_slips_refused(edit rng, "soles", soles)
+    write_file("soles", sample_soles)
+    expect_slips_refused(edit rng, "tickets", tickets)
   })
 }
 
