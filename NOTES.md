@@ -31,4 +31,6 @@
 - A job gets the pair with the least area among those that the other jobs leave for it. The plan as
   a whole may not use the least area.
 - A reason names up to five jobs that took a ticket's soles, and counts them if there are more.
-- Empty rows are skipped. The first mistake in a file stops the run, and no plan is printed.
+- A header can't repeat a column's name, even one that's ignored.
+- Rows with nothing but spaces and commas are skipped.
+- The first mistake in a file stops the run, and no plan is printed.

@@ -55,11 +55,23 @@ src/plan.stet, in terms from src/shop.stet, src/leftover.stet and src/thrift.ste
 - No job could change to a pair with less area while the other jobs keep their soles.
 - Working out the plan always ends, and can only crash by running out of memory or stack.
 
+The proofs begin with the tickets and soles as they were read, and end where the plan is handed to
+the report, which src/main.stet proves is that plan for that shop. They tell soles apart by their
+places in the list, and not by their ids. They don't say how long the search takes, or that its
+advice is any good.
+
 ## What's only tested
 
-- Reading the files, refusing mistakes in them, and putting the plan into words.
+- Reading the files, refusing mistakes in them, and refusing a repeated id. On drawn shops, each of
+  several slips is tried in every column of both files.
+- Putting the plan into words. On drawn shops, every printed id, size, material, thickness and
+  reason is compared with the files by code that calls none of the program's functions
+  (src/audit.tests). test/busy_shop.py checks plans for up to 100 tickets and 300 soles.
 - That the very same plan is printed, whatever order the lines are in.
-- How long the search takes.
+- The exit codes, that reading and printing don't crash, and that busy shops finish in good time.
+
+Any index or sum in reading and printing that isn't proved safe is checked at run time. A failed
+check stops the program with 101, as does output from `--help` that can't be written.
 
 ## How it searches, and how fast
 
