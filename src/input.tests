@@ -105,3 +105,22 @@ test "a row of quoted blanks is empty, but a line inside a quoted cell isn't a r
   expect read_soles(sole_header + `"","",""," ",""`) == []
   expect read_soles(sole_header + "\"S\n,\n1\",300,110,rubber,4") == [sole("S\n,\n1", 300, 110)]
 }
+
+const noted_header = "id,length,width,material,thickness,note\n"
+const swallowed = "a quote here isn't closed until a later row"
+
+test "ditto marks don't make a sole vanish" {
+  soles = "A,300,110,rubber,4,Vibram\nB,300,110,rubber,4,\"\nC,300,110,rubber,4,\"\n"
+  expect complaint(noted_header + soles) == "3: {swallowed}"
+}
+
+test "an open quote and an inch mark don't make tickets vanish" {
+  text = """
+    id,left_length,left_width,right_length,right_width,note
+    T1,270,95,270,95,"rush
+    T2,270,95,270,95,
+    T3,270,95,270,95,heel 2"
+    """
+
+  expect read_tickets(text) fails Mistake { line: 2, .. }
+}
