@@ -1,3 +1,5 @@
+import random
+import ./drawn { Sheet, draw_shop, sole_sheet, ticket_sheet }
 import ./samples { outline, sole }
 
 const ticket_header = "id,left_length,left_width,right_length,right_width\n"
@@ -123,4 +125,34 @@ test "an open quote and an inch mark don't make tickets vanish" {
     """
 
   expect read_tickets(text) fails Mistake { line: 2, .. }
+}
+
+// Tries a quote at the start of each cell, with another at the end of each cell from there on.
+fn expect_no_row_lost(edit rng: random.Rng, sheet: Sheet, count_rows: fn(Str) -> Int?) {
+  short = Sheet { ..sheet, rows: sheet.rows.first_items(3) }
+  file = short.file(edit rng)
+  expect count_rows(file) == short.rows.size
+  for open in 0..file.size {
+    if open > 0 and file[open - 1] is not ',' | '\n' { continue }
+    for close in open..file.size {
+      if file[close] is not ',' | '\r' | '\n' { continue }
+      spoiled = "{file[..open]}\"{file[open..close]}\"{file[close..]}"
+      if count_rows(spoiled) is some(count) { expect count == short.rows.size }
+    }
+  }
+}
+
+test "wherever two stray quotes land, the file is refused or every row is read" (seed: u64) {
+  var rng = random.new(seed)
+  sample = draw_shop(edit rng)
+  tickets = ticket_sheet(edit rng, sample)
+  soles = sole_sheet(edit rng, sample)
+  expect_no_row_lost(edit rng, tickets, file => (read_tickets(file) catch _ { return none }).size)
+  expect_no_row_lost(edit rng, soles, file => (read_soles(file) catch _ { return none }).size)
+}
+
+test "a note may have several lines, with commas or numbers in them" {
+  note = each("new\nstock", "heel, toe, edge,\nwelt, dye, wax, laces", "sizes\n41, 42, 43")
+  expect read_soles(noted_header + "S1,300,110,rubber,4,\"{note}\"") == [sole("S1", 300, 110)]
+  expect read_soles("note,{sole_header}\"{note}\",S1,300,110,rubber,4") == [sole("S1", 300, 110)]
 }
