@@ -32,5 +32,7 @@
   a whole may not use the least area.
 - A reason names up to five jobs that took a ticket's soles, and counts them if there are more.
 - A header can't repeat a column's name, even one that's ignored.
+- A quoted cell may have several lines. If it also has a whole row's commas and three or more bare
+  numbers, it's refused as rows that were caught between two stray quotes, such as ditto marks.
 - Rows with nothing but spaces and commas are skipped.
 - The first mistake in a file stops the run, and no plan is printed.

@@ -3,7 +3,7 @@
 import csv
 import printf
 import unicode
-import ./shop { Measure, Outline, Sole, Ticket }
+import ./shop { Measure, Mm, Outline, Sole, Ticket }
 
 pub data Mistake { line: Int, message: Text }
 
@@ -72,6 +72,7 @@ fn read_rows<Row: csv.Csv + Owned>(text: Str) -> List<Row> {
 fn decode_rows<Row: csv.Csv + Owned>(text: Str) -> List<Row> {
   lines = clear_empty_rows(text)
   var reader = csv.named_reader(lines, ',')
+  refuse_swallowed_rows(reader.names, reader.line)
   reader.rename_columns(name => unicode.name_key(name))
   missing = csv.column_names<Row>().filter(name => not reader.names.has(name))
   if not missing.is_empty() {
@@ -82,6 +83,7 @@ fn decode_rows<Row: csv.Csv + Owned>(text: Str) -> List<Row> {
   while reader.next() {
     // Some spreadsheets quote every cell, even in an empty row.
     if reader.row.all(cell => cell.is_blank()) { continue }
+    refuse_swallowed_rows(reader.row, reader.line)
     rows.push(reader.decode<Row>(csv.RecordOptions { trim_cells: true }))
 
     // The plan names soles by id, so two that look alike would read like a sole promised twice.
@@ -94,6 +96,21 @@ fn decode_rows<Row: csv.Csv + Owned>(text: Str) -> List<Row> {
   }
 
   rows
+}
+
+const cell_ends = ascii_set(",\n")
+const fewest_sizes_in_a_row = 3
+
+// Two stray quotes in one column, such as ditto marks, make one cell of all that's between them.
+// That's valid CSV, but unlike a note of several lines it has a whole row's commas and sizes.
+fn refuse_swallowed_rows(cells: [Text], line: Int) {
+  for cell in cells {
+    if not cell.contains("\n") or cell.count(",") < cells.size - 1 { continue }
+    sizes = cell.split_in(cell_ends).count(piece => Mm.read(piece.trim()) is not none)
+    if sizes >= fewest_sizes_in_a_row {
+      fail Mistake { line, message: "a quote here isn't closed until a later row" }
+    }
+  }
 }
 
 const row_filler = ascii_set(", \t\r")
