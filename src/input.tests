@@ -156,3 +156,13 @@ test "a note may have several lines, with commas or numbers in them" {
   expect read_soles(noted_header + "S1,300,110,rubber,4,\"{note}\"") == [sole("S1", 300, 110)]
   expect read_soles("note,{sole_header}\"{note}\",S1,300,110,rubber,4") == [sole("S1", 300, 110)]
 }
+
+test "a no-break space doesn't make another material" {
+  soles = read_soles(sole_header + "A,300,110,crepe rubber,4\nB,300,110,crepe\u{a0}rubber,4\n")
+  expect soles[0].matches(soles[1])
+}
+
+test "a no-break space doesn't make another id" {
+  expect complaint(sole_header + "S 1,300,110,rubber,4\nS\u{a0}1,300,110,rubber,4\n")
+    == "3: the id S\u{a0}1 is already on line 2"
+}
