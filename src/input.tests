@@ -166,3 +166,30 @@ test "a no-break space doesn't make another id" {
   expect complaint(sole_header + "S 1,300,110,rubber,4\nS\u{a0}1,300,110,rubber,4\n")
     == "3: the id S\u{a0}1 is already on line 2"
 }
+
+// Every character that's a space of any kind. Unicode has none after U+3000.
+fn all_spaces() -> List<Char> {
+  List
+    .filled_by(0x3001, code => u32(code))
+    .filter_map(code => Char.of(code))
+    .filter(c => c.is_space())
+}
+
+fn gaps_of(space: Char) -> List<Text> { ["{space}", " {space}", "{space}\u{200b}{space}"] }
+
+test "however the gap between two words was typed, they're the same material" {
+  gap = each(all_spaces().flat_map(gaps_of))
+  expect read_soles(sole_header + "S1,300,110,\"soft{gap}crepe\",4")
+    == [sole("S1", 300, 110, material: "soft crepe")]
+}
+
+// A tab or a line break in an id is printed as a mark, so it doesn't look like a gap.
+test "two ids that differ only in the kind or width of a gap are one id used twice" {
+  gap = each(all_spaces().filter(space => not space.is_unsafe_to_print()).flat_map(gaps_of))
+  expect complaint(sole_header + "S 1,1,1,a,1\nS{gap}1,1,1,a,1\n").ends_with("already on line 2")
+}
+
+test "a gap isn't the same as no gap" {
+  soles = read_soles(sole_header + "S1,1,1,a b,1\nS 1,1,1,ab,1\n")
+  expect not soles[0].matches(soles[1])
+}
