@@ -21,8 +21,10 @@
 
 - Materials match whatever their capitals or the spaces around them, and print in lower case. Ids
   lose the spaces around them, but their capitals count.
+- Between the words of a material, any run of spaces, tabs or line breaks counts as one space.
 - Invisible characters don't count in an id or a material. Two ids in a file are a repeat if they
-  differ only in those, in how an accent was typed, or in which control character they hold.
+  differ only in those, in the kind or number of spaces between their words, in how an accent was
+  typed, or in which control character they hold.
 - Thicknesses match only if they're the same number, so 4 matches 4.0 and not 4.001.
 - A size has to be more than 0. The margin may be 0, and has no default.
 - A sole is never turned sideways, and is never cut into two.

@@ -14,8 +14,13 @@ fn visible(name: Str) -> Text {
   unicode.trim(unicode.split_where(name, unicode.is_default_ignorable).join(""))
 }
 
+// Nobody can tell a space from a no-break one, or be sure whether there's one or two.
+fn single_spaced(name: Str) -> Text { unicode.words(name).join(" ") }
+
 // Two ids look the same in the plan if this is the same for both.
-fn appearance(id: Str) -> Text { unicode.nfc(printf.replace_control_chars(visible(id))) }
+fn appearance(id: Str) -> Text {
+  unicode.nfc(single_spaced(printf.replace_control_chars(visible(id))))
+}
 
 data TicketRow {
   id: Name,
@@ -46,7 +51,7 @@ pub fn read_soles(text: Str) -> List<Sole> {
   soles = read_rows<SoleRow>(text).map(row => Sole {
     id: unicode.trim(row.id),
     outline: Outline { length: row.length, width: row.width },
-    material: unicode.name_key(visible(row.material)),
+    material: unicode.name_key(single_spaced(visible(row.material))),
     thickness: row.thickness,
   })
 
