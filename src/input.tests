@@ -193,3 +193,7 @@ test "a gap isn't the same as no gap" {
   soles = read_soles(sole_header + "S1,1,1,a b,1\nS 1,1,1,ab,1\n")
   expect not soles[0].matches(soles[1])
 }
+
+test "a material keeps its letters" {
+  expect read_soles(sole_header + "S1,300,110,Wei\u{df},4")[0].material == "wei\u{df}"
+}
