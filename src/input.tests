@@ -197,3 +197,18 @@ test "a gap isn't the same as no gap" {
 test "a material keeps its letters" {
   expect read_soles(sole_header + "S1,300,110,Wei\u{df},4")[0].material == "wei\u{df}"
 }
+
+// Each has a letter whose capital or whose folded form is out of the ordinary.
+const odd_words: List<Text> = [
+  "wei\u{df}",
+  "\u{3c6}\u{3b5}\u{3bb}\u{3bb}\u{3cc}\u{3c2}",
+  "\u{fb01}bre",
+]
+
+test "a material matches its capitals, and is spelled as a line has it, whichever comes first" {
+  word = each(odd_words)
+  rows = ["A,1,1,{word},4\n", "B,1,1,{unicode.upper(word)},4\n"]
+  soles = read_soles(sole_header + rows.join(""))
+  expect soles.map(read => read.material) == [word, word]
+  expect read_soles(sole_header + rows.reversed().join("")) == soles
+}
