@@ -48,10 +48,12 @@ pub fn read_tickets(text: Str) -> List<Ticket> {
 
 // Soles that match are side by side, with the smaller ones first, so the search tries those first.
 pub fn read_soles(text: Str) -> List<Sole> {
-  soles = read_rows<SoleRow>(text).map(row => Sole {
+  rows = read_rows<SoleRow>(text)
+  spellings = material_spellings(rows)
+  soles = rows.map(row => Sole {
     id: unicode.trim(row.id),
     outline: Outline { length: row.length, width: row.width },
-    material: unicode.name_key(single_spaced(visible(row.material))),
+    material: spellings.get(unicode.name_key(row.typed_material())) else panic("each row has one"),
     thickness: row.thickness,
   })
 
@@ -62,6 +64,22 @@ pub fn read_soles(text: Str) -> List<Sole> {
       (sole.id.size, sole.id[..]),
     )
   )
+}
+
+fn SoleRow.typed_material(self) -> Text { single_spaced(visible(@material)) }
+
+// Materials match by their keys, but a key isn't fit to print, as it has "ss" for "ß". So each key
+// gets one of the spellings that were typed. The greatest doesn't depend on the order of the lines.
+fn material_spellings(rows: [SoleRow]) -> Map<Text, Text> {
+  var spellings = Map<Text, Text>()
+  for row in rows {
+    typed = row.typed_material()
+    spelling = unicode.nfc(unicode.lower(typed))
+    edit chosen = spellings.get_or_insert(unicode.name_key(typed), spelling)
+    if spelling > chosen { chosen = spelling }
+  }
+
+  spellings
 }
 
 fn read_rows<Row: csv.Csv + Owned>(text: Str) -> List<Row> {
