@@ -212,3 +212,8 @@ test "a material matches its capitals, and is spelled as a line has it, whicheve
   expect soles.map(read => read.material) == [word, word]
   expect read_soles(sole_header + rows.reversed().join("")) == soles
 }
+
+test "a row of quoted blanks above the header, or of a no-break space, is skipped" {
+  expect complaint(`"","","","",""` + "\n" + sole_header) == "accepted"
+  expect complaint(sole_header + "\u{a0}\n") == "accepted"
+}
