@@ -217,3 +217,10 @@ test "a row of quoted blanks above the header, or of a no-break space, is skippe
   expect complaint(`"","","","",""` + "\n" + sole_header) == "accepted"
   expect complaint(sole_header + "\u{a0}\n") == "accepted"
 }
+
+test "a row of any number of blank cells is skipped, above the header or below it" {
+  blank = each("", " ", "\u{a0}", "\u{200b}", "\"\"", "\" \u{3000}\"")
+  empty = List.filled(each(1, 2, 5, 7), blank).join(",") + each("\n", "\r\n")
+  expect read_soles(empty + sole_header + empty + "S1,300,110,rubber,4\n" + empty)
+    == [sole("S1", 300, 110)]
+}
