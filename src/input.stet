@@ -104,7 +104,7 @@ fn decode_rows<Row: csv.Csv + Owned>(text: Str) -> List<Row> {
 
   var rows = List<Row>(), lines_by_id = Map<Text, Int>()
   while reader.next() {
-    // Some spreadsheets quote every cell, even in an empty row.
+    // An empty row is still here if one of its cells has a line break.
     if reader.row.all(cell => cell.is_blank()) { continue }
     refuse_swallowed_rows(reader.row, reader.line)
     rows.push(reader.decode<Row>(csv.RecordOptions { trim_cells: true }))
@@ -136,13 +136,17 @@ fn refuse_swallowed_rows(cells: [Text], line: Int) {
   }
 }
 
-const row_filler = ascii_set(", \t\r")
+// Some spreadsheets quote every cell, even in an empty row.
+fn is_blank_cell(cell: Str) -> Bool {
+  seen = unicode.words(visible(cell)).join("")
+  seen == "" or seen == "\"\""
+}
 
-// The CSV reader only skips a line with nothing on it, but an empty row may have spaces or commas.
+// The CSV reader only skips a line with nothing on it, but an empty row may have blank cells.
 fn clear_empty_rows(text: Str) -> Text {
   var lines = List<Str>(), is_in_quotes = false
   for line in text.trim_prefix("\u{feff}").split('\n') {
-    lines.push(if is_in_quotes or not line.trim_chars(row_filler).is_empty() { line } else { "" })
+    lines.push(if is_in_quotes or not line.split(',').all(is_blank_cell) { line } else { "" })
     if line.count("\"") % 2 == 1 { is_in_quotes = not is_in_quotes }
   }
 
