@@ -224,3 +224,13 @@ test "a row of any number of blank cells is skipped, above the header or below i
   expect read_soles(empty + sole_header + empty + "S1,300,110,rubber,4\n" + empty)
     == [sole("S1", 300, 110)]
 }
+
+test "an id's place in the order depends on how it looks, and not on its bytes" {
+  (first, second) =
+    each(("T8\u{200b}", "T9"), ("T8", "\u{200b}T9"), ("\u{416}9", "A10"), ("e\u{301}9", "A10"))
+
+  tickets = read_tickets(ticket_header + "{second},1,1,1,1\n{first},1,1,1,1\n")
+  expect tickets.map(ticket => ticket.id) == [first, second]
+  soles = read_soles(sole_header + "{second},1,1,a,1\n{first},1,1,a,1\n")
+  expect soles.map(read => read.id) == [first, second]
+}
