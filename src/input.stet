@@ -22,6 +22,12 @@ fn appearance(id: Str) -> Text {
   unicode.nfc(single_spaced(printf.replace_control_chars(visible(id))))
 }
 
+// Shorter ids come first, which puts T9 before T10.
+fn id_order(id: Str) -> (Int, Text) {
+  seen = appearance(id)
+  (seen.char_count(), seen)
+}
+
 data TicketRow {
   id: Name,
   left_length: Measure,
@@ -35,7 +41,6 @@ data SoleRow { id: Name, length: Measure, width: Measure, material: Name, thickn
 TicketRow is csv.Csv
 SoleRow is csv.Csv
 
-// Shorter ids come first, which puts T9 before T10.
 pub fn read_tickets(text: Str) -> List<Ticket> {
   tickets = read_rows<TicketRow>(text).map(row => Ticket {
     id: unicode.trim(row.id),
@@ -43,7 +48,7 @@ pub fn read_tickets(text: Str) -> List<Ticket> {
     right: Outline { length: row.right_length, width: row.right_width },
   })
 
-  tickets.sorted_by(ticket => (ticket.id.size, ticket.id[..]))
+  tickets.sorted_by(ticket => id_order(ticket.id))
 }
 
 // Soles that match are side by side, with the smaller ones first, so the search tries those first.
@@ -61,7 +66,7 @@ pub fn read_soles(text: Str) -> List<Sole> {
     sole => (
       (sole.material[..], sole.thickness),
       (sole.outline.length, sole.outline.width),
-      (sole.id.size, sole.id[..]),
+      id_order(sole.id),
     )
   )
 }
