@@ -66,11 +66,11 @@ def check_reason(soles, sizes, jobs, owners, reason):
         assert re.findall(r"T\d+", reason) == rivals, reason
 
 
-def count_jobs(tickets, soles):
+def count_jobs(tickets, soles, seconds=120):
     write("tickets", "id,left_length,left_width,right_length,right_width", tickets)
     write("soles", "id,length,width,material,thickness", soles)
     command = [os.environ["PROGRAM"], "tickets", "soles", "--margin", str(MARGIN)]
-    printed = subprocess.check_output(command, text=True, timeout=120)
+    printed = subprocess.check_output(command, text=True, timeout=seconds)
 
     rows = [re.split("  +", line) for line in printed.splitlines() if line.startswith("T")]
     assert sorted(row[0] for row in rows) == sorted(tickets)
@@ -96,22 +96,27 @@ def count_jobs(tickets, soles):
     return len(jobs)
 
 
-for kinds in [1, 4, 12]:
-    rng = random.Random(kinds)
+def main():
+    for kinds in [1, 4, 12]:
+        rng = random.Random(kinds)
 
-    # Each ticket has a pair that was cut for it, and there's no other stock, so all can be done.
-    tickets = {f"T{n}": ticket(rng) for n in range(60)}
-    stock = []
-    for sizes in tickets.values():
-        kind = rng.randrange(kinds)
-        stock += [blank(rng, *sizes[:2], kind), blank(rng, *sizes[2:], kind)]
+        # Each ticket has a pair that was cut for it, and there's no other stock, so all can be done.
+        tickets = {f"T{n}": ticket(rng) for n in range(60)}
+        stock = []
+        for sizes in tickets.values():
+            kind = rng.randrange(kinds)
+            stock += [blank(rng, *sizes[:2], kind), blank(rng, *sizes[2:], kind)]
 
-    assert count_jobs(tickets, {f"S{n}": sole for n, sole in enumerate(stock)}) == 60
+        assert count_jobs(tickets, {f"S{n}": sole for n, sole in enumerate(stock)}) == 60
 
-    # Here the stock has nothing to do with the tickets.
-    tickets = {f"T{n}": ticket(rng) for n in range(100)}
-    soles = {f"S{n}": blank(rng, *shoe(rng), rng.randrange(kinds)) for n in range(300)}
-    assert count_jobs(tickets, soles) > 0
+        # Here the stock has nothing to do with the tickets.
+        tickets = {f"T{n}": ticket(rng) for n in range(100)}
+        soles = {f"S{n}": blank(rng, *shoe(rng), rng.randrange(kinds)) for n in range(300)}
+        assert count_jobs(tickets, soles) > 0
 
-    # Here the stock is scarce, so many jobs have soles that a leftover ticket could have used.
-    assert count_jobs(tickets, dict(list(soles.items())[:60])) > 0
+        # Here the stock is scarce, so many jobs have soles that a leftover ticket could have used.
+        assert count_jobs(tickets, dict(list(soles.items())[:60])) > 0
+
+
+if __name__ == "__main__":
+    main()
