@@ -66,11 +66,11 @@ def check_reason(soles, sizes, jobs, owners, reason):
         assert re.findall(r"T\d+", reason) == rivals, reason
 
 
-def count_jobs(tickets, soles, seconds=120):
+def count_jobs(tickets, soles):
     write("tickets", "id,left_length,left_width,right_length,right_width", tickets)
     write("soles", "id,length,width,material,thickness", soles)
     command = [os.environ["PROGRAM"], "tickets", "soles", "--margin", str(MARGIN)]
-    printed = subprocess.check_output(command, text=True, timeout=seconds)
+    printed = subprocess.check_output(command, text=True, timeout=120)
 
     rows = [re.split("  +", line) for line in printed.splitlines() if line.startswith("T")]
     assert sorted(row[0] for row in rows) == sorted(tickets)
