@@ -9,8 +9,9 @@ import ./ceiling { Group }
 import ./packing { has_places, item_count, items_of, leaves_room }
 import ./shop { Job }
 
-// Anything smaller than this is rounding error.
-const tolerance = 1e-9
+// Anything smaller than this is rounding error. Thousands of pivots can leave a price wrong by
+// about 1e-8, and if that passed for a gain, columns of equal worth would take turns for ever.
+const tolerance = 1e-7
 
 // A pivot takes the best of about this many columns, since looking at them all costs more.
 const columns_per_look = 2000
