@@ -27,9 +27,10 @@ pub data Advice {
 pub fn study(options: [Job], to_beat: Size) -> Advice {
   var relaxed = Relaxation(options), wanted = List<Job>()
   for round in 0..rounds {
-    tighten(edit relaxed, max(to_beat, wanted.size), patience: 10 * round)
-    if relaxed.ceiling() <= max(to_beat, wanted.size) { break }
-    jobs = round_off(copy relaxed, patience: round)
+    most = max(to_beat, wanted.size)
+    tighten(edit relaxed, most, patience: 10 * round)
+    if relaxed.ceiling() <= most { break }
+    jobs = round_off(copy relaxed, most, patience: round)
     if jobs.size > wanted.size { wanted = jobs }
   }
 
@@ -60,19 +61,20 @@ fn whole_prices(relaxed: Relaxation) -> Prices {
 
 // Makes whole jobs of the shares, by committing to the largest and solving the rest again. Each
 // commitment can leave new odd groups, and finding them keeps the next from stranding a sole.
-fn round_off(take relaxed: Relaxation, patience: Int) -> List<Job> {
+// It gives up, with the jobs so far, once they can't lead to more than `to_beat`.
+fn round_off(take relaxed: Relaxation, to_beat: Int, patience: Int) -> List<Job> {
   var jobs = List<Job>()
 
   // Each pass commits to a job, and there are fewer of those than items.
   for _ in 0..relaxed.item_count {
     open = relaxed.shares().filter(share => not jobs.has(share.job))
-    if open.is_empty() { break }
+    if open.is_empty() or relaxed.ceiling() <= to_beat { break }
     chosen = open.first_items(max(1, open.count(share => share.amount > nearly_whole)))
       .map(share => share.job)
 
     relaxed.commit_to(chosen)
     jobs.extend(chosen)
-    tighten(edit relaxed, 0, patience)
+    tighten(edit relaxed, to_beat, patience)
   }
 
   jobs
