@@ -1,5 +1,6 @@
 // Guesses that guide the search, which checks each one before it relies on it.
 import ./ceiling { PricedGroup, Prices }
+import ./kind_split
 import ./odd_group
 import ./packing { Split, items_of, rank, takes }
 import ./relaxation { Relaxation, Share }
@@ -34,7 +35,14 @@ pub fn study(options: [Job], to_beat: Size) -> Advice {
     if jobs.size > wanted.size { wanted = jobs }
   }
 
-  Advice { wanted, prices: whole_prices(relaxed), split: split_shares(relaxed.shares()) }
+  // Choosing between kinds takes work, which is wasted if the search is about to end.
+  is_settled = relaxed.ceiling() <= max(to_beat, wanted.size)
+  by_kind = if is_settled { none } else { kind_split.find(relaxed) }
+  Advice {
+    wanted,
+    prices: whole_prices(relaxed),
+    split: by_kind else split_shares(relaxed.shares()),
+  }
 }
 
 // Adds groups until the ceiling is down to `goal`, or `patience` of them in a row don't lower it.

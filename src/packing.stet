@@ -69,14 +69,14 @@ pub fn first_fit(options: [Job], wanted: [Job]) -> List<Job> {
 // and late if they don't. A plan takes the item at most once, so it can do without one kind.
 pub data Split { item: Item, pivot: Job }
 
+pub fn Split.is_early(self, job: Job) -> Bool { takes(job, @item) and rank(job) < rank(@pivot) }
+pub fn Split.is_late(self, job: Job) -> Bool { takes(job, @item) and rank(job) >= rank(@pivot) }
+
 // Returns the options without the late ones, and the options without the early ones.
 pub fn Split.apply(self, options: [Job]) -> (List<Job>, List<Job>) {
   claim divides(options, result.0, result.1)
 
-  (
-    options.filter(job => not takes(job, @item) or rank(job) < rank(@pivot)),
-    options.filter(job => not takes(job, @item) or rank(job) >= rank(@pivot)),
-  )
+  (options.filter(job => not @is_late(job)), options.filter(job => not @is_early(job)))
 }
 
 // True if the halves add no option, and every plan can be made from one of them.

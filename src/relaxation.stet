@@ -118,10 +118,15 @@ pub fn Relaxation.shares(self) -> List<Share> {
 pub fn Relaxation.commit_to(edit self, jobs: [Job]) {
   claim never panics
 
-  @options.retain(option => leaves_room_for(jobs, option))
+  @rule_out(option => not jobs.all(job => leaves_room(job, option)))
+}
+
+// Drops some options, and solves what's left.
+pub fn Relaxation.rule_out(edit self, is_out: fn(Job) -> Bool) {
+  @options.retain(option => not is_out(option))
   @next_option = 0
   for edit column in @basis {
-    if column is :option(option) and not leaves_room_for(jobs, option) { column = :dropped }
+    if column is :option(option) and is_out(option) { column = :dropped }
   }
 
   @reprice()
@@ -145,8 +150,6 @@ pub fn Relaxation.add_group(edit self, take group: Group) {
   @reprice()
   @optimize()
 }
-
-fn leaves_room_for(jobs: [Job], option: Job) -> Bool { jobs.all(job => leaves_room(job, option)) }
 
 fn Relaxation.optimize(edit self) {
   for _ in 0..most_pivots_per_row * @prices.size {
