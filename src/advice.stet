@@ -1,5 +1,5 @@
 // Guesses that guide the search, which checks each one before it relies on it.
-import ./ceiling { PricedGroup, Prices }
+import ./ceiling { Group, PricedGroup, Prices }
 import ./kind_split
 import ./odd_group
 import ./packing { Split, items_of, rank, takes }
@@ -12,7 +12,7 @@ const nearly_whole = 0.999
 // What a job's worth of prices comes to in whole numbers.
 const price_scale = 100_000_000.0
 
-// Each round is more patient with groups than the last. The first is often enough, and has none.
+// Each round is more patient with groups than the last. The first often does, and finds none.
 const rounds = 4
 
 // Rounding could make each new group seem to help. Stopping early only makes for poorer advice.
@@ -21,15 +21,16 @@ const most_groups_per_item = 200
 pub data Advice {
   wanted: List<Job>,  // The jobs to try, with the most promising first.
   prices: Prices,
-  split: Split?,  // This is none if no two shares clash.
+  groups: List<Group> = [],  // The groups found so far, for the advice on each half to start from.
+  split: Split?,             // This is none if no two shares clash.
 }
 
 // Doesn't look for a plan if it seems that none has more jobs than `to_beat`.
-pub fn study(options: [Job], to_beat: Size) -> Advice {
+pub fn study(options: [Job], to_beat: Size, known: [Group]) -> Advice {
   var relaxed = Relaxation(options), wanted = List<Job>()
   for round in 0..rounds {
     most = max(to_beat, wanted.size)
-    tighten(edit relaxed, most, patience: 10 * round)
+    tighten(edit relaxed, known, most, patience: 20 * round)
     if relaxed.ceiling() <= most { break }
     jobs = round_off(copy relaxed, most, patience: round)
     if jobs.size > wanted.size { wanted = jobs }
@@ -41,15 +42,23 @@ pub fn study(options: [Job], to_beat: Size) -> Advice {
   Advice {
     wanted,
     prices: whole_prices(relaxed),
+    groups: relaxed.groups + known.filter(group => not relaxed.groups.has(group)),
     split: by_kind else split_shares(relaxed.shares()),
   }
 }
 
-// Adds groups until the ceiling is down to `goal`, or `patience` of them in a row don't lower it.
-fn tighten(edit relaxed: Relaxation, goal: Int, patience: Int) {
+// Adds groups until the ceiling is down to `goal`, or `patience` new ones in a row don't lower it.
+// Any known group that's overdrawn goes in first.
+fn tighten(edit relaxed: Relaxation, known: [Group], goal: Int, patience: Int) {
   var idle = 0
   for _ in 0..most_groups_per_item * relaxed.item_count {
-    if relaxed.ceiling() <= goal or idle >= patience { return }
+    if relaxed.ceiling() <= goal { return }
+    if odd_group.most_overdrawn(known, relaxed.shares()) is some(group) {
+      relaxed.add_group(group)
+      continue
+    }
+
+    if idle >= patience { return }
     group = odd_group.find(relaxed) else return
     before = relaxed.value()
     relaxed.add_group(group)
@@ -82,7 +91,7 @@ fn round_off(take relaxed: Relaxation, to_beat: Int, patience: Int) -> List<Job>
 
     relaxed.commit_to(chosen)
     jobs.extend(chosen)
-    tighten(edit relaxed, to_beat, patience)
+    tighten(edit relaxed, [], to_beat, patience)
   }
 
   jobs

@@ -4,7 +4,7 @@
 // none. With a bit for whether each item is a member, those are linear equations modulo 2.
 import ./ceiling { Group }
 import ./packing { Item, items_of }
-import ./relaxation { Relaxation }
+import ./relaxation { Relaxation, Share }
 
 const least_overdraft = 0.05
 
@@ -37,12 +37,19 @@ pub fn find(relaxed: Relaxation) -> Group? {
   for job in relaxed.options { candidates.prefer_even(items_of(job)) }
 
   group = try candidates.odd_one()
-  var overdraft = -F64(group.pair_count())
-  for share in shares {
-    overdraft += share.amount * F64(group.pairs_used_by(share.job))
-  }
+  if overdraft(group, shares) > least_overdraft { group } else { none }
+}
 
-  if overdraft > least_overdraft { group } else { none }
+// Returns none if no group is overdrawn by enough to matter.
+pub fn most_overdrawn(groups: [Group], shares: [Share]) -> Group? {
+  group = try groups.max_by(known => overdraft(known, shares))
+  if overdraft(group, shares) > least_overdraft { group } else { none }
+}
+
+fn overdraft(group: Group, shares: [Share]) -> F64 {
+  var total = -F64(group.pair_count())
+  for share in shares { total += share.amount * F64(group.pairs_used_by(share.job)) }
+  total
 }
 
 // Sets of items that meet the equations so far, as does any exclusive or of them. Each set has a

@@ -23,3 +23,12 @@ test "one group takes in all of an odd number of soles, and not just a few of th
 }
 
 test "whole jobs overdraw no group" { expect find(Relaxation(any_pair(1, 2))) is none }
+
+test "a known group is picked out only while it's overdrawn" {
+  var relaxed = Relaxation(any_pair(8, 11))
+  group = find(relaxed) else panic("eleven soles can't make five and a half pairs")
+  known: List<Group> = [Group { marks: [] }, group]
+  expect most_overdrawn(known, relaxed.shares()) == group
+  relaxed.add_group(group)
+  expect most_overdrawn(known, relaxed.shares()) is none
+}

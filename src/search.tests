@@ -36,7 +36,7 @@ test "the search splits where no prices show that a plan is the best" {
   var split_count = 0
   for seed in 0..1500 {
     options = random_options(u64(seed))
-    tips = advice.study(options, 0)
+    tips = advice.study(options, 0, [])
     if tips.prices.ceiling(options) == tips.wanted.size { continue }
     split_count += 1
     expect largest_plan(options, advice.study).size == most_by_trying(options)
@@ -59,16 +59,16 @@ const no_advice = Advice { wanted: [], prices: Prices { items: [] }, split: none
 
 test "the search needs no advice" (drawn: FewOptions) {
   options = as_options(drawn)
-  expect largest_plan(options, (_, _) => no_advice).size == most_by_trying(options)
+  expect largest_plan(options, (_, _, _) => no_advice).size == most_by_trying(options)
 }
 
 test "a split that leaves every option in one half isn't followed" {
   options = as_options([(0, 0, 1), (1, 0, 2), (2, 1, 3)])
   split = Split { item: each(0..8), pivot: each(options) }
-  expect largest_plan(options, (_, _) => Advice { ..no_advice, split }).size == 2
+  expect largest_plan(options, (_, _, _) => Advice { ..no_advice, split }).size == 2
 }
 
 test "nonsense for advice doesn't cost a job" (drawn: FewOptions, nonsense: Advice) {
   options = as_options(drawn)
-  expect largest_plan(options, (_, _) => nonsense).size == most_by_trying(options)
+  expect largest_plan(options, (_, _, _) => nonsense).size == most_by_trying(options)
 }
