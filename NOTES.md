@@ -4,8 +4,15 @@
 
 - **How small is a small shop?** The spec gives no number. The program sets no limit and never
   settles for a plan that might not be the best, so a very large stock costs time and memory.
+- **Should a long search settle for less?** A rare shop with 80 tickets and barely enough stock
+  takes minutes or more, with nothing printed. The program waits, as the spec asks for the most
+  jobs. It could stop at a time limit, print the best plan so far, and say that it may not be best.
+- **Should a `quantity` column count?** Each line is one sole and other columns are ignored, so a
+  line with a quantity of 0 is still promised, and one with 6 is used once. It could be read, or
+  refused.
 - **May a ticket ask for a material or a thickness?** The spec only says that a job's two soles
-  match each other, so any material and thickness will do for any ticket.
+  match each other, so any material and thickness will do for any ticket. A `material` column among
+  the tickets is ignored without a warning.
 
 ## Rules that must always hold
 
@@ -22,6 +29,8 @@
 - Materials match whatever their capitals or the spaces around them, and print in lower case. Ids
   lose the spaces around them, but their capitals count.
 - Between the words of a material, any run of spaces, tabs or line breaks counts as one space.
+- Different characters that look alike, such as two kinds of hyphen, make different ids and
+  materials. So do the Turkish capitals of i and ı.
 - Invisible characters don't count in an id or a material. Two ids in a file are a repeat if they
   differ only in those, in the kind or number of spaces between their words, in how an accent was
   typed, or in which control character they hold.

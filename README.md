@@ -62,13 +62,15 @@ advice is any good.
 
 ## What's only tested
 
-- Reading the files, refusing mistakes in them, and refusing a repeated id. On drawn shops, each of
-  several slips is tried in every column of both files.
+- Reading the files, refusing mistakes in them, refusing a repeated id, and telling which spellings
+  are one material. On drawn shops, each of several slips is tried in every column of both files,
+  and two stray quotes at every pair of cells.
 - Putting the plan into words. On drawn shops, every printed id, size, material, thickness and
   reason is compared with the files by code that calls none of the program's functions
   (src/audit.tests). test/busy_shop.py checks plans for up to 100 tickets and 300 soles.
 - That the very same plan is printed, whatever order the lines are in.
-- The exit codes, that reading and printing don't crash, and that busy shops finish in good time.
+- The exit codes, that reading and printing don't crash, and that busy or tight shops finish in good
+  time.
 
 Any index or sum in reading and printing that isn't proved safe is checked at run time. A failed
 check stops the program with 101, as does output from `--help` that can't be written.
@@ -80,7 +82,11 @@ with prices that show that none is larger, and proved code checks both. If they 
 the search divides the options in two, by itself if no useful split is suggested. A poor suggestion
 can cost time, memory and stack, but never a job.
 
-Of thousands of generated shops with up to 50 tickets and 100 soles, the slowest took about a
-second. With 100 tickets and 200 or 300 soles, most took under a second, and the slowest 7 seconds.
-An unlucky shop could take far longer. Memory grows with the number of matching pairs: 40 tickets
-and 1,000 soles of a single material and thickness took 3 seconds and 900 MB.
+Most shops with up to 50 tickets and 100 soles take under a second. The hard ones have barely enough
+stock, in several materials. Of 2,000 such shops with 50 tickets, one in a hundred took over 4
+seconds, and the slowest about a minute. With 80 tickets, a few in a thousand were still running
+after a minute and a half. Nothing bounds the time, and nothing is printed until the plan is known.
+After a change to the search, run slow/tight_shops.py.
+
+Memory grows with the number of matching pairs: 40 tickets and 1,000 soles that all match and all
+fit took 1.4 GB.
