@@ -45,5 +45,6 @@
 - A header can't repeat a column's name, even one that's ignored.
 - A quoted cell may have several lines. If it also has a whole row's commas and three or more bare
   numbers, it's refused as rows that were caught between two stray quotes, such as ditto marks.
+  For this, the whole header counts as one cell.
 - A row whose cells are all blank is skipped, however many it has, and even if they're quoted.
 - The first mistake in a file stops the run, and no plan is printed.

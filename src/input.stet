@@ -100,7 +100,9 @@ fn read_rows<Row: csv.Csv + Owned>(text: Str) -> List<Row> {
 fn decode_rows<Row: csv.Csv + Owned>(text: Str) -> List<Row> {
   lines = clear_empty_rows(text)
   var reader = csv.named_reader(lines, ',')
-  refuse_swallowed_rows(reader.names, reader.line)
+
+  // A header may have any number of cells, so a row that it swallows can be spread over several.
+  refuse_swallowed_rows([reader.names.join(",")], reader.line)
   reader.rename_columns(name => unicode.name_key(name))
   missing = csv.column_names<Row>().filter(name => not reader.names.has(name))
   if not missing.is_empty() {

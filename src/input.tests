@@ -234,3 +234,13 @@ test "an id's place in the order depends on how it looks, and not on its bytes" 
   soles = read_soles(sole_header + "{second},1,1,a,1\n{first},1,1,a,1\n")
   expect soles.map(read => read.id) == [first, second]
 }
+
+test "a stray quote in the header can't make more columns of the last row" {
+  text = "id,length,width,material,thickness,\"note\nS1,300\",110,rubber,4,\n"
+  expect complaint(text) == "1: {swallowed}"
+}
+
+test "a heading may have several lines" {
+  text = "id,length,width,material,thickness,\"bought in\n2026\"\nS1,300,110,rubber,4,yes\n"
+  expect read_soles(text) == [sole("S1", 300, 110)]
+}
