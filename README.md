@@ -84,8 +84,8 @@ can cost time, memory and stack, but never a job.
 
 Most shops with up to 50 tickets and 100 soles take under a second. The hard ones have barely enough
 stock, in several materials. Of 2,000 such shops with 50 tickets, one in a hundred took over 4
-seconds, and the slowest about a minute. With 80 tickets, a few in a thousand were still running
-after a minute and a half. Nothing bounds the time, and nothing is printed until the plan is known.
+seconds, and the slowest about a minute. Of 400 with 80 tickets, at least two took more than a
+minute and a half. Nothing bounds the time, and nothing is printed until the plan is known.
 After a change to the search, run slow/tight_shops.py.
 
 Memory grows with the number of matching pairs: 40 tickets and 1,000 soles that all match and all
