@@ -2,24 +2,14 @@
 
 ## Open questions about the spec
 
-- **How small is a small shop?** The spec gives no number. The program sets no limit and never
-  settles for a plan that might not be the best, so a very large stock costs time and memory.
-- **Should a long search settle for less?** A rare shop with 80 tickets and barely enough stock
-  takes minutes or more, with nothing printed. The program waits, as the spec asks for the most
-  jobs. It could stop at a time limit, print the best plan so far, and say that it may not be best.
-- **Should a `quantity` column count?** Each line is one sole and other columns are ignored, so a
-  line with a quantity of 0 is still promised, and one with 6 is used once. It could be read, or
-  refused.
-- **May a ticket ask for a material or a thickness?** The spec only says that a job's two soles
-  match each other, so any material and thickness will do for any ticket. A `material` column among
-  the tickets is ignored without a warning.
+None.
 
 ## Rules that must always hold
 
 1. Both shoes of a job get the full trimming margin, all the way around.
 2. The two soles of a job match in material and thickness.
-3. No sole is promised twice, and no ticket is served twice.
-4. No valid plan finishes more jobs than the one I'm given.
+3. No line of stock is promised more often than its quantity, and no ticket is served twice.
+4. No valid plan finishes more jobs than the one I'm given, with every sole of every line counted.
 5. The order of the lines in my files doesn't change the plan.
 6. Every ticket is either a job or left over, and the reason that I'm given is true.
 7. A mistake in a file is pointed out, and never planned around.
@@ -36,12 +26,18 @@
   typed, or in which control character they hold.
 - Thicknesses match only if they're the same number, so 4 matches 4.0 and not 4.001.
 - A size has to be more than 0. The margin may be 0, and has no default.
+- A quantity is written in digits, and any decimal places have to be zeros. So 1.000 is one, and
+  1,000 and 1e3 are mistakes. No quantity is too large.
+- A line with quantity 0 is checked, and then the plan is the very same as without that line.
+- The number of jobs, the choice of the least area and the reasons follow the same rules as if each
+  sole had a line of its own. A tie may be broken another way than it would be then.
 - A sole is never turned sideways, and is never cut into two.
 - Tickets are listed by id, with shorter ids first, so T9 comes before T10.
 - No ticket has priority. Which of two tied tickets is served is arbitrary, but the same each time.
 - A job gets the pair with the least area among those that the other jobs leave for it. The plan as
   a whole may not use the least area.
 - A reason names up to five jobs that took a ticket's soles, and counts them if there are more.
+  A job is named or counted once, however many soles it took.
 - A header can't repeat a column's name, even one that's ignored.
 - A quoted cell may have several lines. If it also has a whole row's commas and three or more bare
   numbers, it's refused as rows that were caught between two stray quotes, such as ditto marks.
