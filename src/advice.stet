@@ -27,7 +27,8 @@ pub data Advice {
 
 // Doesn't look for a plan if it seems that none has more jobs than `to_beat`.
 pub fn study(options: [Job], to_beat: Size, known: [Group]) -> Advice {
-  var relaxed = Relaxation(options), wanted = List<Job>()
+  var relaxed = Relaxation(List.filled(packing.item_count(options), 1), options)
+  var wanted = List<Job>()
   for round in 0..rounds {
     most = max(to_beat, wanted.size)
     tighten(edit relaxed, known, most, patience: 20 * round)
@@ -53,7 +54,7 @@ fn tighten(edit relaxed: Relaxation, known: [Group], goal: Int, patience: Int) {
   var idle = 0
   for _ in 0..most_groups_per_item * relaxed.item_count {
     if relaxed.ceiling() <= goal { return }
-    if odd_group.most_overdrawn(known, relaxed.shares()) is some(group) {
+    if odd_group.most_overdrawn(known, relaxed) is some(group) {
       relaxed.add_group(group)
       continue
     }
@@ -89,8 +90,8 @@ fn round_off(take relaxed: Relaxation, to_beat: Int, patience: Int) -> List<Job>
     chosen = open.first_items(max(1, open.count(share => share.amount > nearly_whole)))
       .map(share => share.job)
 
-    relaxed.commit_to(chosen)
     jobs.extend(chosen)
+    relaxed.commit_to(jobs)
     tighten(edit relaxed, [], to_beat, patience)
   }
 

@@ -7,18 +7,14 @@
 // Prices on items can't show that five soles make only two pairs, so groups can have prices too.
 part proofs/ceiling
 
-import ./packing { allows_at_most, is_plan_from, items_of }
+import ./packing { allows_at_most, is_plan_from, items_of, supply_of }
 import ./shop { Job, shares_nothing }
 
 // Some tickets and soles, with a mark of 1 for each member and 0 for any other item. A job that
 // takes two members uses up one of the group's pairs, and an odd member out is of no use.
 pub data Group { marks: List<u32> } where every mark in marks { mark <= 1 }
 
-pub fn Group.pair_count(self) -> Int {
-  claim 0 <= result <= @marks.size / 2
-
-  @marks.sum(mark => Int(mark)) / 2
-}
+pub fn Group.pair_count(self, supplies: [Size]) -> i128 { amount_in(@marks, supplies) / 2 }
 
 pub fn Group.pairs_used_by(self, job: Job) -> Int { amount_for(@marks, job) / 2 }
 
@@ -32,6 +28,12 @@ fn amount_at(amounts: [u32], item: Int) -> Int { Int(amounts.get(item) else 0) }
 fn amount_for(amounts: [u32], job: Job) -> Int {
   [ticket, left, right] = items_of(job)
   amount_at(amounts, ticket) + amount_at(amounts, left) + amount_at(amounts, right)
+}
+
+fn amount_in(amounts: [u32], supplies: [Size]) -> i128 {
+  var total = i128(0)
+  for item, amount in amounts { total += i128(amount) * supply_of(supplies, item) }
+  total
 }
 
 fn Prices.cost(self, job: Job) -> i128 {
@@ -50,7 +52,8 @@ fn Prices.total(self) -> i128 {
     invariant total == group_total(@groups[..at])
     invariant 0 <= total <= at * u32.max_value() * (1 << 47)
 
-    total += i128(priced.price_per_pair) * priced.group.pair_count()
+    total += i128(priced.price_per_pair)
+      * priced.group.pair_count(List.filled(priced.group.marks.size, 1))
   }
 
   total + @items.sum(price => i128(price))

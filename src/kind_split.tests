@@ -1,3 +1,5 @@
+import ./samples { singles }
+
 fn job(ticket: Size, left: Size, right: Size) -> Job { Job { ticket, left, right } }
 
 test "a ticket that's torn between two kinds gets one in each half" {
@@ -10,12 +12,12 @@ test "a ticket that's torn between two kinds gets one in each half" {
     job(2, 0, 2),
     job(2, 3, 5),
   ]
-  split = find(Relaxation(options)) else panic("every option has half a share")
+  split = find(Relaxation(singles, options)) else panic("every option has half a share")
   [early] = options.filter(option => split.is_early(option)) else panic("one is early")
   [late] = options.filter(option => split.is_late(option)) else panic("one is late")
   expect early.ticket == late.ticket and early.right < 3 and late.left >= 3
 }
 
 test "one kind of sole can't be split" {
-  expect find(Relaxation([job(0, 0, 1), job(1, 1, 2), job(2, 0, 2)])) is none
+  expect find(Relaxation(singles, [job(0, 0, 1), job(1, 1, 2), job(2, 0, 2)])) is none
 }

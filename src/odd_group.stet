@@ -1,7 +1,8 @@
 // Finds a group whose pairs the relaxation overdraws, as when five soles make two and a half jobs.
 //
 // That takes an odd number of items that are all used up, by jobs that each take two of them or
-// none. With a bit for whether each item is a member, those are linear equations modulo 2.
+// none. An item counts as many times as its supply. With a bit for whether each item is a member,
+// those are linear equations modulo 2.
 import ./ceiling { Group }
 import ./packing { Item, items_of }
 import ./relaxation { Relaxation, Share }
@@ -12,12 +13,12 @@ pub fn find(relaxed: Relaxation) -> Group? {
   claim never panics
 
   shares = relaxed.shares()
-  var unused = List.filled(relaxed.item_count, 1.0)
+  var unused = relaxed.supplies.map(supply => F64(supply))
   for share in shares {
     for item in items_of(share.job) { unused[item] -= share.amount }
   }
 
-  var candidates = Candidates(relaxed.item_count)
+  var candidates = Candidates(relaxed.supplies)
   for item, amount in unused {
     if amount > 1e-3 { candidates.prefer_even([item]) }
   }
@@ -37,17 +38,18 @@ pub fn find(relaxed: Relaxation) -> Group? {
   for job in relaxed.options { candidates.prefer_even(items_of(job)) }
 
   group = try candidates.odd_one()
-  if overdraft(group, shares) > least_overdraft { group } else { none }
+  if overdraft(group, relaxed.supplies, shares) > least_overdraft { group } else { none }
 }
 
 // Returns none if no group is overdrawn by enough to matter.
-pub fn most_overdrawn(groups: [Group], shares: [Share]) -> Group? {
-  group = try groups.max_by(known => overdraft(known, shares))
-  if overdraft(group, shares) > least_overdraft { group } else { none }
+pub fn most_overdrawn(groups: [Group], relaxed: Relaxation) -> Group? {
+  shares = relaxed.shares()
+  group = try groups.max_by(known => overdraft(known, relaxed.supplies, shares))
+  if overdraft(group, relaxed.supplies, shares) > least_overdraft { group } else { none }
 }
 
-fn overdraft(group: Group, shares: [Share]) -> F64 {
-  var total = -F64(group.pair_count())
+fn overdraft(group: Group, supplies: [Size], shares: [Share]) -> F64 {
+  var total = -F64(group.pair_count(supplies))
   for share in shares { total += share.amount * F64(group.pairs_used_by(share.job)) }
   total
 }
@@ -58,18 +60,18 @@ type Bits = List<u64>
 
 type Candidates {
   holding: List<Bits>,  // For each item, the sets that hold it.
-  odd: Bits,            // The sets with an odd number of members.
+  odd: Bits,            // The sets whose members' supplies add up to an odd number.
   scratch: Bits,
 }
   claim @scratch.size == @odd.size and every sets in @holding { sets.size == @odd.size }
 
 // Starts with a set for each item by itself.
-fn Candidates.new(item_count: Size) -> Candidates {
-  no_sets = List.filled(item_count.ceil_div(64), u64(0))
-  var holding = List.filled(item_count, no_sets), odd = copy no_sets
+fn Candidates.new(supplies: [Size]) -> Candidates {
+  no_sets = List.filled(supplies.size.ceil_div(64), u64(0))
+  var holding = List.filled(supplies.size, no_sets), odd = copy no_sets
   for item, edit sets in holding {
     sets[item / 64] = u64(1) << (item % 64)
-    flip(edit odd, sets)
+    if supplies[item] % 2 == 1 { flip(edit odd, sets) }
   }
 
   Candidates { holding, odd, scratch: no_sets }

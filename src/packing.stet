@@ -11,6 +11,31 @@ pub fn takes(job: Job, item: Item) -> Bool {
   item == 2 * job.ticket or item == 2 * job.left + 1 or item == 2 * job.right + 1
 }
 
+// A list of supplies says how many there are of each item. There's none of one past its end.
+pub fn supply_of(supplies: [Size], item: Item) -> Size { supplies.get(item) else 0 }
+
+// This is 2 if both of the job's soles are that item.
+pub fn need(job: Job, item: Item) -> Int {
+  Int(item == 2 * job.ticket) + Int(item == 2 * job.left + 1) + Int(item == 2 * job.right + 1)
+}
+
+pub fn has_room(supplies: [Size], job: Job) -> Bool {
+  items_of(job).all(item => need(job, item) <= supply_of(supplies, item))
+}
+
+pub fn use_up(edit supplies: [Size], job: Job) {
+  proved require has_room(supplies, job)
+
+  for item in items_of(job) { supplies[item] -= 1 }
+}
+
+// True if no two jobs can both take the item.
+pub fn is_single(supplies: [Size], item: Item) -> Bool { supply_of(supplies, item) <= 1 }
+
+pub fn takes_only_singles(supplies: [Size], job: Job) -> Bool {
+  items_of(job).all(item => is_single(supplies, item))
+}
+
 // True if a list of this size has a place for each of the job's items.
 pub spec fn has_places(job: Job, count: Int) -> Bool {
   2 * job.ticket < count and 2 * job.left + 1 < count and 2 * job.right + 1 < count

@@ -6,7 +6,9 @@
 // search checks both in whole numbers.
 import random
 import ./ceiling { Group }
-import ./packing { has_places, item_count, items_of, leaves_room }
+import ./packing {
+  Item, has_places, has_room, item_count, items_of, supply_of, takes_only_singles, use_up,
+}
 import ./shop { Job }
 
 // Anything smaller than this is rounding error. Thousands of pivots can leave a price wrong by
@@ -21,6 +23,9 @@ const shortlist_size = 16
 // Rounding could make the pivots go in circles. Stopping early only makes for poorer advice.
 const most_pivots_per_row = 200
 
+// Forcing a job in can crowd out two others, so not doing one that's binding has to cost that much.
+const binding_worth = -2.0
+
 pub data Share { job: Job, amount: F64 }
 
 type Column =
@@ -32,15 +37,19 @@ type Column =
 pub type Relaxation {
   pub readonly options: List<Job>,
   pub readonly item_count: Size,
+  pub readonly supplies: List<Size>,
   pub readonly groups: List<Group> = [],
   pub readonly prices: List<F64>,  // There's one for each item, and then one for each group.
+  limits: List<F64>,               // For each row, the item's supply or the group's count of pairs.
+  binding: List<Item> = [],        // The tickets whose rows may have no spare part.
   basis: List<Column>,
   amounts: List<F64>,        // There's one for each column of the basis.
   inverse: List<List<F64>>,  // For each row, how much of each column of the basis makes up 1 of it.
   next_option: Size = 0,
   rng: random.Rng,
 }
-  claim @prices.size == @item_count + @groups.size
+  claim @supplies.size == @item_count
+  claim @prices.size == @item_count + @groups.size and @limits.size == @prices.size
   claim @basis.size == @prices.size and @amounts.size == @prices.size
   claim @inverse.size == @prices.size and every entries in @inverse { entries.size == @prices.size }
   claim every job in @options { has_places(job, @item_count) }
@@ -49,7 +58,7 @@ pub type Relaxation {
   }
   claim @next_option == 0 or @next_option < @options.size
 
-pub fn Relaxation.new(take options: List<Job>) -> Relaxation {
+pub fn Relaxation.new(supplies: [Size], take options: List<Job>) -> Relaxation {
   claim never panics
 
   rows = item_count(options)
@@ -58,8 +67,10 @@ pub fn Relaxation.new(take options: List<Job>) -> Relaxation {
   var rng = random.new(1)
   rng.shuffle(edit options)
 
+  row_supplies = List.filled_by(rows, item => supply_of(supplies, item))
+  limits = row_supplies.map(supply => F64(supply))
   var amounts = List<F64>()
-  for _ in 0..rows { amounts.push(1.0 + nudge(edit rng)) }
+  for limit in limits { amounts.push(limit + nudge(edit rng)) }
 
   var inverse = List.filled(rows, List.filled(rows, 0.0))
   for row, edit entries in inverse { entries[row] = 1.0 }
@@ -67,6 +78,8 @@ pub fn Relaxation.new(take options: List<Job>) -> Relaxation {
   var relaxation = Relaxation {
     options,
     item_count: rows,
+    supplies: row_supplies,
+    limits,
     rng,
     prices: List.filled(rows, 0.0),
     basis: List.filled_by(rows, row => Column.spare(row)),
@@ -82,12 +95,7 @@ pub fn Relaxation.new(take options: List<Job>) -> Relaxation {
 fn nudge(edit rng: random.Rng) -> F64 { 1e-6 * rng.float() }
 
 // Returns the number of jobs, with the parts added up.
-pub fn Relaxation.value(self) -> F64 {
-  var total = 0.0
-  for price in @prices[..@item_count] { total += price }
-  for at, group in @groups { total += @prices[@item_count + at] * F64(group.pair_count()) }
-  total
-}
+pub fn Relaxation.value(self) -> F64 { dot(@prices, @limits) }
 
 // Returns how many whole jobs the prices allow.
 pub fn Relaxation.ceiling(self) -> Int { (@value() + 1e-3).floor().to_int_clamped(0, @item_count) }
@@ -114,11 +122,20 @@ pub fn Relaxation.shares(self) -> List<Share> {
   shares.sorted_by(share => -share.amount)
 }
 
-// Rules out every option that clashes with one of these jobs, and solves what's left.
+// Rules out every option that these jobs leave no room for, and solves what's left. They have to
+// include the jobs of any earlier call.
 pub fn Relaxation.commit_to(edit self, jobs: [Job]) {
   claim never panics
 
-  @rule_out(option => not jobs.all(job => leaves_room(job, option)))
+  var unused = copy @supplies
+  for job in jobs {
+    if has_room(unused, job) { use_up(edit unused, job) }
+
+    // A job that takes only single items has no rivals left. Any other has to be held in place.
+    if not takes_only_singles(@supplies, job) { @binding.push_unique(2 * job.ticket) }
+  }
+
+  @rule_out(option => not has_room(unused, option) and not jobs.has(option))
 }
 
 // Drops some options, and solves what's left.
@@ -140,12 +157,14 @@ pub fn Relaxation.add_group(edit self, take group: Group) {
   row = @prices.size
   draws =
     @basis.map(column => if column is :option(job) { F64(group.pairs_used_by(job)) } else { 0.0 })
-  excess = dot(draws, @amounts) - F64(group.pair_count()) - nudge(edit @rng)
+  limit = F64(group.pair_count(@supplies))
+  excess = dot(draws, @amounts) - limit - nudge(edit @rng)
   for edit rates in @inverse { rates.push(dot(draws, rates)) }
   @inverse.push(List.filled_by(row + 1, at => if at == row { -1.0 } else { 0.0 }))
   @basis.push(:excess(row))
   @amounts.push(excess)
   @groups.push(group)
+  @limits.push(limit)
   @prices.push(0.0)
   @reprice()
   @optimize()
@@ -173,7 +192,8 @@ fn Relaxation.promising_column(edit self) -> Column? {
 
   var found = List<(F64, Column)>()
   for row, price in @prices {
-    if -price > tolerance { found.push((-price, :spare(row))) }
+    gain = @worth(:spare(row)) - price
+    if gain > tolerance { found.push((gain, :spare(row))) }
   }
 
   var bar = tolerance
@@ -238,7 +258,7 @@ fn Relaxation.pivot(edit self, entering: Column) {
   }
 
   out = leaving else return
-  gain = worth(entering) - dot(@basis.map(worth), rates)
+  gain = @worth(entering) - dot(@basis_worths(), rates)
   for row, edit entries in @inverse {
     factor = entries[out] / rates[out]
     if factor.abs() > 1e-13 { add_scaled(edit entries, -factor, rates) }
@@ -253,13 +273,16 @@ fn Relaxation.pivot(edit self, entering: Column) {
 
 // Sets the prices so that each column of the basis costs just what it's worth.
 fn Relaxation.reprice(edit self) {
-  worths = @basis.map(worth)
+  worths = @basis_worths()
   @prices = @inverse.map(entries => dot(worths, entries))
 }
 
-fn worth(column: Column) -> F64 {
+fn Relaxation.basis_worths(self) -> List<F64> { @basis.map(column => @worth(column)) }
+
+fn Relaxation.worth(self, column: Column) -> F64 {
   match column {
     :option(_) => 1.0
+    :spare(row) if @binding.has(row) => binding_worth
     :spare(_) | :dropped => 0.0
     :excess(_) => -2.0
   }

@@ -51,3 +51,11 @@ pub fn small_shop(pile: Pile, shelf: Shelf) -> Shop {
 
   shop
 }
+
+// Supplies for the search, with one of each item that a test's options take.
+pub const singles: List<Size> = List.filled(32, 1)
+
+// Supplies for the search, with one of each ticket and these quantities of the soles.
+pub fn stocked(quantities: [Size]) -> List<Size> {
+  List.filled_by(32, item => if item % 2 == 0 { 1 } else { quantities.get(item / 2) else 0 })
+}
