@@ -2,7 +2,7 @@
 import ./ceiling { Group, PricedGroup, Prices }
 import ./kind_split
 import ./odd_group
-import ./packing { Split, items_of, rank, takes }
+import ./packing { Split, is_single, items_of, rank, takes, takes_only_singles }
 import ./relaxation { Relaxation, Share }
 import ./shop { Job }
 
@@ -23,12 +23,12 @@ pub data Advice {
   prices: Prices,
   groups: List<Group> = [],  // The groups found so far, for the advice on each half to start from.
   split: Split?,             // This is none if no two shares clash.
+  doubtful: Job? = none,     // A job to try with and without, where there's no split.
 }
 
 // Doesn't look for a plan if it seems that none has more jobs than `to_beat`.
-pub fn study(options: [Job], to_beat: Size, known: [Group]) -> Advice {
-  var relaxed = Relaxation(List.filled(packing.item_count(options), 1), options)
-  var wanted = List<Job>()
+pub fn study(supplies: [Size], options: [Job], to_beat: Int, known: [Group]) -> Advice {
+  var relaxed = Relaxation(supplies, options), wanted = List<Job>()
   for round in 0..rounds {
     most = max(to_beat, wanted.size)
     tighten(edit relaxed, known, most, patience: 20 * round)
@@ -40,11 +40,13 @@ pub fn study(options: [Job], to_beat: Size, known: [Group]) -> Advice {
   // Choosing between kinds takes work, which is wasted if the search is about to end.
   is_settled = relaxed.ceiling() <= max(to_beat, wanted.size)
   by_kind = if is_settled { none } else { kind_split.find(relaxed) }
+  split = by_kind else split_shares(supplies, relaxed.shares())
   Advice {
     wanted,
     prices: whole_prices(relaxed),
     groups: relaxed.groups + known.filter(group => not relaxed.groups.has(group)),
-    split: by_kind else split_shares(relaxed.shares()),
+    split,
+    doubtful: if split is none { part_done(supplies, relaxed.shares()) } else { none },
   }
 }
 
@@ -103,11 +105,12 @@ fn whole_price(price: F64) -> u32 {
   u32((price * price_scale).to_int_clamped(0, u32.max_value() - 1) + 1)
 }
 
-// Splits on the item whose second largest share is the largest, so that both halves of the search
-// have to give up as much of this solution as they can.
-fn split_shares(shares: [Share]) -> Split? {
+// Splits on the single item whose second largest share is the largest, so that both halves of the
+// search have to give up as much of this solution as they can.
+fn split_shares(supplies: [Size], shares: [Share]) -> Split? {
   for at, share in shares {
     for item in items_of(share.job) {
+      if not is_single(supplies, item) { continue }
       if shares[..at].first_where(other => takes(other.job, item)) is some(other) {
         return between(item, share.job, other.job)
       }
@@ -115,6 +118,13 @@ fn split_shares(shares: [Share]) -> Split? {
   }
 
   none
+}
+
+// A job can be held to a part share without a clash, if it competes for a sole that isn't single.
+fn part_done(supplies: [Size], shares: [Share]) -> Job? {
+  shares.first_where(
+    share => share.amount <= nearly_whole and not takes_only_singles(supplies, share.job)
+  )?.job
 }
 
 // Each half of this split loses one of the two jobs.

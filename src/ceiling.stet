@@ -1,20 +1,26 @@
 // Shows that no plan can have more than a certain number of jobs.
 //
-// Put any price on each item. A plan takes no item twice, so it can't cost more than all the items
-// together, and each of its jobs costs at least as much as the cheapest option. Dividing the one by
+// Put any price on each item. A plan stays within the supplies, so it can't cost more than they
+// all do, and each of its jobs costs at least as much as the cheapest option. Dividing the one by
 // the other gives a ceiling. Well-chosen prices give a low one, and no prices give a false one.
 //
 // Prices on items can't show that five soles make only two pairs, so groups can have prices too.
 part proofs/ceiling
 
-import ./packing { allows_at_most, is_plan_from, items_of, supply_of }
-import ./shop { Job, shares_nothing }
+import ./packing { allows_at_most, is_plan_from, is_within, items_of, need, supply_of }
+import ./shop { Job }
 
 // Some tickets and soles, with a mark of 1 for each member and 0 for any other item. A job that
 // takes two members uses up one of the group's pairs, and an odd member out is of no use.
 pub data Group { marks: List<u32> } where every mark in marks { mark <= 1 }
 
-pub fn Group.pair_count(self, supplies: [Size]) -> i128 { amount_in(@marks, supplies) / 2 }
+pub fn Group.pair_count(self, supplies: [Size]) -> i128 {
+  claim result == exact_amount(@marks, supplies) / 2
+
+  var members = i128(0)
+  for item, mark in @marks { members += Int(mark) * supply_of(supplies, item) }
+  members / 2
+}
 
 pub fn Group.pairs_used_by(self, job: Job) -> Int { amount_for(@marks, job) / 2 }
 
@@ -30,12 +36,6 @@ fn amount_for(amounts: [u32], job: Job) -> Int {
   amount_at(amounts, ticket) + amount_at(amounts, left) + amount_at(amounts, right)
 }
 
-fn amount_in(amounts: [u32], supplies: [Size]) -> i128 {
-  var total = i128(0)
-  for item, amount in amounts { total += i128(amount) * supply_of(supplies, item) }
-  total
-}
-
 fn Prices.cost(self, job: Job) -> i128 {
   claim result == exact_cost(self, job)
 
@@ -43,35 +43,36 @@ fn Prices.cost(self, job: Job) -> i128 {
     + @groups.sum(priced => i128(priced.price_per_pair) * priced.group.pairs_used_by(job))
 }
 
-// With at most 2^48 items in a list, the highest prices just fit in an i128.
-fn Prices.total(self) -> i128 {
-  claim result == exact_total(self)
+// Returns none if the total is too large for an i128.
+fn Prices.total(self, supplies: [Size]) -> i128? {
+  claim if result is some(total) { total == exact_total(self, supplies) }
 
   var total = i128(0)
-  for at, priced in @groups {
-    invariant total == group_total(@groups[..at])
-    invariant 0 <= total <= at * u32.max_value() * (1 << 47)
-
-    total += i128(priced.price_per_pair)
-      * priced.group.pair_count(List.filled(priced.group.marks.size, 1))
+  for item, price in @items {
+    total = try total.checked_add(i128(price) * supply_of(supplies, item))
   }
 
-  total + @items.sum(price => i128(price))
+  for priced in @groups {
+    pair_count = priced.group.pair_count(supplies)
+    total = try total.checked_add(try pair_count.checked_mul(priced.price_per_pair))
+  }
+
+  total
 }
 
 // Returns none if the prices show nothing, as when some option is free.
-pub fn Prices.ceiling(self, options: [Job]) -> Int? {
-  claim if result is some(count) { allows_at_most(options, count) }
+pub fn Prices.ceiling(self, supplies: [Size], options: [Job]) -> Int? {
+  claim if result is some(count) { allows_at_most(supplies, options, count) }
   claim never panics
 
   cheapest = options.map(job => @cost(job)).min() else return 0
   if cheapest <= 0 { return none }
 
-  total = @total()
+  total = try @total(supplies)
   prove every jobs: List<Job> {
-    if is_plan_from(options, jobs) { jobs.size <= total / cheapest }
+    if is_plan_from(supplies, options, jobs) { jobs.size <= total / cheapest }
   } by {
-    plan_is_affordable(self, jobs)
+    plan_is_affordable(self, supplies, jobs)
     prove cheapest * jobs.size <= jobs.sum(job => exact_cost(self, job))
   }
 

@@ -1,5 +1,4 @@
 // Says why a ticket isn't in the plan.
-import ./packing { clash }
 import ./shop { Job, Outline, Shop, has_margin, is_valid_job, share_a_sole, shares_nothing }
 
 pub data Leftover { ticket: Size, reason: Reason }
@@ -71,7 +70,8 @@ pub fn explain(shop: Shop, jobs: [Job], ticket: Size) -> Leftover {
     (false, true) => :left_does_not_fit
     (true, false) => :right_does_not_fit
     (true, true) if options.is_empty() => :no_matching_pair
-    (true, true) => :soles_taken(jobs.filter(job => options.any(option => clash(job, option))))
+    (true, true) =>
+      :soles_taken(jobs.filter(job => options.any(option => share_a_sole(job, option))))
   }
 
   Leftover { ticket, reason }

@@ -1,6 +1,6 @@
 // The search's view of a shop. Each option takes three items, which are a ticket and two soles,
-// and a plan is a choice of options that takes no item twice.
-import ./shop { Job, shares_nothing }
+// and a plan is a choice of options that takes no more of an item than there is.
+import ./shop { Job }
 
 // Tickets have the even numbers and soles the odd ones, so that one list can describe them all.
 pub type Item = Int where it >= 0
@@ -53,45 +53,52 @@ pub fn item_count(options: [Job]) -> Int {
   count
 }
 
-pub spec fn is_plan_from(options: [Job], jobs: [Job]) -> Bool {
-  shares_nothing(jobs) and every job in jobs { options.has(job) and job.left != job.right }
+pub spec fn demand(jobs: [Job], item: Item) -> Int { jobs.sum(job => need(job, item)) }
+
+pub spec fn is_within(supplies: [Size], jobs: [Job]) -> Bool {
+  every item: Item { demand(jobs, item) <= supply_of(supplies, item) }
+}
+
+pub spec fn is_plan_from(supplies: [Size], options: [Job], jobs: [Job]) -> Bool {
+  is_within(supplies, jobs) and every job in jobs { options.has(job) }
 }
 
 // True if no plan from the options has more jobs than `count`.
-pub spec fn allows_at_most(options: [Job], count: Int) -> Bool {
+pub spec fn allows_at_most(supplies: [Size], options: [Job], count: Int) -> Bool {
   every jobs: List<Job> {
-    if is_plan_from(options, jobs) { jobs.size <= count }
+    if is_plan_from(supplies, options, jobs) { jobs.size <= count }
   }
 }
 
-pub fn clash(a: Job, b: Job) -> Bool {
-  a.ticket == b.ticket
-    or a.left == b.left
-    or a.left == b.right
-    or a.right == b.left
-    or a.right == b.right
+pub fn clash(supplies: [Size], a: Job, b: Job) -> Bool {
+  items_of(a).any(item => takes(b, item) and is_single(supplies, item))
 }
 
-// True if the option can be in a plan that has this job.
-pub fn leaves_room(job: Job, option: Job) -> Bool { job == option or not clash(job, option) }
+// False if the option can't be in a plan that has this job.
+fn leaves_room(supplies: [Size], job: Job, option: Job) -> Bool {
+  job == option or not clash(supplies, job, option)
+}
 
-// Makes a plan by taking each wanted job that's an option, and clashes with none taken before it.
-pub fn first_fit(options: [Job], wanted: [Job]) -> List<Job> {
-  claim shares_nothing(result) and every job in result { options.has(job) }
+// Makes a plan by taking each wanted job that's an option, if those taken before it leave room.
+pub fn first_fit(supplies: [Size], options: [Job], wanted: [Job]) -> List<Job> {
+  claim is_plan_from(supplies, options, result)
   claim every job in wanted {
-    if options.has(job) { result.any(taken => clash(taken, job)) }
+    if options.has(job) { result.has(job) or not is_within(supplies, result + [job]) }
   }
 
-  var jobs = List<Job>()
+  var jobs = List<Job>(), unused = copy supplies
   for job in wanted {
-    if not jobs.any(taken => clash(taken, job)) and options.has(job) { jobs.push(job) }
+    if has_room(unused, job) and options.has(job) {
+      use_up(edit unused, job)
+      jobs.push(job)
+    }
   }
 
   jobs
 }
 
 // Divides a search in two. The options that take the item are early if they come before the pivot,
-// and late if they don't. A plan takes the item at most once, so it can do without one kind.
+// and late if they don't. A plan takes a single item at most once, so it can do without one kind.
 pub data Split { item: Item, pivot: Job }
 
 pub fn Split.is_early(self, job: Job) -> Bool { takes(job, @item) and rank(job) < rank(@pivot) }
@@ -99,41 +106,48 @@ pub fn Split.is_late(self, job: Job) -> Bool { takes(job, @item) and rank(job) >
 
 // Returns the options without the late ones, and the options without the early ones.
 pub fn Split.apply(self, options: [Job]) -> (List<Job>, List<Job>) {
-  claim divides(options, result.0, result.1)
+  claim every supplies: List<Size> {
+    if is_single(supplies, @item) { divides(supplies, options, result.0, result.1) }
+  }
 
   (options.filter(job => not @is_late(job)), options.filter(job => not @is_early(job)))
 }
 
 // True if the halves add no option, and every plan can be made from one of them.
-spec fn divides(options: [Job], first: [Job], second: [Job]) -> Bool {
+spec fn divides(supplies: [Size], options: [Job], first: [Job], second: [Job]) -> Bool {
   (every job in first { options.has(job) })
     and (every job in second { options.has(job) })
     and every jobs: List<Job> {
-      if is_plan_from(options, jobs) { is_plan_from(first, jobs) or is_plan_from(second, jobs) }
+      if is_plan_from(supplies, options, jobs) {
+        is_plan_from(supplies, first, jobs) or is_plan_from(supplies, second, jobs)
+      }
     }
 }
 
 // Divides the options into two smaller lists, or returns none if no two of them clash. If the
 // suggested split won't do that, the halves are the plans with a contested job and those without.
-pub fn divide(options: [Job], suggested: Split?) -> (List<Job>, List<Job>)? {
+pub fn divide(supplies: [Size], options: [Job], suggested: Split?) -> (List<Job>, List<Job>)? {
   claim match result {
     some((first, second)) =>
-      divides(options, first, second) and max(first.size, second.size) < options.size
-    none => have_no_clash(options)
+      divides(supplies, options, first, second) and max(first.size, second.size) < options.size
+    none => have_no_clash(supplies, options)
   }
 
-  if suggested is some(split) {
+  if suggested is some(split) and is_single(supplies, split.item) {
     (early, late) = split.apply(options)
     if max(early.size, late.size) < options.size { return (early, late) }
   }
 
-  contested = try options.first_where(job => options.any(other => not leaves_room(job, other)))
-  (options.filter(job => leaves_room(contested, job)), options.filter(job => job != contested))
+  contested =
+    try options.first_where(job => options.any(other => not leaves_room(supplies, job, other)))
+
+  beside = options.filter(job => leaves_room(supplies, contested, job))
+  (beside, options.filter(job => job != contested))
 }
 
-pub spec fn have_no_clash(options: [Job]) -> Bool {
+spec fn have_no_clash(supplies: [Size], options: [Job]) -> Bool {
   every job in options {
-    every other in options { leaves_room(job, other) }
+    every other in options { leaves_room(supplies, job, other) }
   }
 }
 

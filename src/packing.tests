@@ -1,3 +1,5 @@
+import ./samples { singles, stocked }
+
 test "first fit skips a job that clashes, or that isn't an option" {
   first = Job { ticket: 0, left: 0, right: 1 }
   same_ticket = Job { ticket: 0, left: 2, right: 3 }
@@ -6,13 +8,14 @@ test "first fit skips a job that clashes, or that isn't an option" {
   last = Job { ticket: 1, left: 2, right: 3 }
 
   options = [first, same_ticket, same_sole, last]
-  expect first_fit(options, [first, same_ticket, same_sole, made_up, last]) == [first, last]
+  expect first_fit(singles, options, [first, same_ticket, same_sole, made_up, last])
+    == [first, last]
 }
 
 test "two jobs clash exactly when they have an item in common" {
   a = Job { ticket: each(0..2), left: each(0..3), right: each(0..3) }
   b = Job { ticket: 0, left: 0, right: 1 }
-  expect clash(a, b) == items_of(a).any(item => takes(b, item))
+  expect clash(singles, a, b) == items_of(a).any(item => takes(b, item))
   expect items_of(a).all(item => item < item_count([a]))
 }
 
@@ -22,4 +25,11 @@ test "a split shares out the options that take its item, and keeps the rest in b
   late = Job { ticket: 1, left: 2, right: 0 }
   halves = Split { item: 1, pivot: late }.apply([early, apart, late])
   expect halves.0 == [early, apart] and halves.1 == [apart, late]
+}
+
+test "first fit takes a sole until there's none left" {
+  options = List.filled_by(3, ticket => Job { ticket, left: 0, right: 0 })
+    + [Job { ticket: 3, left: 0, right: 1 }]
+
+  expect first_fit(stocked([5, 1]), options, options).map(job => job.ticket) == [0, 1, 3]
 }

@@ -5,7 +5,7 @@ import ./advice
 import ./leftover { Leftover }
 import ./packing { allows_at_most, is_plan_from }
 import ./search
-import ./shop { Job, Shop, is_valid_job, is_valid_plan, offers }
+import ./shop { Job, Shop, is_valid_job, is_valid_plan, offers, share_a_sole }
 import ./thrift
 
 pub data Plan { jobs: List<Job>, leftovers: List<Leftover> }
@@ -55,11 +55,12 @@ fn best_jobs(shop: Shop) -> List<Job> {
   claim thrift.is_thrifty(shop, result)
 
   options = all_options(shop)
-  var jobs = search.largest_plan(options, advice.study)
+  supplies = List.filled(packing.item_count(options), Size(1))
+  var jobs = search.largest_plan(supplies, options, advice.study)
   prove every other: List<Job> {
     if is_valid_plan(shop, other) { other.size <= jobs.size }
   } by {
-    either_way_around(options, other, jobs.size)
+    either_way_around(supplies, options, other, jobs.size)
   }
 
   thrift.trade_down(shop, edit jobs)

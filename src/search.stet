@@ -4,62 +4,59 @@
 // the options if they don't. Nothing here trusts it: poor advice costs time, and never a job.
 import ./advice { Advice }
 import ./ceiling { Group }
-import ./packing { allows_at_most, divide, first_fit, have_no_clash, is_plan_from }
-import ./shop { Job, shares_nothing }
+import ./packing { allows_at_most, divide, first_fit, has_room, is_plan_from, use_up }
+import ./shop { Job }
 
-pub fn largest_plan(options: [Job], advise: fn([Job], Size, [Group]) -> Advice) -> List<Job> {
-  claim shares_nothing(result) and every job in result { options.has(job) }
-  claim allows_at_most(options, result.size)
+pub fn largest_plan(
+  supplies: [Size],
+  options: [Job],
+  advise: fn([Size], [Job], Int, [Group]) -> Advice,
+) -> List<Job> {
+  claim is_largest(supplies, options, result)
 
-  larger_plan(options, 0, [], advise) else []
+  larger_plan(supplies, options, 0, [], advise) else []
 }
 
 // Returns a largest plan, or none if no plan has more jobs than `to_beat`.
 fn larger_plan(
+  supplies: [Size],
   options: [Job],
-  to_beat: Size,
+  to_beat: Int,
   known: [Group],
-  advise: fn([Job], Size, [Group]) -> Advice,
+  advise: fn([Size], [Job], Int, [Group]) -> Advice,
 ) -> List<Job>? {
-  decreases options.size
+  decreases options.size + supplies.sum()
   claim match result {
-    some(jobs) => jobs.size > to_beat and is_largest(options, jobs)
-    none => allows_at_most(options, to_beat)
+    some(jobs) => jobs.size > to_beat and is_largest(supplies, options, jobs)
+    none => allows_at_most(supplies, options, to_beat)
   }
 
-  tips = advise(options, to_beat, known)
-  tried = first_fit(options, tips.wanted)
+  tips = advise(supplies, options, to_beat, known)
+  tried = first_fit(supplies, options, tips.wanted)
   var best = if tried.size > to_beat { some(tried) } else { none }
-  if tips.prices.ceiling(options) is some(ceiling) and ceiling <= (best?.size else to_beat) {
-    return best
+  most = best?.size else to_beat
+  if tips.prices.ceiling(supplies, options) is some(ceiling) and ceiling <= most { return best }
+
+  if tips.doubtful is none and divide(supplies, options, tips.split) is some((early, late)) {
+    if larger_plan(supplies, early, most, tips.groups, advise) is some(jobs) { best = jobs }
+    return larger_plan(supplies, late, best?.size else to_beat, tips.groups, advise) else best
   }
 
-  (early, late) = divide(options, tips.split) else {
-    jobs = take_all(options)
-    return if jobs.size > to_beat { jobs } else { none }
+  // Jobs that don't clash can still want too many of a sole, so try with one of them and without.
+  job = options.first_where(option => tips.doubtful == option) else options.first() else return best
+  if has_room(supplies, job) {
+    var unused = copy supplies
+    use_up(edit unused, job)
+    beside = options.filter(option => has_room(unused, option))
+    if larger_plan(unused, beside, most - 1, tips.groups, advise) is some(jobs) {
+      best = jobs + [job]
+    }
   }
 
-  if larger_plan(early, best?.size else to_beat, tips.groups, advise) is some(jobs) { best = jobs }
-  if larger_plan(late, best?.size else to_beat, tips.groups, advise) is some(jobs) { best = jobs }
-  best
+  others = options.filter(option => option != job)
+  larger_plan(supplies, others, best?.size else to_beat, tips.groups, advise) else best
 }
 
-fn take_all(options: [Job]) -> List<Job> {
-  proved require have_no_clash(options)
-  claim is_largest(options, result)
-
-  jobs = first_fit(options, options)
-  prove every other: List<Job> {
-    if is_plan_from(options, other) { other.size <= jobs.size }
-  } by {
-    pigeonhole(other, job => job, jobs)
-  }
-
-  jobs
-}
-
-spec fn is_largest(options: [Job], jobs: [Job]) -> Bool {
-  shares_nothing(jobs)
-    and allows_at_most(options, jobs.size)
-    and every job in jobs { options.has(job) }
+spec fn is_largest(supplies: [Size], options: [Job], jobs: [Job]) -> Bool {
+  is_plan_from(supplies, options, jobs) and allows_at_most(supplies, options, jobs.size)
 }

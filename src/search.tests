@@ -2,6 +2,7 @@
 import random
 import ./ceiling { Prices }
 import ./packing { Split, rank }
+import ./samples { singles, stocked }
 
 fn random_options(seed: u64) -> List<Job> {
   var rng = random.new(seed), options = List<Job>()
@@ -28,7 +29,7 @@ fn most_by_trying(options: [Job]) -> Int {
 
 test "the search agrees with trying everything" (seed: u64) {
   options = random_options(seed)
-  expect largest_plan(options, advice.study).size == most_by_trying(options)
+  expect largest_plan(singles, options, advice.study).size == most_by_trying(options)
 }
 
 test "the search splits where no prices show that a plan is the best" {
@@ -36,10 +37,10 @@ test "the search splits where no prices show that a plan is the best" {
   var split_count = 0
   for seed in 0..1500 {
     options = random_options(u64(seed))
-    tips = advice.study(options, 0, [])
-    if tips.prices.ceiling(options) == tips.wanted.size { continue }
+    tips = advice.study(singles, options, 0, [])
+    if tips.prices.ceiling(singles, options) == tips.wanted.size { continue }
     split_count += 1
-    expect largest_plan(options, advice.study).size == most_by_trying(options)
+    expect largest_plan(singles, options, advice.study).size == most_by_trying(options)
   }
 
   expect split_count > 0
@@ -59,16 +60,53 @@ const no_advice = Advice { wanted: [], prices: Prices { items: [] }, split: none
 
 test "the search needs no advice" (drawn: FewOptions) {
   options = as_options(drawn)
-  expect largest_plan(options, (_, _, _) => no_advice).size == most_by_trying(options)
+  expect largest_plan(singles, options, (_, _, _, _) => no_advice).size == most_by_trying(options)
 }
 
 test "a split that leaves every option in one half isn't followed" {
   options = as_options([(0, 0, 1), (1, 0, 2), (2, 1, 3)])
   split = Split { item: each(0..8), pivot: each(options) }
-  expect largest_plan(options, (_, _, _) => Advice { ..no_advice, split }).size == 2
+  expect largest_plan(singles, options, (_, _, _, _) => Advice { ..no_advice, split }).size == 2
 }
 
 test "nonsense for advice doesn't cost a job" (drawn: FewOptions, nonsense: Advice) {
   options = as_options(drawn)
-  expect largest_plan(options, (_, _, _) => nonsense).size == most_by_trying(options)
+  expect largest_plan(singles, options, (_, _, _, _) => nonsense).size == most_by_trying(options)
+}
+
+// Tries the first option both in the plan and out of it, with a count of each sole that's left.
+fn most_from(quantities: [Int], options: [Job]) -> Int {
+  first = options.first() else return 0
+  without = most_from(quantities, options[1..])
+  var rest = copy quantities
+  rest[first.left] -= 1
+  rest[first.right] -= 1
+  if rest.any(quantity => quantity < 0) { return without }
+  max(without, 1 + most_from(rest, options.filter(job => job.ticket != first.ticket)))
+}
+
+type Few = Int where 0 <= it <= 3
+
+test "with several of a sole, the search finds the most jobs on good advice, bad or none" (
+  drawn: FewOptions,
+  quantities: [Few; 7],
+  nonsense: Advice,
+) {
+  options = drawn.map(((ticket, left, right)) => Job { ticket, left, right })
+  supplies = stocked(quantities.map(quantity => Size(quantity)))
+  most = most_from(quantities.map(quantity => Int(quantity)), options)
+  expect largest_plan(supplies, options, advice.study).size == most
+  expect largest_plan(supplies, options, (_, _, _, _) => no_advice).size == most
+  expect largest_plan(supplies, options, (_, _, _, _) => nonsense).size == most
+}
+
+test "two of a sole go to two jobs out of three, whatever split is suggested" {
+  options = as_options([(0, 0, 1), (1, 0, 2), (2, 0, 3)])
+  tips = Advice {
+    ..no_advice,
+    wanted: options,
+    split: Split { item: each(0..8), pivot: each(options) },
+  }
+
+  expect largest_plan(stocked([2, 1, 1, 1]), options, (_, _, _, _) => tips).size == 2
 }

@@ -31,7 +31,7 @@ pub spec fn is_valid_job(shop: Shop, job: Job) -> Bool {
     and left.thickness == right.thickness
 }
 
-pub spec fn share_a_sole(a: Job, b: Job) -> Bool {
+pub fn share_a_sole(a: Job, b: Job) -> Bool {
   a.left == b.left or a.left == b.right or a.right == b.left or a.right == b.right
 }
 

@@ -1,5 +1,4 @@
 // Breaks ties between plans, so that a large sole isn't cut down while a smaller one would do.
-import ./packing { clash }
 import ./shop { Job, Outline, Shop, is_valid_job, is_valid_plan, share_a_sole }
 
 // True if no job could change to a pair with less area, while the other jobs keep their soles.
@@ -71,10 +70,10 @@ fn best_trade(shop: Shop, jobs: [Job], at: Size) -> Job? {
 }
 
 fn can_replace(jobs: [Job], at: Size, option: Job) -> Bool {
-  claim result == every i, job in jobs { i == at or not clash(job, option) }
+  claim result == every i, job in jobs { i == at or not share_a_sole(job, option) }
 
   for i, job in jobs {
-    if i != at and clash(job, option) { return false }
+    if i != at and share_a_sole(job, option) { return false }
   }
 
   true

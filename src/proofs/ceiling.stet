@@ -4,35 +4,42 @@ spec fn exact_cost(prices: Prices, job: Job) -> Int {
   amount_for(prices.items, job) + group_cost(prices.groups, job)
 }
 
-spec fn exact_total(prices: Prices) -> Int { prices.items.sum() + group_total(prices.groups) }
+// What the supplies come to, at these prices or with these marks.
+spec fn exact_amount(amounts: [u32], supplies: [Size]) -> Int {
+  range_list(0, amounts.size).sum(item => (amounts.get(item) else 0) * (supplies.get(item) else 0))
+}
+
+spec fn exact_total(prices: Prices, supplies: [Size]) -> Int {
+  exact_amount(prices.items, supplies) + group_total(prices.groups, supplies)
+}
 
 spec fn group_cost(groups: [PricedGroup], job: Job) -> Int {
   groups.sum(priced => priced.price_per_pair * (amount_for(priced.group.marks, job) / 2))
 }
 
-spec fn group_total(groups: [PricedGroup]) -> Int {
-  groups.sum(priced => priced.price_per_pair * (priced.group.marks.sum() / 2))
+spec fn group_total(groups: [PricedGroup], supplies: [Size]) -> Int {
+  groups.sum(priced => priced.price_per_pair * (exact_amount(priced.group.marks, supplies) / 2))
 }
 
-proof fn plan_is_affordable(prices: Prices, jobs: [Job]) {
-  require shares_nothing(jobs), every job in jobs { job.left != job.right }
-  claim jobs.sum(job => exact_cost(prices, job)) <= exact_total(prices)
+proof fn plan_is_affordable(prices: Prices, supplies: [Size], jobs: [Job]) {
+  require is_within(supplies, jobs)
+  claim jobs.sum(job => exact_cost(prices, job)) <= exact_total(prices, supplies)
 
-  plan_is_within_total(prices.items, jobs)
-  groups_are_affordable(prices.groups, jobs)
+  plan_is_within_total(prices.items, supplies, jobs)
+  groups_are_affordable(prices.groups, supplies, jobs)
 }
 
-proof fn groups_are_affordable(groups: [PricedGroup], jobs: [Job]) {
-  require shares_nothing(jobs), every job in jobs { job.left != job.right }
+proof fn groups_are_affordable(groups: [PricedGroup], supplies: [Size], jobs: [Job]) {
+  require is_within(supplies, jobs)
   decreases groups.size
-  claim jobs.sum(job => group_cost(groups, job)) <= group_total(groups)
+  claim jobs.sum(job => group_cost(groups, job)) <= group_total(groups, supplies)
 
   if groups.last() is some(last) {
     others = groups[..groups.size - 1]
     marks = last.group.marks
     price = last.price_per_pair
-    groups_are_affordable(others, jobs)
-    plan_is_within_pairs(marks, jobs)
+    groups_are_affordable(others, supplies, jobs)
+    plan_is_within_pairs(marks, supplies, jobs)
     sum_scaled(
       jobs,
       price,
@@ -46,30 +53,26 @@ proof fn groups_are_affordable(groups: [PricedGroup], jobs: [Job]) {
 }
 
 // This is where rounding down gains something: a plan's count of pairs is a whole number.
-proof fn plan_is_within_pairs(marks: [u32], jobs: [Job]) {
-  require shares_nothing(jobs), every job in jobs { job.left != job.right }
-  claim jobs.sum(job => amount_for(marks, job) / 2) <= marks.sum() / 2
+proof fn plan_is_within_pairs(marks: [u32], supplies: [Size], jobs: [Job]) {
+  require is_within(supplies, jobs)
+  claim jobs.sum(job => amount_for(marks, job) / 2) <= exact_amount(marks, supplies) / 2
 
-  plan_is_within_total(marks, jobs)
+  plan_is_within_total(marks, supplies, jobs)
 }
 
-// By induction: take the last job out of the plan, and its three items out of the total.
-proof fn plan_is_within_total(amounts: [u32], jobs: [Job]) {
-  require shares_nothing(jobs), every job in jobs { job.left != job.right }
-  decreases jobs.size
-  claim jobs.sum(job => amount_for(amounts, job)) <= amounts.sum()
+// By induction: take the last item's amount out of each job, and out of the total.
+proof fn plan_is_within_total(amounts: [u32], supplies: [Size], jobs: [Job]) {
+  require is_within(supplies, jobs)
+  decreases amounts.size
+  claim jobs.sum(job => amount_for(amounts, job)) <= exact_amount(amounts, supplies)
 
-  if jobs.last() is some(last) {
-    others = jobs[..jobs.size - 1]
-    [ticket, left, right] = items_of(last)
-    rest = cleared(cleared(cleared(amounts, ticket), left), right)
-    plan_is_within_total(rest, others)
+  if amounts.last() is some(amount) {
+    item = amounts.size - 1
+    others = amounts[..item]
+    plan_is_within_total(others, supplies, jobs)
+    sum_scaled(jobs, amount, job => need(job, item), job => amount * need(job, item))
+    prove every job in jobs {
+      amount_for(amounts, job) == amount_for(others, job) + amount * need(job, item)
+    }
   }
-}
-
-spec fn cleared(amounts: [u32], item: Int) -> [u32] {
-  claim result.size == amounts.size
-  claim result.sum() == amounts.sum() - (amounts.get(item) else 0)
-
-  if 0 <= item < amounts.size { amounts.with_item_at(item, 0) } else { amounts }
 }

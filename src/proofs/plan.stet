@@ -1,8 +1,10 @@
 part of plan
 
 // Swapping a job's soles takes the same items, so nothing is lost by listing a pair only once.
-proof fn either_way_around(options: [Job], jobs: List<Job>, count: Int) {
-  require allows_at_most(options, count), shop.shares_nothing(jobs), jobs.size <= 1 << 48
+proof fn either_way_around(supplies: [Size], options: [Job], jobs: List<Job>, count: Int) {
+  require allows_at_most(supplies, options, count),
+    packing.is_within(supplies, jobs),
+    jobs.size <= 1 << 48
   require every job in jobs { offers(options, job) and job.left != job.right }
   claim jobs.size <= count
 
@@ -12,7 +14,7 @@ proof fn either_way_around(options: [Job], jobs: List<Job>, count: Int) {
     Job { ticket: job.ticket, left: job.right, right: job.left }
   })
 
-  prove is_plan_from(options, listed)
+  prove is_plan_from(supplies, options, listed)
 }
 
 // A spare pair for a ticket that's left over would make a larger plan.
@@ -23,11 +25,11 @@ proof fn no_pair_is_spare(shop: Shop, jobs: List<Job>, ticket: Size) {
 
   prove every wanted: Job {
     if wanted.ticket == ticket and is_valid_job(shop, wanted) {
-      jobs.any(job => packing.clash(job, wanted))
+      jobs.any(job => share_a_sole(job, wanted))
     }
   } by {
     larger = jobs + [wanted]
-    if not jobs.any(job => packing.clash(job, wanted)) {
+    if not jobs.any(job => share_a_sole(job, wanted)) {
       prove is_valid_plan(shop, larger)  // It has one more job, so `jobs` would be beaten.
       pigeonhole_in_range(larger, job => job.ticket, 0, shop.tickets.size)
     }
