@@ -1,5 +1,7 @@
 // Says why a ticket isn't in the plan.
-import ./shop { Job, Outline, Shop, has_margin, is_valid_job, share_a_sole, shares_nothing }
+import ./shop {
+  Job, Outline, Shop, has_margin, is_valid_job, leaves_soles_for, serves_none_twice, share_a_line,
+}
 
 pub data Leftover { ticket: Size, reason: Reason }
 
@@ -39,26 +41,27 @@ spec fn has_pair_for(shop: Shop, ticket: Size) -> Bool {
 spec fn are_the_rivals(shop: Shop, jobs: [Job], rivals: [Job], ticket: Size) -> Bool {
   (every rival in rivals { jobs.has(rival) and takes_some_pair(shop, rival, ticket) })
     and (every job in jobs { rivals.has(job) or not takes_some_pair(shop, job, ticket) })
-    and shares_nothing(rivals)
+    and serves_none_twice(rivals)
 }
 
+// A line's soles are all alike, so if one of them is in such a pair, each of them is in one.
 spec fn takes_some_pair(shop: Shop, job: Job, ticket: Size) -> Bool {
   any wanted: Job {
-    wanted.ticket == ticket and is_valid_job(shop, wanted) and share_a_sole(job, wanted)
+    wanted.ticket == ticket and is_valid_job(shop, wanted) and share_a_line(job, wanted)
   }
 }
 
 pub spec fn take_every_pair(shop: Shop, jobs: [Job], ticket: Size) -> Bool {
   every wanted: Job {
     if wanted.ticket == ticket and is_valid_job(shop, wanted) {
-      any job in jobs { share_a_sole(job, wanted) }
+      not leaves_soles_for(shop, jobs, wanted)
     }
   }
 }
 
 pub fn explain(shop: Shop, jobs: [Job], ticket: Size) -> Leftover {
   require ticket < shop.tickets.size
-  proved require shares_nothing(jobs), every job in jobs { job.ticket != ticket }
+  proved require serves_none_twice(jobs), every job in jobs { job.ticket != ticket }
   proved require take_every_pair(shop, jobs, ticket)
   claim result.ticket == ticket and is_true(shop, jobs, result)
 
@@ -70,9 +73,14 @@ pub fn explain(shop: Shop, jobs: [Job], ticket: Size) -> Leftover {
     (false, true) => :left_does_not_fit
     (true, false) => :right_does_not_fit
     (true, true) if options.is_empty() => :no_matching_pair
-    (true, true) =>
-      :soles_taken(jobs.filter(job => options.any(option => share_a_sole(job, option))))
+    (true, true) => :soles_taken(jobs.filter(job => options.any(option => compete(job, option))))
   }
 
   Leftover { ticket, reason }
+}
+
+fn compete(a: Job, b: Job) -> Bool {
+  claim result == share_a_line(a, b)
+
+  [a.left, a.right].any(line => line == b.left or line == b.right)
 }

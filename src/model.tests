@@ -1,5 +1,5 @@
 // The spec, worked out by trying everything. It calls none of the program's functions.
-import ./shop { Outline, Shop }
+import ./shop { Outline, Shop, Sole }
 
 pub fn leaves_margin(shop: Shop, sole: Outline, shoe: Outline) -> Bool {
   shoe.length + shop.margin + shop.margin <= sole.length
@@ -31,4 +31,11 @@ pub fn most_jobs(shop: Shop) -> Int {
   }
 
   used_sets.map(used => Int(used.count_ones()) / 2).max() else panic("the empty set is there")
+}
+
+// The same shop with a line for each sole, which is what the functions above expect.
+pub fn one_per_line(shop: Shop) -> Shop {
+  soles =
+    shop.soles.flat_map(sole => List.filled(Size(sole.quantity), Sole { ..sole, quantity: 1 }))
+  Shop { ..shop, soles }
 }

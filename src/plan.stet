@@ -5,7 +5,9 @@ import ./advice
 import ./leftover { Leftover }
 import ./packing { allows_at_most, is_plan_from }
 import ./search
-import ./shop { Job, Shop, is_valid_job, is_valid_plan, offers, share_a_sole }
+import ./shop {
+  Job, Shop, is_valid_job, is_valid_plan, leaves_soles_for, offers, promised, serves_none_twice,
+}
 import ./thrift
 
 pub data Plan { jobs: List<Job>, leftovers: List<Leftover> }
@@ -55,7 +57,7 @@ fn best_jobs(shop: Shop) -> List<Job> {
   claim thrift.is_thrifty(shop, result)
 
   options = all_options(shop)
-  supplies = List.filled(packing.item_count(options), Size(1))
+  supplies = all_supplies(shop)
   var jobs = search.largest_plan(supplies, options, advice.study)
   prove every other: List<Job> {
     if is_valid_plan(shop, other) { other.size <= jobs.size }
@@ -65,6 +67,18 @@ fn best_jobs(shop: Shop) -> List<Job> {
 
   thrift.trade_down(shop, edit jobs)
   jobs
+}
+
+// No plan can use more than two soles for each ticket, so the search isn't told of any beyond that.
+// A larger quantity then makes no difference to it.
+fn all_supplies(shop: Shop) -> List<Size> {
+  List.filled_by(2 * max(shop.tickets.size, shop.soles.size), item => {
+    if item % 2 == 1 and shop.soles.get(item / 2) is some(sole) {
+      min(sole.quantity, 2 * shop.tickets.size)
+    } else {
+      1
+    }
+  })
 }
 
 fn all_options(shop: Shop) -> List<Job> {

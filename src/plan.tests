@@ -69,3 +69,38 @@ test "large soles stay on the shelf if smaller ones will do" {
   expect best_jobs(Shop { tickets: [ticket("t", 270, 95)], soles, margin: 3 })
     == [Job { ticket: 0, left: 1, right: 3 }]
 }
+
+type Few = Int where 1 <= it <= 4
+
+test "quantities finish as many jobs as a line for each sole does" (
+  pile: Pile,
+  shelf: Shelf,
+  quantities: [Few; 4],
+) {
+  var sample = small_shop(pile, shelf)
+  sample.soles.truncate(quantities.size)
+  for line, edit stocked in sample.soles { stocked.quantity = quantities[line] }
+
+  jobs = best_jobs(sample)
+  expect jobs.size == model.most_jobs(model.one_per_line(sample))
+  taken = jobs.map(job => job.left) + jobs.map(job => job.right)
+  for line, stocked in sample.soles { expect taken.count(at => at == line) <= stocked.quantity }
+}
+
+test "an odd quantity in each of many materials doesn't slow the search" {
+  tickets = List.filled_by(30, n => ticket("T{n}", 270, 95))
+  soles = List.filled_by(12, n => sole("S{n}", 300, 110, material: "kind {n}", quantity: 5))
+  expect best_jobs(Shop { tickets, soles, margin: 3 }).size == 24
+}
+
+test "the search is given the same supplies for a thousand of a sole as for any more" {
+  tickets = List.filled_by(40, n => ticket("T{n}", 270, 95))
+  thousand = Shop { tickets, soles: [sole("S", 300, 110, quantity: 1000)], margin: 3 }
+  more = Shop {
+    ..thousand,
+    soles: [sole("S", 300, 110, quantity: each(1_000_000, Int.max_value()))],
+  }
+
+  expect all_supplies(more) == all_supplies(thousand)
+  expect make(more).jobs.size == 40
+}

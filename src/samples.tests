@@ -1,5 +1,5 @@
 // Short ways for tests to describe a shop.
-import ./shop { Measure, Mm, Outline, Shop, Sole, Ticket }
+import ./shop { Measure, Mm, Outline, Quantity, Shop, Sole, Ticket }
 
 pub fn outline(length: Measure, width: Measure) -> Outline { Outline { length, width } }
 
@@ -14,8 +14,9 @@ pub fn sole(
   width: Measure,
   material: Str = "rubber",
   thickness: Measure = 4,
+  quantity: Quantity = 1,
 ) -> Sole {
-  Sole { id, outline: outline(length, width), material, thickness }
+  Sole { id, outline: outline(length, width), material, thickness, quantity }
 }
 
 // Generated shops use few sizes, so that tickets often compete and soles often just fit.

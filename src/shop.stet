@@ -5,12 +5,25 @@ pub type Mm = Decimal(3)
 pub type Measure = Mm where it > 0, "must be more than 0"
 pub type Margin = Mm where it >= 0, "can't be negative"
 
+// A line of the file that has none left isn't part of the shop.
+pub type Quantity = Int where it > 0
+
 pub data Outline { length: Measure, width: Measure }
 pub data Ticket { id: Text, left: Outline, right: Outline }
-pub data Sole { id: Text, outline: Outline, material: Text, thickness: Measure }
+
+// A line of stock, which has one or more identical soles.
+pub data Sole {
+  id: Text,
+  outline: Outline,
+  material: Text,
+  thickness: Measure,
+  quantity: Quantity = 1,
+}
+
 pub data Shop { tickets: List<Ticket>, soles: List<Sole>, margin: Margin }
 
-// A ticket and the soles for its left and right shoes, as positions in the shop's lists.
+// A ticket and the soles for its left and right shoes, as positions in the shop's lists. Both
+// soles may come from one line.
 pub data Job { ticket: Size, left: Size, right: Size }
 
 // The margin is needed at the heel and the toe, and on both sides.
@@ -24,31 +37,35 @@ pub spec fn is_valid_job(shop: Shop, job: Job) -> Bool {
   left = shop.soles.get(job.left) else return false
   right = shop.soles.get(job.right) else return false
 
-  job.left != job.right
+  (job.left != job.right or left.quantity >= 2)
     and has_margin(left.outline, ticket.left, shop.margin)
     and has_margin(right.outline, ticket.right, shop.margin)
     and left.material == right.material
     and left.thickness == right.thickness
 }
 
-pub fn share_a_sole(a: Job, b: Job) -> Bool {
+pub spec fn share_a_line(a: Job, b: Job) -> Bool {
   a.left == b.left or a.left == b.right or a.right == b.left or a.right == b.right
 }
 
-pub spec fn shares_nothing(jobs: [Job]) -> Bool {
-  every i in 0..jobs.size {
-    every j in 0..i {
-      jobs[i].ticket != jobs[j].ticket
-        and jobs[i].left != jobs[j].left
-        and jobs[i].left != jobs[j].right
-        and jobs[i].right != jobs[j].left
-        and jobs[i].right != jobs[j].right
-    }
-  }
+pub spec fn serves_none_twice(jobs: [Job]) -> Bool { jobs.all_distinct(job => job.ticket) }
+
+// How many soles the jobs take from a line, for left shoes and right ones together.
+pub spec fn promised(jobs: [Job], line: Int) -> Int {
+  jobs.count(job => job.left == line) + jobs.count(job => job.right == line)
 }
 
 pub spec fn is_valid_plan(shop: Shop, jobs: [Job]) -> Bool {
-  shares_nothing(jobs) and every job in jobs { is_valid_job(shop, job) }
+  serves_none_twice(jobs)
+    and (every job in jobs { is_valid_job(shop, job) })
+    and every line, sole in shop.soles { promised(jobs, line) <= sole.quantity }
+}
+
+pub spec fn leaves_soles_for(shop: Shop, jobs: [Job], wanted: Job) -> Bool {
+  left = shop.soles.get(wanted.left) else return false
+  right = shop.soles.get(wanted.right) else return false
+  promised(jobs + [wanted], wanted.left) <= left.quantity
+    and promised(jobs + [wanted], wanted.right) <= right.quantity
 }
 
 // This only subtracts, so that no measurement is too large for it.
@@ -68,6 +85,18 @@ pub fn Sole.matches(self, other: Sole) -> Bool {
   @thickness == other.thickness and @material == other.material
 }
 
+// True if the jobs leave enough of both of the wanted job's soles.
+pub fn Shop.has_soles_for(self, jobs: [Job], wanted: Job) -> Bool {
+  require wanted.left < @soles.size, wanted.right < @soles.size
+  claim result == leaves_soles_for(self, jobs, wanted)
+
+  needed = if wanted.left == wanted.right { 2 } else { 1 }
+  [wanted.left, wanted.right].all(line => {
+    jobs.sum(job => Int(job.left == line) + Int(job.right == line))
+      <= @soles[line].quantity - needed
+  })
+}
+
 // True if the options have this job, whichever way around its two soles go.
 pub spec fn offers(options: [Job], job: Job) -> Bool {
   options.has(job) or options.has(Job { ticket: job.ticket, left: job.right, right: job.left })
@@ -77,7 +106,7 @@ fn Shop.can_do(self, job: Job) -> Bool {
   require job.ticket < @tickets.size, job.left < @soles.size, job.right < @soles.size
   claim result == is_valid_job(self, job)
 
-  job.left != job.right
+  (job.left != job.right or @soles[job.left].quantity >= 2)
     and @fits(@soles[job.left], @tickets[job.ticket].left)
     and @fits(@soles[job.right], @tickets[job.ticket].right)
     and @soles[job.left].matches(@soles[job.right])
@@ -94,7 +123,7 @@ pub fn Shop.options_for(self, ticket: Size) -> List<Job> {
 
   var options = List<Job>()
   for second in 0..@soles.size {
-    for first in 0..second {
+    for first in 0..second + 1 {
       invariant every job: Job {
         is_done = max(job.left, job.right) < second
           or (max(job.left, job.right) == second and min(job.left, job.right) < first)

@@ -27,3 +27,9 @@ test "each shoe is measured by itself" {
   expect Shop { tickets: [uneven], soles, margin: 0 }.options_for(0)
     == [Job { ticket: 0, left: 1, right: 0 }]
 }
+
+test "a job can take both soles from one line, if it has two" {
+  soles = [sole("one", 300, 110), sole("two", 300, 110, quantity: 2)]
+  expect Shop { tickets: [ticket("t", 270, 95)], soles, margin: 3 }.options_for(0)
+    == [Job { ticket: 0, left: 0, right: 1 }, Job { ticket: 0, left: 1, right: 1 }]
+}

@@ -1,5 +1,5 @@
 // Breaks ties between plans, so that a large sole isn't cut down while a smaller one would do.
-import ./shop { Job, Outline, Shop, is_valid_job, is_valid_plan, share_a_sole }
+import ./shop { Job, Outline, Shop, is_valid_job, is_valid_plan, leaves_soles_for }
 
 // True if no job could change to a pair with less area, while the other jobs keep their soles.
 pub spec fn is_thrifty(shop: Shop, jobs: [Job]) -> Bool {
@@ -9,7 +9,7 @@ pub spec fn is_thrifty(shop: Shop, jobs: [Job]) -> Bool {
 spec fn has_smallest_pair(shop: Shop, jobs: [Job], at: Int) -> Bool {
   job = jobs.get(at) else return false
   every other: Job {
-    is_free = every i in 0..jobs.size { i == at or not share_a_sole(jobs[i], other) }
+    is_free = leaves_soles_for(shop, jobs.without(at), other)
     if other.ticket == job.ticket and is_valid_job(shop, other) and is_free {
       exact_area(shop, job) <= exact_area(shop, other)
     }
@@ -62,21 +62,12 @@ fn best_trade(shop: Shop, jobs: [Job], at: Size) -> Job? {
     none => has_smallest_pair(shop, jobs, at)
   }
 
+  others = jobs[..at] + jobs[at + 1..]
   held = pair_area(shop, jobs[at])
   trades = shop.options_for(jobs[at].ticket)
-    .filter(option => pair_area(shop, option) < held and can_replace(jobs, at, option))
+    .filter(option => pair_area(shop, option) < held and shop.has_soles_for(others, option))
 
   trades.min_by(trade => pair_area(shop, trade))
-}
-
-fn can_replace(jobs: [Job], at: Size, option: Job) -> Bool {
-  claim result == every i, job in jobs { i == at or not share_a_sole(job, option) }
-
-  for i, job in jobs {
-    if i != at and share_a_sole(job, option) { return false }
-  }
-
-  true
 }
 
 fn pair_area(shop: Shop, job: Job) -> i128 {

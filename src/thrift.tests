@@ -15,3 +15,11 @@ test "each job moves down to a smaller pair, even one that another job has just 
   trade_down(Shop { tickets, soles, margin: 0 }, edit jobs)
   expect jobs == [Job { ticket: 0, left: 2, right: 3 }, Job { ticket: 1, left: 4, right: 5 }]
 }
+
+test "jobs move down to a smaller line until it runs out" {
+  tickets = List.filled(2, ticket("t", 270, 95))
+  soles = [sole("small", 270, 95, quantity: 3), sole("large", 300, 110, quantity: 4)]
+  var jobs = List.filled_by(2, at => Job { ticket: at, left: 1, right: 1 })
+  trade_down(Shop { tickets, soles, margin: 0 }, edit jobs)
+  expect jobs == [Job { ticket: 0, left: 0, right: 0 }, Job { ticket: 1, left: 0, right: 1 }]
+}

@@ -25,11 +25,11 @@ proof fn no_pair_is_spare(shop: Shop, jobs: List<Job>, ticket: Size) {
 
   prove every wanted: Job {
     if wanted.ticket == ticket and is_valid_job(shop, wanted) {
-      jobs.any(job => share_a_sole(job, wanted))
+      not leaves_soles_for(shop, jobs, wanted)
     }
   } by {
     larger = jobs + [wanted]
-    if not jobs.any(job => share_a_sole(job, wanted)) {
+    if leaves_soles_for(shop, jobs, wanted) {
       prove is_valid_plan(shop, larger)  // It has one more job, so `jobs` would be beaten.
       pigeonhole_in_range(larger, job => job.ticket, 0, shop.tickets.size)
     }
