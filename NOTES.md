@@ -26,8 +26,8 @@ None.
   typed, or in which control character they hold.
 - Thicknesses match only if they're the same number, so 4 matches 4.0 and not 4.001.
 - A size has to be more than 0. The margin may be 0, and has no default.
-- A quantity is written in digits, and any decimal places have to be zeros. So 1.000 is one, and
-  1,000 and 1e3 are mistakes. No quantity is too large.
+- A quantity is written like a size, so 1.000 is one and 1,000 is a mistake. No quantity is too
+  large, but one with more than 18 digits should be written out in full, and not as 1e19.
 - A line with quantity 0 is checked, and then the plan is the very same as without that line.
 - The number of jobs, the choice of the least area and the reasons follow the same rules as if each
   sole had a line of its own. A tie may be broken another way than it would be then.

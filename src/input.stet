@@ -36,7 +36,41 @@ data TicketRow {
   right_width: Measure,
 }
 
-data SoleRow { id: Name, length: Measure, width: Measure, material: Name, thickness: Measure }
+data SoleRow {
+  id: Name,
+  length: Measure,
+  width: Measure,
+  material: Name,
+  thickness: Measure,
+  quantity: Count = Count { soles: 1 },
+}
+
+const optional_columns: [Str] = ["quantity"]
+
+type Whole = Decimal(0)
+data Count { soles: Int }
+
+Count is Shown {
+  fn text(self) -> Text { "{@soles}" }
+}
+
+Count is FromText {
+  misfit = "must be a whole number, 0 or more"
+
+  fn read(text: Str) -> Count? {
+    if Whole.read(text) is some(whole) {
+      return if whole >= 0 { Count { soles: whole.units } } else { none }
+    }
+
+    // No plan could use up the largest Int, so that will do for any larger number.
+    (digits, places) = text.cut('.')
+    is_huge = digits.size > 0
+      and digits.bytes.all(c => c.is_digit())
+      and (places else "").bytes.all(c => c == '0')
+
+    if is_huge { Count { soles: Int.max_value() } } else { none }
+  }
+}
 
 TicketRow is csv.Csv
 SoleRow is csv.Csv
@@ -52,14 +86,16 @@ pub fn read_tickets(text: Str) -> List<Ticket> {
 }
 
 // Soles that match are side by side, with the smaller ones first, so the search tries those first.
+// A line with none in stock is checked, and then left out.
 pub fn read_soles(text: Str) -> List<Sole> {
-  rows = read_rows<SoleRow>(text)
+  rows = read_rows<SoleRow>(text).filter(row => row.quantity.soles > 0)
   spellings = material_spellings(rows)
   soles = rows.map(row => Sole {
     id: unicode.trim(row.id),
     outline: Outline { length: row.length, width: row.width },
     material: spellings.get(unicode.name_key(row.typed_material())) else panic("each row has one"),
     thickness: row.thickness,
+    quantity: row.quantity.soles,
   })
 
   soles.sorted_by(
@@ -104,7 +140,8 @@ fn decode_rows<Row: csv.Csv + Owned>(text: Str) -> List<Row> {
   // A header may have any number of cells, so a row that it swallows can be spread over several.
   refuse_swallowed_rows([reader.names.join(",")], reader.line)
   reader.rename_columns(name => unicode.name_key(name))
-  missing = csv.column_names<Row>().filter(name => not reader.names.has(name))
+  missing = csv.column_names<Row>()
+    .filter(name => not reader.names.has(name) and not optional_columns.has(name))
   if not missing.is_empty() {
     fail Mistake { line: reader.line, message: "the header lacks {missing.join(", ")}" }
   }
@@ -114,7 +151,10 @@ fn decode_rows<Row: csv.Csv + Owned>(text: Str) -> List<Row> {
     // An empty row is still here if one of its cells has a line break.
     if reader.row.all(cell => cell.is_blank()) { continue }
     refuse_swallowed_rows(reader.row, reader.line)
-    rows.push(reader.decode<Row>(csv.RecordOptions { trim_cells: true }))
+    rows.push(reader.decode<Row>(csv.RecordOptions {
+      trim_cells: true,
+      allow_missing: optional_columns,
+    }))
 
     // The plan names soles by id, so two that look alike would read like a sole promised twice.
     id = unicode.trim(reader.get("id") else panic("the header was checked"))

@@ -244,3 +244,46 @@ test "a heading may have several lines" {
   text = "id,length,width,material,thickness,\"bought in\n2026\"\nS1,300,110,rubber,4,yes\n"
   expect read_soles(text) == [sole("S1", 300, 110)]
 }
+
+const counted_header = "id,length,width,material,thickness,quantity\n"
+
+test "a quantity is a whole number, however it's written" {
+  two = each("2", " 2 ", "2.0", "2.0000", "02", "\"2\"")
+  expect read_soles(counted_header + "S1,300,110,rubber,4,{two}")
+    == [sole("S1", 300, 110, quantity: 2)]
+}
+
+test "a quantity isn't refused for being large" {
+  huge = each("9223372036854775807", "9223372036854775808", "9".repeat(400) + ".00")
+  expect read_soles(counted_header + "S1,300,110,rubber,4,{huge}")[0].quantity == Int.max_value()
+}
+
+test "a quantity that isn't a whole number, 0 or more, is refused" {
+  huge = "9".repeat(30)
+  slip = each("-1", "2.5", "0.0001", "six", "2 pairs", "\"1,000\"", ".", "-{huge}", "{huge}.5")
+  expect complaint(counted_header + "S1,300,110,rubber,4,{slip}")
+    == "2: quantity: must be a whole number, 0 or more"
+}
+
+test "a blank quantity isn't taken for 1 or for 0" {
+  blank = each("", " ", "\"\"", "\u{a0}")
+  expect complaint(counted_header + "S1,300,110,rubber,4,{blank}").starts_with("2: quantity: ")
+}
+
+test "a line with quantity 0 is left out, and doesn't change how a material is spelled" {
+  text = counted_header + "A,300,110,wei\u{df},4,0\nB,300,110,weiss,4,1\n"
+  expect read_soles(text) == [sole("B", 300, 110, material: "weiss")]
+}
+
+test "a line with quantity 0 is still checked, and its id still can't repeat" {
+  expect complaint(counted_header + "A,0,110,rubber,4,0") == "2: length: must be more than 0"
+  expect complaint(counted_header + "A,300,110,rubber,4,0\nA,300,110,rubber,4,{each(0, 1)}")
+    == "3: the id A is already on line 2"
+}
+
+test "only the heading quantity counts, and only for soles" {
+  expect read_soles("qty,{sole_header}0,S1,300,110,rubber,4") == [sole("S1", 300, 110)]
+  expect read_soles(" QUANTITY ,{sole_header}0,S1,300,110,rubber,4") == []
+  expect read_tickets("quantity,material,thickness,{ticket_header}none,cork,9,T1,270,95,270,95")
+    == read_tickets(ticket_header + "T1,270,95,270,95")
+}

@@ -10,6 +10,9 @@ import ./shop { Margin, Shop }
 // Matches repair tickets to soles in stock, so as to finish the most jobs.
 //
 // Both files are CSV with a header line, and every size is in millimeters.
+//
+// SOLES may also have a quantity column, which says how many single soles (not pairs) each line
+// has: a whole number, 0 or more. Without it, each line is one sole.
 data Options {
   tickets: cli.File,  // has the columns id, left_length, left_width, right_length, right_width
   soles: cli.File,    // has the columns id, length, width, material, thickness

@@ -182,3 +182,114 @@ test "a reader that goes away ends the tool with 141" with scenarios {
     expect process.stderr() == ""
   })
 }
+
+const counted_header = "id,length,width,material,thickness,quantity\n"
+
+fn expect_plan(tickets: Str, soles: Str, expected: Str) {
+  with_tool(() => {
+    write_file("tickets", ticket_header + tickets)
+    write_file("soles", soles)
+    expect run_command("tickets soles --margin 3") == CommandResult { stdout: expected }
+  })
+}
+
+test "a line with quantity 0 is never promised, and one with 6 does three jobs" with scenarios {
+  tickets = "T1,250,90,250,90\nT2,250,90,250,90\nT3,280,100,280,100\n"
+  soles = counted_header + "A,260,100,rubber,4,0\nB,260,100,rubber,4,0\nC,300,110,leather,5,6\n"
+  expected = """
+    3 of 3 tickets can be finished with a 3 mm margin.
+
+    Job  Left sole      Right sole     Material  Thickness
+    T1   C (300 x 110)  C (300 x 110)  leather   5 mm
+    T2   C (300 x 110)  C (300 x 110)  leather   5 mm
+    T3   C (300 x 110)  C (300 x 110)  leather   5 mm
+
+    """
+
+  expect_plan(tickets, soles, expected)
+}
+
+test "a line's soles go to different jobs, and one job may take two" with scenarios {
+  tickets = "T1,250,90,250,90\nT2,258,96,252,92\n"
+  soles = counted_header + "A,260,100,rubber,4,3\nB,300,110,rubber,4,1\n"
+  expected = """
+    2 of 2 tickets can be finished with a 3 mm margin.
+
+    Job  Left sole      Right sole     Material  Thickness
+    T1   A (260 x 100)  A (260 x 100)  rubber    4 mm
+    T2   B (300 x 110)  A (260 x 100)  rubber    4 mm
+
+    """
+
+  expect_plan(tickets, soles, expected)
+}
+
+test "no reason counts a sole that isn't in stock, or makes a pair of one sole" with scenarios {
+  tickets = "T1,250,90,250,90\nT2,290,100,290,100\nT3,256,94,250,90\n"
+  soles = counted_header + "A,260,100,rubber,4,1\nB,300,110,rubber,4,0\n"
+  expected = """
+    0 of 3 tickets can be finished with a 3 mm margin.
+
+    Left over  Why
+    T1         a sole fits each shoe, but no two of one material and thickness fit both
+    T2         no sole leaves the margin on either shoe (290 x 100, 290 x 100)
+    T3         no sole leaves the margin on the left shoe (256 x 94)
+
+    """
+
+  expect_plan(tickets, soles, expected)
+}
+
+test "a job is named once in a reason, whichever lines it took from" with scenarios {
+  tickets = """
+    T1,270,94,264,94
+    T2,270,94,264,94
+    T3,264,94,264,98
+    T4,264,94,264,98
+    T5,270,94,264,98
+    """
+  soles = counted_header + "L,280,100,rubber,4,2\nW,270,106,rubber,4,2\nS,270,100,rubber,4,4\n"
+  expected = """
+    4 of 5 tickets can be finished with a 3 mm margin.
+
+    Job  Left sole      Right sole     Material  Thickness
+    T1   L (280 x 100)  S (270 x 100)  rubber    4 mm
+    T2   L (280 x 100)  S (270 x 100)  rubber    4 mm
+    T3   S (270 x 100)  W (270 x 106)  rubber    4 mm
+    T4   S (270 x 100)  W (270 x 106)  rubber    4 mm
+
+    Left over  Why
+    T5         each pair that fits has a sole that went to T1, T2, T3 or T4
+
+    """
+
+  expect_plan(tickets, soles, expected)
+}
+
+test "a quantity may come first, be a million, or end in .0" with scenarios {
+  tickets = "T1,250,90,250,90\nT2,280,100,280,100\nT3,282,100,282,100\n"
+  soles = """
+    Quantity,id,length,width,material,thickness
+    1000000,B,300,110,rubber,4
+    2.0,A,260,100,rubber,4
+    """
+  expected = """
+    3 of 3 tickets can be finished with a 3 mm margin.
+
+    Job  Left sole      Right sole     Material  Thickness
+    T1   A (260 x 100)  A (260 x 100)  rubber    4 mm
+    T2   B (300 x 110)  B (300 x 110)  rubber    4 mm
+    T3   B (300 x 110)  B (300 x 110)  rubber    4 mm
+
+    """
+
+  expect_plan(tickets, soles, expected)
+}
+
+test "a blank, fractional or negative quantity is pointed out" with scenarios {
+  slip = each("", "2.5", "-1")
+  with_tool(() => {
+    soles = counted_header + "A,260,100,rubber,4,2\nB,300,110,rubber,4,{slip}\n"
+    expect_refused("soles", soles, "line 3: quantity: ")
+  })
+}

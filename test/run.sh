@@ -32,6 +32,7 @@ expect_text err 'no such file or folder'
 
 expect_exit 0 "$PROGRAM" --help
 expect_text out usage
+expect_text out quantity
 
 # The plan can't be written to a standard output that's only open for reading, or to a full disk.
 expect_exit 3 sh -c '"$PROGRAM" tickets soles --margin 3 1< /dev/null'
