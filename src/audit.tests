@@ -6,9 +6,15 @@ import ./shop { Job, Outline, Shop, Sole }
 
 type Row = List<Text>
 
-pub fn check_report(shop: Shop, printed: Str) {
+// It goes by the same rules as if each sole had a line of its own.
+pub fn check_report(stocked: Shop, printed: Str) {
+  shop = model.one_per_line(stocked)
   rows = printed.lines().map(cells_of)
-  jobs = rows.filter_map(row => job_in(shop, row))
+  var jobs = List<Job>(), taken = List<Size>()
+  for row in rows {
+    if job_in(shop, row, edit taken) is some(job) { jobs.push(job) }
+  }
+
   check_jobs(shop, jobs)
   expect rows == expected_rows(shop, jobs)
 }
@@ -18,13 +24,25 @@ fn cells_of(line: Str) -> Row {
   line.split_text("  ").filter(cell => not cell.is_blank()).map(cell => "{cell.trim()}")
 }
 
-fn job_in(shop: Shop, row: Row) -> Job? {
+fn job_in(shop: Shop, row: Row, edit taken: List<Size>) -> Job? {
   [id, left, right, _, _] = row else return none
   Job {
     ticket: try shop.tickets.find_where(ticket => ticket.id == id),
-    left: try shop.soles.find_where(sole => sole.id == left.cut(' ').0),
-    right: try shop.soles.find_where(sole => sole.id == right.cut(' ').0),
+    left: try take_sole(shop, left, edit taken),
+    right: try take_sole(shop, right, edit taken),
   }
+}
+
+// Finds a sole with the cell's id that's still on the shelf.
+fn take_sole(shop: Shop, cell: Str, edit taken: List<Size>) -> Size? {
+  for at, sole in shop.soles {
+    if sole.id == cell.cut(' ').0 and not taken.has(at) {
+      taken.push(at)
+      return at
+    }
+  }
+
+  none
 }
 
 fn check_jobs(shop: Shop, jobs: [Job]) {

@@ -41,6 +41,19 @@ pub fn draw_shop(edit rng: Rng) -> Shop {
   drawn
 }
 
+// A shop with as many soles as any other that's drawn, but up to five on a line.
+pub fn draw_boxed_shop(edit rng: Rng) -> Shop {
+  var drawn = draw_shop(edit rng), left = drawn.soles.size
+  for sole in replace(edit drawn.soles, []) {
+    if left == 0 { break }
+    quantity = 1 + rng.below(min(left, 5))
+    drawn.soles.push(Sole { ..sole, quantity })
+    left -= quantity
+  }
+
+  drawn
+}
+
 // The shortest way to write a size.
 pub fn plain(size: Mm) -> Text {
   var digits = "{size.units / 1000}.{(size.units % 1000).zero_pad(3)}"
@@ -76,6 +89,23 @@ pub fn sole_sheet(edit rng: Rng, drawn: Shop) -> Sheet {
 
   rng.shuffle(edit rows)
   Sheet { columns: ["id", "material", "length", "width", "thickness"], rows }
+}
+
+// Has a quantity column, and a few more lines that would fit any shoe but are sold out.
+pub fn boxed_sheet(edit rng: Rng, drawn: Shop) -> Sheet {
+  var sheet = sole_sheet(edit rng, drawn)
+  sheet.columns.push("quantity")
+  for edit row in sheet.rows {
+    sole = drawn.soles.first_where(line => line.id == row[0]) else panic("each row is a line's")
+    row.push("{sole.quantity}" + one_of(edit rng, ["", ".0"]))
+  }
+
+  for n in 0..rng.below(3) {
+    sold_out: List<Text> = ["X{n}", "rubber", "400", "200", "4", "0"]
+    sheet.rows.insert(rng.below(sheet.rows.size + 1), sold_out)
+  }
+
+  sheet
 }
 
 // Shuffles the columns, adds one to be ignored, and pads or quotes some of the cells.

@@ -2,7 +2,7 @@
 import random
 import server/scenarios { CommandResult, run_command, start_command, write_file }
 import ./audit
-import ./drawn { Sheet, draw_shop, plain, sole_sheet, ticket_sheet }
+import ./drawn { Sheet, boxed_sheet, draw_boxed_shop, draw_shop, plain, sole_sheet, ticket_sheet }
 import ./samples { Pile, Shelf, small_shop }
 
 const sample_tickets: [u8] = embed "../sample/tickets.csv"
@@ -96,9 +96,10 @@ test "the order of the lines doesn't change what's printed" (pile: Pile, shelf: 
 }
 
 // Writes the shop's files in a new way each time, and returns what's printed for them.
-fn print_plan(edit rng: random.Rng, sample: Shop) -> Text {
+fn print_plan(edit rng: random.Rng, sample: Shop, is_boxed: Bool = false) -> Text {
   write_file("tickets", ticket_sheet(edit rng, sample).file(edit rng))
-  write_file("soles", sole_sheet(edit rng, sample).file(edit rng))
+  soles = if is_boxed { boxed_sheet(edit rng, sample) } else { sole_sheet(edit rng, sample) }
+  write_file("soles", soles.file(edit rng))
   ran = run_command("tickets soles -m {plain(sample.margin)}")
   expect ran.exit_code == 0 and ran.stderr == ""
   ran.stdout
@@ -129,6 +130,25 @@ test "drawn shops get every kind of reason, and each is right" with scenarios {
   for words in ["either shoe", "left shoe", "right shoe", "no two of", " or T", ", T", "4.001 mm"] {
     expect all_printed.contains(words)
   }
+}
+
+test "with quantities, every printed word is as if each sole had a line" (seed: u64)
+    with scenarios {
+  var rng = random.new(seed)
+  sample = draw_boxed_shop(edit rng)
+  with_tool(() => {
+    printed = print_plan(edit rng, sample, is_boxed: true)
+    audit.check_report(sample, printed)
+    expect print_plan(edit rng, sample, is_boxed: true) == printed
+  })
+}
+
+test "a quantity of 1 on every line gives the same plan as no column" (seed: u64) with scenarios {
+  var rng = random.new(seed)
+  sample = draw_shop(edit rng)
+  with_tool(() => {
+    expect print_plan(edit rng, sample, is_boxed: true) == print_plan(edit rng, sample)
+  })
 }
 
 const size_slips: List<Text> = ["", "0", "-270", "27O", "270,5", "270 mm", "270.0001"]
