@@ -1,5 +1,6 @@
 #!/usr/bin/env python3
 # Runs the built program on busy shops, and checks the printed plan against the files.
+import collections
 import os
 import random
 import re
@@ -44,20 +45,25 @@ def fitting(soles, shoe):
             if sole[0] >= shoe[0] + 2 * MARGIN and sole[1] >= shoe[1] + 2 * MARGIN]
 
 
-def pairs_for(soles, sizes):
+# The stock says how many soles each line has.
+def has_pair(stock, left, right):
+    return stock[left] >= 2 if left == right else stock[left] >= 1 and stock[right] >= 1
+
+
+def pairs_for(soles, stock, sizes):
     rights = fitting(soles, sizes[2:])
     return [(left, right) for left in fitting(soles, sizes[:2]) for right in rights
-            if left != right and soles[left][2:] == soles[right][2:]]
+            if has_pair(stock, left, right) and soles[left][2:] == soles[right][2:]]
 
 
 # The wording of the other reasons is checked on small shops, in src/audit.tests.
-def check_reason(soles, sizes, jobs, owners, reason):
-    pairs = pairs_for(soles, sizes)
+def check_reason(soles, stock, sizes, jobs, unused, reason):
+    pairs = pairs_for(soles, stock, sizes)
     if not pairs:
         assert "went to" not in reason, reason
         return
 
-    assert all(left in owners or right in owners for left, right in pairs), reason
+    assert not any(has_pair(unused, *pair) for pair in pairs), reason
     wanted = {sole for pair in pairs for sole in pair}
     rivals = [name for name, pair in jobs.items() if wanted.intersection(pair)]
     if len(rivals) > 5:
@@ -66,30 +72,36 @@ def check_reason(soles, sizes, jobs, owners, reason):
         assert re.findall(r"T\d+", reason) == rivals, reason
 
 
-def count_jobs(tickets, soles):
+def count_jobs(tickets, soles, quantities=None, seconds=120):
     write("tickets", "id,left_length,left_width,right_length,right_width", tickets)
-    write("soles", "id,length,width,material,thickness", soles)
+    if quantities:
+        lines = {name: (*sole, quantities[name]) for name, sole in soles.items()}
+        write("soles", "id,length,width,material,thickness,quantity", lines)
+    else:
+        write("soles", "id,length,width,material,thickness", soles)
+
     command = [os.environ["PROGRAM"], "tickets", "soles", "--margin", str(MARGIN)]
-    printed = subprocess.check_output(command, text=True, timeout=120)
+    printed = subprocess.check_output(command, text=True, timeout=seconds)
 
     rows = [re.split("  +", line) for line in printed.splitlines() if line.startswith("T")]
     assert sorted(row[0] for row in rows) == sorted(tickets)
     jobs = {row[0]: (row[1].split()[0], row[2].split()[0]) for row in rows if len(row) == 5}
-    owners = {sole: name for name, pair in jobs.items() for sole in pair}
-    assert len(owners) == 2 * len(jobs)
+    stock = collections.Counter(quantities or soles.keys())
+    promised = collections.Counter(sole for pair in jobs.values() for sole in pair)
+    assert all(count <= stock[sole] for sole, count in promised.items())
+    unused = stock - promised
     assert printed.startswith(f"{len(jobs)} of {len(tickets)} tickets")
 
     for name, *cells in rows:
         if name not in jobs:
-            check_reason(soles, tickets[name], jobs, owners, *cells)
+            check_reason(soles, stock, tickets[name], jobs, unused, *cells)
             continue
 
         material, thickness = soles[jobs[name][0]][2:]
         labels = [f"{sole} ({size(soles[sole])})" for sole in jobs[name]]
         assert cells == labels + [material, f"{thickness} mm"], name
 
-        free = [pair for pair in pairs_for(soles, tickets[name])
-                if all(owners.get(sole, name) == name for sole in pair)]
+        free = pairs_for(soles, unused + collections.Counter(jobs[name]), tickets[name])
         assert jobs[name] in free, name
         assert area(soles, jobs[name]) == min(area(soles, pair) for pair in free), name
 
