@@ -25,6 +25,10 @@ pub fn has_room(supplies: [Size], job: Job) -> Bool {
 
 pub fn use_up(edit supplies: [Size], job: Job) {
   proved require has_room(supplies, job)
+  claim supplies.size == old supplies.size and supplies.sum() == old supplies.sum() - 3
+  claim every item: Item {
+    supply_of(supplies, item) == supply_of(old supplies, item) - need(job, item)
+  }
 
   for item in items_of(job) { supplies[item] -= 1 }
 }
@@ -87,10 +91,26 @@ pub fn first_fit(supplies: [Size], options: [Job], wanted: [Job]) -> List<Job> {
   }
 
   var jobs = List<Job>(), unused = copy supplies
-  for job in wanted {
+  for at, job in wanted {
+    invariant every item: Item {
+      demand(jobs, item) + supply_of(unused, item) == supply_of(supplies, item)
+    }
+
+    invariant every seen in wanted[..at] {
+      if options.has(seen) { jobs.has(seen) or not has_room(unused, seen) }
+    }
+
     if has_room(unused, job) and options.has(job) {
       use_up(edit unused, job)
       jobs.push(job)
+    }
+  }
+
+  prove every job in wanted {
+    if not has_room(unused, job) { not is_within(supplies, jobs + [job]) }
+  } by {
+    prove every item in items_of(job) {
+      demand(jobs + [job], item) == demand(jobs, item) + need(job, item)
     }
   }
 

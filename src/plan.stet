@@ -3,7 +3,7 @@ part proofs/plan
 
 import ./advice
 import ./leftover { Leftover }
-import ./packing { allows_at_most, is_plan_from }
+import ./packing { Item, allows_at_most, demand, is_plan_from, is_within, need, supply_of }
 import ./search
 import ./shop {
   Job, Shop, is_valid_job, is_valid_plan, leaves_soles_for, offers, promised, serves_none_twice,
@@ -62,8 +62,11 @@ fn best_jobs(shop: Shop) -> List<Job> {
   prove every other: List<Job> {
     if is_valid_plan(shop, other) { other.size <= jobs.size }
   } by {
+    valid_is_within(shop, supplies, other)
     either_way_around(supplies, options, other, jobs.size)
   }
+
+  proof within_is_valid(shop, supplies, jobs)
 
   thrift.trade_down(shop, edit jobs)
   jobs
@@ -72,6 +75,8 @@ fn best_jobs(shop: Shop) -> List<Job> {
 // No plan can use more than two soles for each ticket, so the search isn't told of any beyond that.
 // A larger quantity then makes no difference to it.
 fn all_supplies(shop: Shop) -> List<Size> {
+  claim are_supplies_of(shop, result)
+
   List.filled_by(2 * max(shop.tickets.size, shop.soles.size), item => {
     if item % 2 == 1 and shop.soles.get(item / 2) is some(sole) {
       min(sole.quantity, 2 * shop.tickets.size)

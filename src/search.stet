@@ -2,9 +2,14 @@
 //
 // The advice says which plan to try, which prices may show that it's the best, and where to split
 // the options if they don't. Nothing here trusts it: poor advice costs time, and never a job.
+part proofs/search
+
 import ./advice { Advice }
 import ./ceiling { Group }
-import ./packing { allows_at_most, divide, first_fit, has_room, is_plan_from, use_up }
+import ./packing {
+  Item, allows_at_most, demand, divide, first_fit, has_room, is_plan_from, is_within, need,
+  supply_of, use_up,
+}
 import ./shop { Job }
 
 pub fn largest_plan(
@@ -49,12 +54,17 @@ fn larger_plan(
     use_up(edit unused, job)
     beside = options.filter(option => has_room(unused, option))
     if larger_plan(unused, beside, most - 1, tips.groups, advise) is some(jobs) {
+      proof put_back(supplies, unused, jobs, job)
       best = jobs + [job]
     }
+
+    proof with_job(supplies, unused, options, beside, job, best?.size else to_beat)
   }
 
   others = options.filter(option => option != job)
-  larger_plan(supplies, others, best?.size else to_beat, tips.groups, advise) else best
+  best = larger_plan(supplies, others, best?.size else to_beat, tips.groups, advise) else best
+  proof either_way(supplies, options, others, job, best?.size else to_beat)
+  best
 }
 
 spec fn is_largest(supplies: [Size], options: [Job], jobs: [Job]) -> Bool {

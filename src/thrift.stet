@@ -1,5 +1,5 @@
 // Breaks ties between plans, so that a large sole isn't cut down while a smaller one would do.
-import ./shop { Job, Outline, Shop, is_valid_job, is_valid_plan, leaves_soles_for }
+import ./shop { Job, Outline, Shop, is_valid_job, is_valid_plan, leaves_soles_for, promised }
 
 // True if no job could change to a pair with less area, while the other jobs keep their soles.
 pub spec fn is_thrifty(shop: Shop, jobs: [Job]) -> Bool {
@@ -63,11 +63,32 @@ fn best_trade(shop: Shop, jobs: [Job], at: Size) -> Job? {
   }
 
   others = jobs[..at] + jobs[at + 1..]
+  prove others == jobs.without(at)
   held = pair_area(shop, jobs[at])
   trades = shop.options_for(jobs[at].ticket)
     .filter(option => pair_area(shop, option) < held and shop.has_soles_for(others, option))
 
+  prove every trade in trades { is_valid_plan(shop, jobs.with_item_at(at, trade)) } by {
+    trade_is_valid(shop, jobs, at, trade)
+  }
+
+  // A pair is listed only one way around, but the other way takes the same soles.
+  prove every other: Job {
+    turned = Job { ticket: other.ticket, left: other.right, right: other.left }
+    leaves_soles_for(shop, others, other) == leaves_soles_for(shop, others, turned)
+  }
+
   trades.min_by(trade => pair_area(shop, trade))
+}
+
+proof fn trade_is_valid(shop: Shop, jobs: [Job], at: Size, trade: Job) {
+  require at < jobs.size, is_valid_plan(shop, jobs), is_valid_job(shop, trade)
+  require trade.ticket == jobs[at].ticket, leaves_soles_for(shop, jobs.without(at), trade)
+  claim is_valid_plan(shop, jobs.with_item_at(at, trade))
+
+  prove every line: Int {
+    promised(jobs.with_item_at(at, trade), line) == promised(jobs.without(at) + [trade], line)
+  }
 }
 
 fn pair_area(shop: Shop, job: Job) -> i128 {

@@ -74,5 +74,11 @@ proof fn plan_is_within_total(amounts: [u32], supplies: [Size], jobs: [Job]) {
     prove every job in jobs {
       amount_for(amounts, job) == amount_for(others, job) + amount * need(job, item)
     }
+
+    prove demand(jobs, item) <= supply_of(supplies, item)
+    prove jobs.sum(job => amount_for(amounts, job))
+      == jobs.sum(job => amount_for(others, job)) + amount * demand(jobs, item)
+    prove exact_amount(amounts, supplies)
+      == exact_amount(others, supplies) + amount * supply_of(supplies, item)
   }
 }

@@ -1,11 +1,51 @@
 part of plan
 
+spec fn are_supplies_of(shop: Shop, supplies: [Size]) -> Bool {
+  (every ticket in 0..shop.tickets.size { supply_of(supplies, 2 * ticket) == 1 })
+    and every line, sole in shop.soles {
+      supply_of(supplies, 2 * line + 1) == min(sole.quantity, 2 * shop.tickets.size)
+    }
+}
+
+proof fn demand_for(jobs: [Job], at: Size) {
+  claim demand(jobs, 2 * at) == jobs.count(job => job.ticket == at)
+  claim demand(jobs, 2 * at + 1) == promised(jobs, at)
+}
+
+// A plan has at most a job for each ticket, so the soles that the search isn't told of are no loss.
+proof fn valid_is_within(shop: Shop, supplies: [Size], jobs: [Job]) {
+  require are_supplies_of(shop, supplies), is_valid_plan(shop, jobs)
+  claim is_within(supplies, jobs) and jobs.size <= shop.tickets.size
+
+  pigeonhole_in_range(jobs, job => job.ticket, 0, shop.tickets.size)
+  prove every item: Item { demand(jobs, item) <= supply_of(supplies, item) } by {
+    at = item / 2
+    if at < max(shop.tickets.size, shop.soles.size) {
+      demand_for(jobs, at)
+    } else {
+      prove every job in jobs { need(job, item) == 0 }
+    }
+  }
+}
+
+proof fn within_is_valid(shop: Shop, supplies: [Size], jobs: [Job]) {
+  require are_supplies_of(shop, supplies), is_within(supplies, jobs)
+  require every job in jobs { is_valid_job(shop, job) }
+  claim is_valid_plan(shop, jobs)
+
+  prove every line, sole in shop.soles { promised(jobs, line) <= sole.quantity } by {
+    demand_for(jobs, line)
+  }
+
+  prove every job in jobs { jobs.count(other => other.ticket == job.ticket) <= 1 } by {
+    demand_for(jobs, job.ticket)
+  }
+}
+
 // Swapping a job's soles takes the same items, so nothing is lost by listing a pair only once.
 proof fn either_way_around(supplies: [Size], options: [Job], jobs: List<Job>, count: Int) {
-  require allows_at_most(supplies, options, count),
-    packing.is_within(supplies, jobs),
-    jobs.size <= 1 << 48
-  require every job in jobs { offers(options, job) and job.left != job.right }
+  require allows_at_most(supplies, options, count), is_within(supplies, jobs), jobs.size <= 1 << 48
+  require every job in jobs { offers(options, job) }
   claim jobs.size <= count
 
   listed = jobs.map(job => if options.has(job) {
@@ -14,6 +54,7 @@ proof fn either_way_around(supplies: [Size], options: [Job], jobs: List<Job>, co
     Job { ticket: job.ticket, left: job.right, right: job.left }
   })
 
+  prove every item: Item { demand(listed, item) == demand(jobs, item) }
   prove is_plan_from(supplies, options, listed)
 }
 
