@@ -108,10 +108,6 @@ pub fn first_fit(supplies: [Size], options: [Job], wanted: [Job]) -> List<Job> {
 
   prove every job in wanted {
     if not has_room(unused, job) { not is_within(supplies, jobs + [job]) }
-  } by {
-    prove every item in items_of(job) {
-      demand(jobs + [job], item) == demand(jobs, item) + need(job, item)
-    }
   }
 
   jobs

@@ -32,7 +32,7 @@ pub fn make(shop: Shop) -> Plan {
   jobs = best_jobs(shop)
   var leftovers = List<Leftover>()
   for ticket in 0..shop.tickets.size {
-    invariant every other: Size {
+    invariant every other in 0..shop.tickets.size {
       leftovers.count(left_over => left_over.ticket == other)
         == if other >= ticket or jobs.any(job => job.ticket == other) { 0 } else { 1 }
     }

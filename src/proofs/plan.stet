@@ -20,11 +20,7 @@ proof fn valid_is_within(shop: Shop, supplies: [Size], jobs: [Job]) {
   pigeonhole_in_range(jobs, job => job.ticket, 0, shop.tickets.size)
   prove every item: Item { demand(jobs, item) <= supply_of(supplies, item) } by {
     at = item / 2
-    if at < max(shop.tickets.size, shop.soles.size) {
-      demand_for(jobs, at)
-    } else {
-      prove every job in jobs { need(job, item) == 0 }
-    }
+    if at < max(shop.tickets.size, shop.soles.size) { demand_for(jobs, at) }
   }
 }
 
@@ -32,10 +28,6 @@ proof fn within_is_valid(shop: Shop, supplies: [Size], jobs: [Job]) {
   require are_supplies_of(shop, supplies), is_within(supplies, jobs)
   require every job in jobs { is_valid_job(shop, job) }
   claim is_valid_plan(shop, jobs)
-
-  prove every line, sole in shop.soles { promised(jobs, line) <= sole.quantity } by {
-    demand_for(jobs, line)
-  }
 
   prove every job in jobs { jobs.count(other => other.ticket == job.ticket) <= 1 } by {
     demand_for(jobs, job.ticket)

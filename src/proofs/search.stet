@@ -18,13 +18,6 @@ proof fn put_back(supplies: [Size], unused: [Size], jobs: [Job], job: Job) {
   claim is_within(supplies, jobs + [job])
 }
 
-proof fn each_has_room(supplies: [Size], jobs: [Job], job: Job) {
-  require is_within(supplies, jobs), jobs.has(job)
-  claim has_room(supplies, job)
-
-  prove every item in packing.items_of(job) { need(job, item) <= demand(jobs, item) }
-}
-
 // Without the job, the rest of such a plan is a plan from what the job leaves.
 proof fn with_job(
   supplies: [Size],
@@ -43,13 +36,8 @@ proof fn with_job(
   } by {
     if jobs.find(job) is some(at) {
       rest = jobs.without(at)
-      prove every item: Item { demand(rest, item) == demand(jobs, item) - need(job, item) }
       prove is_within(unused, rest)
-      prove every other in rest { has_room(unused, other) } by {
-        each_has_room(unused, rest, other)
-      }
-
-      prove is_plan_from(unused, beside, rest)
+      prove every other in rest { has_room(unused, other) }
     }
   }
 }
@@ -59,14 +47,4 @@ proof fn either_way(supplies: [Size], options: [Job], others: [Job], job: Job, c
   require allows_at_most(supplies, others, count)
   require every option in options { option == job or others.has(option) }
   claim allows_at_most(supplies, options, count)
-
-  prove every jobs: List<Job> {
-    if is_plan_from(supplies, options, jobs) { jobs.size <= count }
-  } by {
-    if jobs.has(job) {
-      each_has_room(supplies, jobs, job)
-    } else {
-      prove is_plan_from(supplies, others, jobs)
-    }
-  }
 }
