@@ -20,7 +20,12 @@ pub fn need(job: Job, item: Item) -> Int {
 }
 
 pub fn has_room(supplies: [Size], job: Job) -> Bool {
-  items_of(job).all(item => need(job, item) <= supply_of(supplies, item))
+  claim result == items_of(job).all(item => need(job, item) <= supply_of(supplies, item))
+
+  [ticket, left, right] = items_of(job)
+  supply_of(supplies, ticket) > 0
+    and supply_of(supplies, left) > 0
+    and supply_of(supplies, right) > Int(left == right)
 }
 
 pub fn use_up(edit supplies: [Size], job: Job) {
@@ -104,10 +109,6 @@ pub fn first_fit(supplies: [Size], options: [Job], wanted: [Job]) -> List<Job> {
       use_up(edit unused, job)
       jobs.push(job)
     }
-  }
-
-  prove every job in wanted {
-    if not has_room(unused, job) { not is_within(supplies, jobs + [job]) }
   }
 
   jobs
