@@ -28,9 +28,26 @@ Both are CSV, with a header line. Sizes are in millimeters, with up to three dec
 | File | One line for each | Columns |
 |-|-|-|
 | Tickets | pair of shoes | `id`, `left_length`, `left_width`, `right_length`, `right_width` |
-| Soles | single sole | `id`, `length`, `width`, `material`, `thickness` |
+| Soles | sole, or box of identical soles | `id`, `length`, `width`, `material`, `thickness`, and `quantity` if you like |
 
 The columns can come in any order, and any others are ignored. An id can't repeat within a file.
+A ticket can't ask for a material or a thickness: such columns in the tickets file are ignored.
+
+### Quantities
+
+A line with quantity 6 is six identical single soles (not pairs) that share the line's id. They may
+go to different jobs, and a job that takes two of them shows the id in both columns. Without the
+column, each line is one sole.
+
+    id,length,width,material,thickness,quantity
+    A,260,100,rubber,4,0
+    C,300,110,leather,5,6
+
+- A quantity is a whole number, 0 or more, and 2.0 counts as 2. A blank, a negative number, a
+  fraction or a word is a mistake in the file.
+- A line with quantity 0 is not in stock. It's still checked for mistakes, and its id can't repeat.
+- Only the heading `quantity` counts, in capitals or not, and only in the soles file. Others, such
+  as `qty`, are ignored, and each line is then one sole.
 
 ## Exit codes
 
@@ -43,12 +60,14 @@ The columns can come in any order, and any others are ignored. An id can't repea
 
 ## What's proved
 
-For any tickets, soles and margin, the plan that's worked out keeps these rules. They're stated in
+For any tickets, soles, quantities and margin, the plan that's worked out keeps these rules. They're stated in
 src/plan.stet, in terms from src/shop.stet, src/leftover.stet and src/thrift.stet.
 
 - Both shoes of each job get the full margin, and its two soles match in material and thickness.
-- No sole is promised twice, and no ticket is served twice.
-- No valid plan finishes more jobs, so the order of the tickets can't change how many are finished.
+- No line of stock is promised more often than its quantity, so no sole is promised twice. No ticket
+  is served twice.
+- No valid plan finishes more jobs, with every sole of every line counted. So the order of the
+  tickets can't change how many are finished.
 - Each ticket is either a job or left over, once, and the reason for leaving it over is true. A
   reason that blames other jobs has just those that took a sole from a pair that the ticket could
   have used, each once.
@@ -56,21 +75,28 @@ src/plan.stet, in terms from src/shop.stet, src/leftover.stet and src/thrift.ste
 - Working out the plan always ends, and can only crash by running out of memory or stack.
 
 The proofs begin with the tickets and soles as they were read, and end where the plan is handed to
-the report, which src/main.stet proves is that plan for that shop. They tell soles apart by their
-places in the list, and not by their ids. They don't say how long the search takes, or that its
-advice is any good.
+the report, which src/main.stet proves is that plan for that shop. They tell lines of stock apart
+by their places in the list, and not by their ids. They don't say how long the search takes, or that
+its advice is any good.
+
+So for quantities, all of the planning is proved: the count of jobs, the least area and the reasons.
+Reading the column, and leaving out the lines with quantity 0, are only tested.
 
 ## What's only tested
 
 - Reading the files, refusing mistakes in them, refusing a repeated id, and telling which spellings
   are one material. On drawn shops, each of several slips is tried in every column of both files,
   and two stray quotes at every pair of cells.
+- Reading a quantity, refusing a bad one, and leaving out a line that has none.
+- That quantities come to the same as a line for each sole. The proved rules count each line's
+  soles, and drawn shops are checked against the rules for single soles (src/audit.tests and
+  test/boxed_shop.py).
 - Putting the plan into words. On drawn shops, every printed id, size, material, thickness and
   reason is compared with the files by code that calls none of the program's functions
   (src/audit.tests). test/busy_shop.py checks plans for up to 100 tickets and 300 soles.
 - That the very same plan is printed, whatever order the lines are in.
 - The exit codes, that reading and printing don't crash, and that busy or tight shops finish in good
-  time.
+  time, as do those with large quantities.
 
 Any index or sum in reading and printing that isn't proved safe is checked at run time. A failed
 check stops the program with 101, as does output from `--help` that can't be written.
@@ -88,5 +114,10 @@ seconds, and the slowest about a minute. Of 400 with 80 tickets, at least two to
 minute and a half. Nothing bounds the time, and nothing is printed until the plan is known.
 After a change to the search, run slow/tight_shops.py.
 
-Memory grows with the number of matching pairs: 40 tickets and 1,000 soles that all match and all
-fit took 1.4 GB.
+Memory grows with the number of matching pairs of lines: 40 tickets and 1,000 lines that all match
+and all fit took 1.4 GB.
+
+The search counts a line's soles, and never lists them, so a million cost no more than a thousand.
+With either on each of 30 lines (five sizes in six materials), 40 tickets took 0.01 seconds, and
+1,000 tickets took 0.3 seconds and 66 MB. Of 4,000 shops with 50 tickets and barely enough stock, in
+quantities of up to 10, the slowest took under a second.
