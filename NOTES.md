@@ -9,10 +9,13 @@ None.
 1. Both shoes of a job get the full trimming margin, all the way around.
 2. The two soles of a job match in material and thickness.
 3. No line of stock is promised more often than its quantity, and no ticket is served twice.
-4. No valid plan finishes more jobs than the one I'm given, with every sole of every line counted.
+4. No valid plan finishes more jobs than the one I'm given, with every sole of every line counted,
+   and none that finishes as many has fewer substitutes.
 5. The order of the lines in my files doesn't change the plan.
 6. Every ticket is either a job or left over, and the reason that I'm given is true.
 7. A mistake in a file is pointed out, and never planned around.
+8. No customer gets a material or thickness that their ticket doesn't accept.
+9. Any one offer can be met without taking a sole from a job.
 
 ## Other rules
 
@@ -34,8 +37,15 @@ None.
 - A sole is never turned sideways, and is never cut into two.
 - Tickets are listed by id, with shorter ids first, so T9 comes before T10.
 - No ticket has priority. Which of two tied tickets is served is arbitrary, but the same each time.
-- A job gets the pair with the least area among those that the other jobs leave for it. The plan as
-  a whole may not use the least area.
+- Among the pairs that the other jobs leave for it, a job gets the earliest material on its list,
+  and then the least area. The plan as a whole may not use the least area.
+- A third choice counts as one substitute, just as a second does. So does a job whose first choice
+  isn't in stock.
+- A requested material is spelled as the stock spells it, or in lower case if it isn't in stock.
+  Two names in a list are a repeat if they'd match. A material with `|` in its name can't be asked for.
+- A range needs `to` in lower case, with space on both sides, so `4to6` and `4 TO 6` are mistakes.
+- A request's cell is blank if it has only spaces or invisible characters.
+- Offers are in the order of their materials' character codes, so é comes after z.
 - A reason names up to five jobs that took a ticket's soles, and counts them if there are more.
   A job is named or counted once, however many soles it took.
 - A header can't repeat a column's name, even one that's ignored.
