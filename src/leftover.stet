@@ -1,6 +1,7 @@
 // Says why a ticket isn't in the plan.
 import ./shop {
-  Job, Outline, Shop, has_margin, is_valid_job, leaves_soles_for, serves_none_twice, share_a_line,
+  Job, Outline, Shop, has_margin, is_fitting_pair, is_valid_job, leaves_soles_for,
+  serves_none_twice, share_a_line,
 }
 
 pub data Leftover { ticket: Size, reason: Reason }
@@ -10,6 +11,7 @@ pub type Reason =
   | left_does_not_fit
   | right_does_not_fit
   | no_matching_pair
+  | no_accepted_pair
   // There are pairs that would do, but each has a sole that went to one of these jobs.
   | soles_taken(rivals: List<Job>)
 
@@ -22,7 +24,9 @@ pub spec fn is_true(shop: Shop, jobs: [Job], leftover: Leftover) -> Bool {
     :left_does_not_fit => not left_fits and right_fits
     :right_does_not_fit => left_fits and not right_fits
     :no_matching_pair => left_fits and right_fits and not has_pair_for(shop, leftover.ticket)
-    :soles_taken(rivals) => has_pair_for(shop, leftover.ticket)
+    :no_accepted_pair =>
+      has_pair_for(shop, leftover.ticket) and not has_accepted_pair_for(shop, leftover.ticket)
+    :soles_taken(rivals) => has_accepted_pair_for(shop, leftover.ticket)
       and are_the_rivals(shop, jobs, rivals, leftover.ticket)
       and take_every_pair(shop, rivals, leftover.ticket)
   }
@@ -33,6 +37,10 @@ spec fn has_sole_for(shop: Shop, shoe: Outline) -> Bool {
 }
 
 spec fn has_pair_for(shop: Shop, ticket: Size) -> Bool {
+  any job: Job { job.ticket == ticket and is_fitting_pair(shop, job) }
+}
+
+spec fn has_accepted_pair_for(shop: Shop, ticket: Size) -> Bool {
   any job: Job { job.ticket == ticket and is_valid_job(shop, job) }
 }
 
@@ -67,12 +75,14 @@ pub fn explain(shop: Shop, jobs: [Job], ticket: Size) -> Leftover {
 
   left_fits = shop.soles.any(sole => shop.fits(sole, shop.tickets[ticket].left))
   right_fits = shop.soles.any(sole => shop.fits(sole, shop.tickets[ticket].right))
-  options = shop.options_for(ticket)
+  pairs = shop.fitting_pairs(ticket)
+  options = pairs.filter(pair => shop.is_accepted(pair))
   reason: Reason = match (left_fits, right_fits) {
     (false, false) => :neither_shoe_fits
     (false, true) => :left_does_not_fit
     (true, false) => :right_does_not_fit
-    (true, true) if options.is_empty() => :no_matching_pair
+    (true, true) if pairs.is_empty() => :no_matching_pair
+    (true, true) if options.is_empty() => :no_accepted_pair
     (true, true) => :soles_taken(jobs.filter(job => options.any(option => compete(job, option))))
   }
 

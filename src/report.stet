@@ -2,7 +2,7 @@
 import unicode
 import ./leftover { Leftover }
 import ./plan { Plan }
-import ./shop { Job, Mm, Outline, Shop, Sole }
+import ./shop { Job, Mm, Outline, Request, Shop, Sole }
 
 const most_rivals_named = 5
 
@@ -44,7 +44,11 @@ fn leftover_row(shop: Shop, left_over: Leftover) -> List<Text> {
     :left_does_not_fit => "no sole leaves the margin on the left shoe ({left})"
     :right_does_not_fit => "no sole leaves the margin on the right shoe ({right})"
     :no_matching_pair => "a sole fits each shoe, but no two of one material and thickness fit both"
-    :soles_taken(rivals) => "each pair that fits has a sole that went to {names(shop, rivals)}"
+    :no_accepted_pair => "no pair that fits is {describe(ticket.request)}"
+    :soles_taken(rivals) => {
+      fits = if ticket.request.asks_for_something() { "fits as asked" } else { "fits" }
+      "each pair that {fits} has a sole that went to {names(shop, rivals)}"
+    }
   }
 
   [ticket.id, why]
@@ -52,9 +56,23 @@ fn leftover_row(shop: Shop, left_over: Leftover) -> List<Text> {
 
 fn names(shop: Shop, jobs: [Job]) -> Text {
   if jobs.size > most_rivals_named { return "one of {jobs.size} other jobs" }
-  var ids = jobs.sorted_by(job => job.ticket).map(job => shop.tickets[job.ticket].id)
-  last = ids.pop() else panic("some job took the soles")
-  if ids.is_empty() { last } else { "{ids.join(", ")} or {last}" }
+  one_of(jobs.sorted_by(job => job.ticket).map(job => shop.tickets[job.ticket].id))
+}
+
+fn describe(request: Request) -> Text {
+  var parts = List<Text>()
+  if not request.materials.is_empty() { parts.push(one_of(request.materials)) }
+  if request.thickness is some(range) {
+    up_to = if range.least == range.most { "" } else { " to {mm(range.most)}" }
+    parts.push("{mm(range.least)}{up_to} mm")
+  }
+
+  parts.join(", ")
+}
+
+fn one_of(take words: List<Text>) -> Text {
+  last = words.pop() else panic("there's something to name")
+  if words.is_empty() { last } else { "{words.join(", ")} or {last}" }
 }
 
 fn label(sole: Sole) -> Text { "{sole.id} ({size(sole.outline)})" }

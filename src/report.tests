@@ -1,4 +1,4 @@
-import ./samples { sole, ticket }
+import ./samples { asking, between, sole, ticket }
 
 // Reports on a shop that has soles for all but one of its tickets, which are all alike.
 fn one_too_many(job_count: Size) -> Text {
@@ -31,4 +31,29 @@ test "the shoe that's too large is named, with its size" {
 test "an id can't send commands to the terminal" {
   sample = Shop { tickets: [ticket("T\u{1b}[2J", 270, 95)], soles: [], margin: 3 }
   expect not write(sample, plan.make(sample)).contains("\u{1b}")
+}
+
+fn expect_reason(left_over: shop.Ticket, reason: Str) {
+  soles = [sole("S", 300, 110, material: "felt", thickness: 9, quantity: 2)]
+  sample = Shop { tickets: [ticket("T1", 270, 95), left_over], soles, margin: 3 }
+  jobs: List<Job> = [Job { ticket: 0, left: 0, right: 0 }]
+  planned = Plan { jobs, leftovers: [leftover.explain(sample, jobs, 1)] }
+  expect write(sample, planned).ends_with("  {reason}\n")
+}
+
+test "a request that no pair meets is read back" {
+  expect_reason(
+    asking("T2", ["leather", "cork", "crepe"], between(4, 6)),
+    "no pair that fits is leather, cork or crepe, 4 to 6 mm",
+  )
+  expect_reason(asking("T2", ["leather", "cork"]), "no pair that fits is leather or cork")
+  expect_reason(asking("T2", ["felt"], between(5, 5)), "no pair that fits is felt, 5 mm")
+  expect_reason(asking("T2", [], between(5, 5)), "no pair that fits is 5 mm")
+}
+
+test "only a ticket that asks for something is told of the pairs that fit as asked" {
+  as_asked = "each pair that fits as asked has a sole that went to T1"
+  expect_reason(asking("T2", ["felt"]), as_asked)
+  expect_reason(asking("T2", [], between(1, 9)), as_asked)
+  expect_reason(asking("T2", []), "each pair that fits has a sole that went to T1")
 }

@@ -1,5 +1,5 @@
 // Short ways for tests to describe a shop.
-import ./shop { Measure, Mm, Outline, Quantity, Shop, Sole, Ticket }
+import ./shop { Measure, Mm, Outline, Quantity, Request, Shop, Sole, Thicknesses, Ticket }
 
 pub fn outline(length: Measure, width: Measure) -> Outline { Outline { length, width } }
 
@@ -7,6 +7,13 @@ pub fn outline(length: Measure, width: Measure) -> Outline { Outline { length, w
 pub fn ticket(id: Str, length: Measure, width: Measure) -> Ticket {
   Ticket { id, left: outline(length, width), right: outline(length, width) }
 }
+
+// A 270 x 95 ticket with a request.
+pub fn asking(id: Str, take materials: List<Text>, thickness: Thicknesses? = none) -> Ticket {
+  Ticket { ..ticket(id, 270, 95), request: Request { materials, thickness } }
+}
+
+pub fn between(least: Measure, most: Measure) -> Thicknesses { Thicknesses { least, most } }
 
 pub fn sole(
   id: Str,

@@ -9,7 +9,11 @@ pub type Margin = Mm where it >= 0, "can't be negative"
 pub type Quantity = Int where it > 0
 
 pub data Outline { length: Measure, width: Measure }
-pub data Ticket { id: Text, left: Outline, right: Outline }
+pub data Ticket { id: Text, left: Outline, right: Outline, request: Request = Request {} }
+
+// What a customer accepts. The materials are best first, and if there are none, any will do.
+pub data Request { materials: List<Text> = [], thickness: Thicknesses? = none }
+pub data Thicknesses { least: Measure, most: Measure } where least <= most
 
 // A line of stock, which has one or more identical soles.
 pub data Sole {
@@ -32,7 +36,8 @@ pub spec fn has_margin(sole: Outline, shoe: Outline, margin: Margin) -> Bool {
     and sole.width.units >= shoe.width.units + 2 * margin.units
 }
 
-pub spec fn is_valid_job(shop: Shop, job: Job) -> Bool {
+// True if the job's soles match and fit, whatever its ticket asks for.
+pub spec fn is_fitting_pair(shop: Shop, job: Job) -> Bool {
   ticket = shop.tickets.get(job.ticket) else return false
   left = shop.soles.get(job.left) else return false
   right = shop.soles.get(job.right) else return false
@@ -42,6 +47,24 @@ pub spec fn is_valid_job(shop: Shop, job: Job) -> Bool {
     and has_margin(right.outline, ticket.right, shop.margin)
     and left.material == right.material
     and left.thickness == right.thickness
+}
+
+pub spec fn is_as_asked(sole: Sole, request: Request) -> Bool {
+  (request.materials.size == 0 or any name in request.materials { name == sole.material })
+    and match request.thickness {
+      some(range) => range.least.units <= sole.thickness.units <= range.most.units
+      none => true
+    }
+}
+
+pub spec fn is_valid_job(shop: Shop, job: Job) -> Bool {
+  ticket = shop.tickets.get(job.ticket) else return false
+  left = shop.soles.get(job.left) else return false
+  right = shop.soles.get(job.right) else return false
+
+  is_fitting_pair(shop, job)
+    and is_as_asked(left, ticket.request)
+    and is_as_asked(right, ticket.request)
 }
 
 pub spec fn share_a_line(a: Job, b: Job) -> Bool {
@@ -85,6 +108,23 @@ pub fn Sole.matches(self, other: Sole) -> Bool {
   @thickness == other.thickness and @material == other.material
 }
 
+pub fn Request.asks_for_something(self) -> Bool { self != Request {} }
+
+fn Request.accepts(self, sole: Sole) -> Bool {
+  claim result == is_as_asked(sole, self)
+
+  if @thickness is some(range) and not (range.least <= sole.thickness <= range.most) {
+    return false
+  }
+
+  @materials.is_empty() or @materials.has(sole.material)
+}
+
+// A pair's soles match, so the left one stands for both.
+pub fn Shop.is_accepted(self, pair: Job) -> Bool {
+  @tickets[pair.ticket].request.accepts(@soles[pair.left])
+}
+
 // True if the jobs leave enough of both of the wanted job's soles.
 pub fn Shop.has_soles_for(self, jobs: [Job], wanted: Job) -> Bool {
   require wanted.left < @soles.size, wanted.right < @soles.size
@@ -104,7 +144,7 @@ pub spec fn offers(options: [Job], job: Job) -> Bool {
 
 fn Shop.can_do(self, job: Job) -> Bool {
   require job.ticket < @tickets.size, job.left < @soles.size, job.right < @soles.size
-  claim result == is_valid_job(self, job)
+  claim result == is_fitting_pair(self, job)
 
   (job.left != job.right or @soles[job.left].quantity >= 2)
     and @fits(@soles[job.left], @tickets[job.ticket].left)
@@ -112,13 +152,25 @@ fn Shop.can_do(self, job: Job) -> Bool {
     and @soles[job.left].matches(@soles[job.right])
 }
 
-// Returns a job for each pair of soles that would do for a ticket. A pair that works either way
-// around is listed once.
+// Returns a job for each pair of soles that fits a ticket, and that it accepts.
 pub fn Shop.options_for(self, ticket: Size) -> List<Job> {
   require ticket < @tickets.size
   claim every job in result { job.ticket == ticket and is_valid_job(self, job) }
   claim every job: Job {
     if job.ticket == ticket and is_valid_job(self, job) { offers(result, job) }
+  }
+
+  var options = @fitting_pairs(ticket)
+  options.retain(pair => @is_accepted(pair))
+  options
+}
+
+// A pair that works either way around is listed once.
+pub fn Shop.fitting_pairs(self, ticket: Size) -> List<Job> {
+  require ticket < @tickets.size
+  claim every job in result { job.ticket == ticket and is_fitting_pair(self, job) }
+  claim every job: Job {
+    if job.ticket == ticket and is_fitting_pair(self, job) { offers(result, job) }
   }
 
   var options = List<Job>()
@@ -127,7 +179,7 @@ pub fn Shop.options_for(self, ticket: Size) -> List<Job> {
       invariant every job: Job {
         is_done = max(job.left, job.right) < second
           or (max(job.left, job.right) == second and min(job.left, job.right) < first)
-        if job.ticket == ticket and is_valid_job(self, job) and is_done { offers(options, job) }
+        if job.ticket == ticket and is_fitting_pair(self, job) and is_done { offers(options, job) }
       }
 
       straight = Job { ticket, left: first, right: second }

@@ -1,4 +1,4 @@
-import ./samples { outline, sole, ticket }
+import ./samples { asking, between, outline, sole, ticket }
 
 test "a sole needs the margin on all four edges, and no more" {
   shop = Shop { tickets: [], soles: [], margin: 2.5 }
@@ -32,4 +32,18 @@ test "a job can take both soles from one line, if it has two" {
   soles = [sole("one", 300, 110), sole("two", 300, 110, quantity: 2)]
   expect Shop { tickets: [ticket("t", 270, 95)], soles, margin: 3 }.options_for(0)
     == [Job { ticket: 0, left: 0, right: 1 }, Job { ticket: 0, left: 1, right: 1 }]
+}
+
+test "a ticket gets only a material on its list, and a thickness in its range or at either end" {
+  soles = [
+    sole("thin", 300, 110, thickness: 3.999, quantity: 2),
+    sole("least", 300, 110, thickness: 4, quantity: 2),
+    sole("most", 300, 110, material: "leather", thickness: 6, quantity: 2),
+    sole("thick", 300, 110, thickness: 6.001, quantity: 2),
+    sole("crepe", 300, 110, material: "crepe", thickness: 5, quantity: 2),
+  ]
+
+  shop = Shop { tickets: [asking("t", ["leather", "rubber"], between(4, 6))], soles, margin: 3 }
+  expect shop.options_for(0).map(job => job.left) == [1, 2]
+  expect shop.fitting_pairs(0).size == 5
 }
