@@ -3,7 +3,7 @@
 import csv
 import printf
 import unicode
-import ./shop { Measure, Mm, Outline, Sole, Ticket }
+import ./shop { Measure, Mm, Outline, Request, Sole, Thicknesses, Ticket }
 
 pub data Mistake { line: Int, message: Text }
 
@@ -34,6 +34,8 @@ data TicketRow {
   left_width: Measure,
   right_length: Measure,
   right_width: Measure,
+  material: AskedMaterials = AskedMaterials { names: [] },
+  thickness: AskedThickness = AskedThickness { range: none },
 }
 
 data SoleRow {
@@ -44,8 +46,6 @@ data SoleRow {
   thickness: Measure,
   quantity: Count = Count { soles: 1 },
 }
-
-const optional_columns: [Str] = ["quantity"]
 
 type Whole = Decimal(0)
 data Count { soles: Int }
@@ -72,15 +72,53 @@ Count is FromText {
   }
 }
 
+data AskedMaterials { names: List<Text> }
+
+AskedMaterials is Shown {
+  fn text(self) -> Text { @names.join("|") }
+}
+
+AskedMaterials is FromText {
+  misfit = "can't have an empty or repeated name in its list"
+
+  fn read(text: Str) -> AskedMaterials? {
+    if visible(text).is_empty() { return AskedMaterials { names: [] } }
+    names = text.split('|').map(material_spelling)
+    keys = Set.of(names.map(name => material_key(name)))
+    if keys.has("") or keys.size < names.size { none } else { AskedMaterials { names } }
+  }
+}
+
+data AskedThickness { range: Thicknesses? }
+
+AskedThickness is Shown {
+  fn text(self) -> Text { @range.map(range => "{range.least} to {range.most}") else "" }
+}
+
+AskedThickness is FromText {
+  misfit = "must be one size, such as 5, or a range from thin to thick, such as 4 to 6"
+
+  fn read(text: Str) -> AskedThickness? {
+    typed = single_spaced(visible(text))
+    if typed.is_empty() { return AskedThickness { range: none } }
+    (first, last) = typed.cut_text(" to ")
+    least = try Measure.of(try Mm.read(first))
+    most = try Measure.of(try Mm.read(last else first))
+    if least <= most { AskedThickness { range: Thicknesses { least, most } } } else { none }
+  }
+}
+
 TicketRow is csv.Csv
 SoleRow is csv.Csv
 
 pub fn read_tickets(text: Str) -> List<Ticket> {
-  tickets = read_rows<TicketRow>(text).map(row => Ticket {
-    id: unicode.trim(row.id),
-    left: Outline { length: row.left_length, width: row.left_width },
-    right: Outline { length: row.right_length, width: row.right_width },
-  })
+  tickets = read_rows<TicketRow>(text, optional_columns: ["material", "thickness"])
+    .map(row => Ticket {
+      id: unicode.trim(row.id),
+      left: Outline { length: row.left_length, width: row.left_width },
+      right: Outline { length: row.right_length, width: row.right_width },
+      request: Request { materials: row.material.names, thickness: row.thickness.range },
+    })
 
   tickets.sorted_by(ticket => id_order(ticket.id))
 }
@@ -88,12 +126,13 @@ pub fn read_tickets(text: Str) -> List<Ticket> {
 // Soles that match are side by side, with the smaller ones first, so the search tries those first.
 // A line with none in stock is checked, and then left out.
 pub fn read_soles(text: Str) -> List<Sole> {
-  rows = read_rows<SoleRow>(text).filter(row => row.quantity.soles > 0)
+  rows =
+    read_rows<SoleRow>(text, optional_columns: ["quantity"]).filter(row => row.quantity.soles > 0)
   spellings = material_spellings(rows)
   soles = rows.map(row => Sole {
     id: unicode.trim(row.id),
     outline: Outline { length: row.length, width: row.width },
-    material: spellings.get(unicode.name_key(row.typed_material())) else panic("each row has one"),
+    material: spellings.get(material_key(row.material)) else panic("each row has one"),
     thickness: row.thickness,
     quantity: row.quantity.soles,
   })
@@ -107,24 +146,37 @@ pub fn read_soles(text: Str) -> List<Sole> {
   )
 }
 
-fn SoleRow.typed_material(self) -> Text { single_spaced(visible(@material)) }
+// The plan compares materials letter for letter, so a request has to use the stock's spelling.
+pub fn spell_like_stock(edit tickets: [Ticket], soles: [Sole]) {
+  spellings = Map.of(soles, sole => (material_key(sole.material), sole.material))
+  for edit ticket in tickets {
+    for edit name in ticket.request.materials {
+      if spellings.get(material_key(name)) is some(stocked) { name = stocked }
+    }
+  }
+}
+
+fn material_key(typed: Str) -> Text { unicode.name_key(single_spaced(visible(typed))) }
+
+fn material_spelling(typed: Str) -> Text {
+  unicode.nfc(unicode.lower(single_spaced(visible(typed))))
+}
 
 // Materials match by their keys, but a key isn't fit to print, as it has "ss" for "ß". So each key
 // gets one of the spellings that were typed. The greatest doesn't depend on the order of the lines.
 fn material_spellings(rows: [SoleRow]) -> Map<Text, Text> {
   var spellings = Map<Text, Text>()
   for row in rows {
-    typed = row.typed_material()
-    spelling = unicode.nfc(unicode.lower(typed))
-    edit chosen = spellings.get_or_insert(unicode.name_key(typed), spelling)
+    spelling = material_spelling(row.material)
+    edit chosen = spellings.get_or_insert(material_key(row.material), spelling)
     if spelling > chosen { chosen = spelling }
   }
 
   spellings
 }
 
-fn read_rows<Row: csv.Csv + Owned>(text: Str) -> List<Row> {
-  decode_rows<Row>(text) catch e {
+fn read_rows<Row: csv.Csv + Owned>(text: Str, optional_columns: [Str]) -> List<Row> {
+  decode_rows<Row>(text, optional_columns) catch e {
     fail match e {
       Mistake(mistake) => mistake
       csv.ParseError(bad) => Mistake { line: bad.line, message: "{bad.kind.message()}" }
@@ -133,7 +185,7 @@ fn read_rows<Row: csv.Csv + Owned>(text: Str) -> List<Row> {
   }
 }
 
-fn decode_rows<Row: csv.Csv + Owned>(text: Str) -> List<Row> {
+fn decode_rows<Row: csv.Csv + Owned>(text: Str, optional_columns: [Str]) -> List<Row> {
   lines = clear_empty_rows(text)
   var reader = csv.named_reader(lines, ',')
 

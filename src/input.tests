@@ -1,6 +1,6 @@
 import random
 import ./drawn { Sheet, draw_shop, sole_sheet, ticket_sheet }
-import ./samples { outline, sole }
+import ./samples { between, outline, sole }
 
 const ticket_header = "id,left_length,left_width,right_length,right_width\n"
 const sole_header = "id,length,width,material,thickness\n"
@@ -284,6 +284,71 @@ test "a line with quantity 0 is still checked, and its id still can't repeat" {
 test "only the heading quantity counts, and only for soles" {
   expect read_soles("qty,{sole_header}0,S1,300,110,rubber,4") == [sole("S1", 300, 110)]
   expect read_soles(" QUANTITY ,{sole_header}0,S1,300,110,rubber,4") == []
-  expect read_tickets("quantity,material,thickness,{ticket_header}none,cork,9,T1,270,95,270,95")
+  expect read_tickets("quantity,{ticket_header}none,T1,270,95,270,95")
     == read_tickets(ticket_header + "T1,270,95,270,95")
+}
+
+fn asking_for(material: Str, thickness: Str) -> List<Ticket> {
+  read_tickets(" Material,THICKNESS ,{ticket_header}{material},{thickness},T1,270,95,270,95")
+}
+
+test "a blank cell asks for nothing" {
+  blank = each("", " ", "\"\"", "\u{a0}", "\u{200b}")
+  expect asking_for(blank, blank) == read_tickets(ticket_header + "T1,270,95,270,95")
+}
+
+test "a list of materials keeps its order, and loses its capitals and spaces" {
+  expect asking_for("Rubber | soft\u{a0} CREPE|\u{200b}cork", "")[0].request
+    == Request { materials: ["rubber", "soft crepe", "cork"] }
+}
+
+test "a thickness is one size or a range" {
+  expect asking_for("", each("5", " 5.0 ", "5 to 5.000"))[0].request.thickness == between(5, 5)
+  expect asking_for("", each("4 to 10.5", "4.0\u{a0}to  10.50"))[0].request.thickness
+    == between(4, 10.5)
+}
+
+test "an empty or repeated name in a list is refused" {
+  slip =
+    each("|", "a|", "|a", "a| |b", "a|\u{200b}", "a|b| A", "wei\u{df}|WEISS", "\u{e9}|e\u{301}")
+  expect asking_for(slip, "") fails Mistake {
+    line: 2,
+    message: "material: can't have an empty or repeated name in its list",
+  }
+}
+
+test "any other form of thickness is refused" {
+  slip = each(
+    "6 to 4",
+    "4-6",
+    "4to6",
+    "4 TO 6",
+    "4 to",
+    "to 6",
+    "4 to 5 to 6",
+    "4|6",
+    "4 6",
+    "5 mm",
+    "thin",
+    "0",
+    "0 to 4",
+    "-1",
+    "4 to 5.0001",
+  )
+
+  _ = asking_for("", slip) catch mistake {
+    expect mistake.line == 2 and mistake.message.starts_with("thickness: must be one size")
+    return
+  }
+
+  panic("it was accepted")
+}
+
+test "a request matches the stock however either is spelled, and takes the stock's spelling" {
+  word = each(odd_words + ["cr\u{ea}pe", "cre\u{302}pe", "\u{130}pek"])
+  spellings: List<Text> = [word, unicode.upper(word)]
+  soles = read_soles(sole_header + "S1,300,110,{each(spellings)},4")
+  var tickets = asking_for("Cork|{each(spellings)}", "")
+  spell_like_stock(edit tickets, soles)
+  expect tickets[0].request.materials == ["cork", soles[0].material]
 }

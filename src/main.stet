@@ -11,6 +11,11 @@ import ./shop { Margin, Shop }
 //
 // Both files are CSV with a header line, and every size is in millimeters.
 //
+// TICKETS may also have a material column, a thickness column, or both, which say what a customer
+// accepts. A material is one name, or several with the best first, as in leather|rubber. A
+// thickness is one size, as in 5, or a range that includes both ends, as in 4 to 6. A blank cell
+// accepts anything.
+//
 // SOLES may also have a quantity column, which says how many single soles (not pairs) each line
 // has: a whole number, 0 or more. Without it, each line is one sole.
 data Options {
@@ -33,11 +38,10 @@ fn load<T: Owned>(file: cli.File, read: fn(Str) -> List<T> fails input.Mistake) 
 }
 
 fn load_shop(options: Options) -> Shop {
-  Shop {
-    tickets: load(options.tickets, input.read_tickets),
-    soles: load(options.soles, input.read_soles),
-    margin: options.margin,
-  }
+  var tickets = load(options.tickets, input.read_tickets)
+  soles = load(options.soles, input.read_soles)
+  input.spell_like_stock(edit tickets, soles)
+  Shop { tickets, soles, margin: options.margin }
 }
 
 fn main() -> u8 {

@@ -206,8 +206,12 @@ test "a reader that goes away ends the tool with 141" with scenarios {
 const counted_header = "id,length,width,material,thickness,quantity\n"
 
 fn expect_plan(tickets: Str, soles: Str, expected: Str) {
+  expect_report(ticket_header + tickets, soles, expected)
+}
+
+fn expect_report(tickets: Str, soles: Str, expected: Str) {
   with_tool(() => {
-    write_file("tickets", ticket_header + tickets)
+    write_file("tickets", tickets)
     write_file("soles", soles)
     expect run_command("tickets soles --margin 3") == CommandResult { stdout: expected }
   })
@@ -312,4 +316,40 @@ test "a blank, fractional or negative quantity is pointed out" with scenarios {
     soles = counted_header + "A,260,100,rubber,4,2\nB,300,110,rubber,4,{slip}\n"
     expect_refused("soles", soles, "line 3: quantity: ")
   })
+}
+
+test "each job gets the material and thickness that its ticket asks for" with scenarios {
+  tickets = """
+    id,left_length,left_width,right_length,right_width,material,thickness
+    T1,250,90,250,90, Leather ,
+    T2,250,90,250,90,,
+    T3,250,90,250,90,rubber,6
+    T4,250,90,250,90,,5.5 to 6
+    T5,250,90,250,90,,4 to 5
+    """
+  soles = """
+    id,length,width,material,thickness,quantity
+    R4,260,100,rubber,4,10
+    R6,270,104,rubber,6,10
+    L5,300,110,leather,5,10
+    """
+  expected = """
+    5 of 5 tickets can be finished with a 3 mm margin.
+
+    Job  Left sole       Right sole      Material  Thickness
+    T1   L5 (300 x 110)  L5 (300 x 110)  leather   5 mm
+    T2   R4 (260 x 100)  R4 (260 x 100)  rubber    4 mm
+    T3   R6 (270 x 104)  R6 (270 x 104)  rubber    6 mm
+    T4   R6 (270 x 104)  R6 (270 x 104)  rubber    6 mm
+    T5   R4 (260 x 100)  R4 (260 x 100)  rubber    4 mm
+
+    """
+
+  expect_report(tickets, soles, expected)
+}
+
+test "a backward range or a repeated name is pointed out" with scenarios {
+  (cells, column) = each(("rubber,6 to 4", "thickness"), ("rubber|leather|Rubber,4", "material"))
+  tickets = "{ticket_header.trim()},material,thickness\nT1,250,90,250,90,{cells}\n"
+  with_tool(() => expect_refused("tickets", tickets, "line 2: {column}: "))
 }
