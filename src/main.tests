@@ -353,3 +353,54 @@ test "a backward range or a repeated name is pointed out" with scenarios {
   tickets = "{ticket_header.trim()},material,thickness\nT1,250,90,250,90,{cells}\n"
   with_tool(() => expect_refused("tickets", tickets, "line 2: {column}: "))
 }
+
+test "substitutes are made if that finishes another job" with scenarios {
+  tickets = """
+    id,left_length,left_width,right_length,right_width,material
+    T1,250,90,250,90,leather|rubber
+    T2,250,90,250,90,rubber|crepe
+    T3,280,100,280,100,
+    """
+  soles = """
+    id,length,width,material,thickness,quantity
+    L,300,110,leather,5,2
+    R,260,100,rubber,4,2
+    C,260,100,crepe,6,2
+    """
+  expected = """
+    3 of 3 tickets can be finished with a 3 mm margin.
+
+    Job  Left sole      Right sole     Material                     Thickness
+    T1   R (260 x 100)  R (260 x 100)  rubber (instead of leather)  4 mm
+    T2   C (260 x 100)  C (260 x 100)  crepe (instead of rubber)    6 mm
+    T3   L (300 x 110)  L (300 x 110)  leather                      5 mm
+
+    """
+
+  expect_report(tickets, soles, expected)
+}
+
+test "a substitute names the first choice, even one that's out of stock" with scenarios {
+  tickets = """
+    id,left_length,left_width,right_length,right_width,material,thickness
+    T1,250,90,250,90,Cork | leather | rubber,
+    T2,250,90,250,90,leather|rubber,4
+    """
+  soles = """
+    id,length,width,material,thickness,quantity
+    L1,280,106,leather,5,4
+    L2,300,110,leather,5,4
+    R,260,100,rubber,4,4
+    K,260,100,cork,4,0
+    """
+  expected = """
+    2 of 2 tickets can be finished with a 3 mm margin.
+
+    Job  Left sole       Right sole      Material                     Thickness
+    T1   L1 (280 x 106)  L1 (280 x 106)  leather (instead of cork)    5 mm
+    T2   R (260 x 100)   R (260 x 100)   rubber (instead of leather)  4 mm
+
+    """
+
+  expect_report(tickets, soles, expected)
+}

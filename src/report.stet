@@ -32,7 +32,9 @@ fn section(take heading: List<Text>, take rows: List<List<Text>>) -> Text {
 fn job_row(shop: Shop, job: Job) -> List<Text> {
   left = shop.soles[job.left]
   right = shop.soles[job.right]
-  [shop.tickets[job.ticket].id, label(left), label(right), left.material, "{mm(left.thickness)} mm"]
+  ticket = shop.tickets[job.ticket]
+  instead = if job.is_substitute { " (instead of {ticket.request.materials[0]})" } else { "" }
+  [ticket.id, label(left), label(right), left.material + instead, "{mm(left.thickness)} mm"]
 }
 
 fn leftover_row(shop: Shop, left_over: Leftover) -> List<Text> {

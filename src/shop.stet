@@ -27,8 +27,8 @@ pub data Sole {
 pub data Shop { tickets: List<Ticket>, soles: List<Sole>, margin: Margin }
 
 // A ticket and the soles for its left and right shoes, as positions in the shop's lists. Both
-// soles may come from one line.
-pub data Job { ticket: Size, left: Size, right: Size }
+// soles may come from one line. A substitute's material is on its ticket's list, but not first.
+pub data Job { ticket: Size, left: Size, right: Size, is_substitute: Bool = false }
 
 // The margin is needed at the heel and the toe, and on both sides.
 pub spec fn has_margin(sole: Outline, shoe: Outline, margin: Margin) -> Bool {
@@ -36,7 +36,8 @@ pub spec fn has_margin(sole: Outline, shoe: Outline, margin: Margin) -> Bool {
     and sole.width.units >= shoe.width.units + 2 * margin.units
 }
 
-// True if the job's soles match and fit, whatever its ticket asks for.
+// True if the job's soles match and fit, and it's rightly marked as a substitute or not. Its ticket
+// may not accept them.
 pub spec fn is_fitting_pair(shop: Shop, job: Job) -> Bool {
   ticket = shop.tickets.get(job.ticket) else return false
   left = shop.soles.get(job.left) else return false
@@ -47,6 +48,11 @@ pub spec fn is_fitting_pair(shop: Shop, job: Job) -> Bool {
     and has_margin(right.outline, ticket.right, shop.margin)
     and left.material == right.material
     and left.thickness == right.thickness
+    and job.is_substitute == is_later_choice(left.material, ticket.request)
+}
+
+pub spec fn is_later_choice(material: Text, request: Request) -> Bool {
+  request.materials.has(material) and request.materials[0] != material
 }
 
 pub spec fn is_as_asked(sole: Sole, request: Request) -> Bool {
@@ -120,6 +126,9 @@ fn Request.accepts(self, sole: Sole) -> Bool {
   @materials.is_empty() or @materials.has(sole.material)
 }
 
+// This is 0 for the first choice, and for any material if the ticket has no list.
+pub fn Request.place_of(self, material: Text) -> Size { @materials.find(material) else 0 }
+
 // A pair's soles match, so the left one stands for both.
 pub fn Shop.is_accepted(self, pair: Job) -> Bool {
   @tickets[pair.ticket].request.accepts(@soles[pair.left])
@@ -139,12 +148,16 @@ pub fn Shop.has_soles_for(self, jobs: [Job], wanted: Job) -> Bool {
 
 // True if the options have this job, whichever way around its two soles go.
 pub spec fn offers(options: [Job], job: Job) -> Bool {
-  options.has(job) or options.has(Job { ticket: job.ticket, left: job.right, right: job.left })
+  options.has(job) or options.has(Job { ..job, left: job.right, right: job.left })
+}
+
+fn Shop.marked(self, job: Job) -> Job {
+  Job { ..job, is_substitute: @tickets[job.ticket].request.place_of(@soles[job.left].material) > 0 }
 }
 
 fn Shop.can_do(self, job: Job) -> Bool {
   require job.ticket < @tickets.size, job.left < @soles.size, job.right < @soles.size
-  claim result == is_fitting_pair(self, job)
+  claim result == is_fitting_pair(self, @marked(job))
 
   (job.left != job.right or @soles[job.left].quantity >= 2)
     and @fits(@soles[job.left], @tickets[job.ticket].left)
@@ -185,9 +198,9 @@ pub fn Shop.fitting_pairs(self, ticket: Size) -> List<Job> {
       straight = Job { ticket, left: first, right: second }
       crossed = Job { ticket, left: second, right: first }
       if @can_do(straight) {
-        options.push(straight)
+        options.push(@marked(straight))
       } else if @can_do(crossed) {
-        options.push(crossed)
+        options.push(@marked(crossed))
       }
     }
   }

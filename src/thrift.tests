@@ -1,4 +1,4 @@
-import ./samples { sole, ticket }
+import ./samples { asking, sole, ticket }
 
 test "each job moves down to a smaller pair, even one that another job has just freed" {
   tickets = [ticket("medium", 270, 95), ticket("small", 240, 85)]
@@ -22,4 +22,18 @@ test "jobs move down to a smaller line until it runs out" {
   var jobs = List.filled_by(2, at => Job { ticket: at, left: 1, right: 1 })
   trade_down(Shop { tickets, soles, margin: 0 }, edit jobs)
   expect jobs == [Job { ticket: 0, left: 0, right: 0 }, Job { ticket: 1, left: 0, right: 1 }]
+}
+
+test "a job moves to the earliest material that's left, and then to the least area in it" {
+  tickets = [asking("t", ["cork", "leather", "rubber"])]
+  soles = [
+    sole("small", 270, 95, quantity: 2),
+    sole("large", 300, 110, material: "leather", quantity: 2),
+    sole("medium", 280, 100, material: "leather", quantity: 2),
+    sole("odd", 270, 95, material: "cork"),
+  ]
+
+  var jobs: List<Job> = [Job { ticket: 0, left: 0, right: 0, is_substitute: true }]
+  trade_down(Shop { tickets, soles, margin: 0 }, edit jobs)
+  expect jobs == [Job { ticket: 0, left: 2, right: 2, is_substitute: true }]
 }
