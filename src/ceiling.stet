@@ -7,7 +7,9 @@
 // Prices on items can't show that five soles make only two pairs, so groups can have prices too.
 part proofs/ceiling
 
-import ./packing { allows_at_most, demand, is_plan_from, is_within, items_of, need, supply_of }
+import ./packing {
+  allowance, allows_at_most, demand, is_plan_from, is_within, items_of, need, supply_of,
+}
 import ./shop { Job }
 
 // Some tickets and soles, with a mark of 1 for each member and 0 for any other item. A job that
@@ -33,7 +35,8 @@ fn amount_at(amounts: [u32], item: Int) -> Int { Int(amounts.get(item) else 0) }
 
 fn amount_for(amounts: [u32], job: Job) -> Int {
   [ticket, left, right] = items_of(job)
-  amount_at(amounts, ticket) + amount_at(amounts, left) + amount_at(amounts, right)
+  extra = if job.is_substitute { amount_at(amounts, allowance) } else { 0 }
+  amount_at(amounts, ticket) + amount_at(amounts, left) + amount_at(amounts, right) + extra
 }
 
 fn Prices.cost(self, job: Job) -> i128 {

@@ -3,7 +3,7 @@
 //
 // A split within a kind achieves little, since either half can switch to a sole that's nearly the
 // same, and then has the same problem to solve again.
-import ./packing { Split }
+import ./packing { Split, ticket_item }
 import ./relaxation { Relaxation, Share }
 import ./shop { Job }
 
@@ -21,7 +21,7 @@ pub fn find(relaxed: Relaxation) -> Split? {
   for share in shares {
     start = starts.last_where(sole => sole <= share.job.left) else continue
     pivot = Job { ticket: share.job.ticket, left: start, right: 0 }
-    splits.push_unique(Split { item: 2 * pivot.ticket, pivot })
+    splits.push_unique(Split { item: ticket_item(pivot.ticket), pivot })
   }
 
   splits.retain(split => smaller_side(shares, split) > 0.0)

@@ -4,7 +4,7 @@
 // none. An item counts as many times as its supply. With a bit for whether each item is a member,
 // those are linear equations modulo 2.
 import ./ceiling { Group }
-import ./packing { Item, items_of }
+import ./packing { Item, allowance, items_of }
 import ./relaxation { Relaxation, Share }
 
 const least_overdraft = 0.05
@@ -65,11 +65,13 @@ type Candidates {
 }
   claim @scratch.size == @odd.size and every sets in @holding { sets.size == @odd.size }
 
-// Starts with a set for each item by itself.
+// Starts with a set for each item by itself. The allowance is in none, since the relaxation takes
+// it that no job uses more than one of a group's pairs.
 fn Candidates.new(supplies: [Size]) -> Candidates {
   no_sets = List.filled(supplies.size.ceil_div(64), u64(0))
   var holding = List.filled(supplies.size, no_sets), odd = copy no_sets
   for item, edit sets in holding {
+    if item == allowance { continue }
     sets[item / 64] = u64(1) << (item % 64)
     if supplies[item] % 2 == 1 { flip(edit odd, sets) }
   }

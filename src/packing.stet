@@ -1,14 +1,23 @@
-// The search's view of a shop. Each option takes three items, which are a ticket and two soles,
-// and a plan is a choice of options that takes no more of an item than there is.
+// The search's view of a shop. Each option takes three items, which are a ticket and two soles. A
+// substitute also takes one of a fourth, the allowance, whose supply limits how many there may be.
+// A plan is a choice of options that takes no more of an item than there is.
 import ./shop { Job }
 
-// Tickets have the even numbers and soles the odd ones, so that one list can describe them all.
+// After the allowance, tickets and soles take turns, so that one list can describe them all.
 pub type Item = Int where it >= 0
 
-pub fn items_of(job: Job) -> [Item; 3] { [2 * job.ticket, 2 * job.left + 1, 2 * job.right + 1] }
+pub const allowance: Item = 0
+
+pub fn ticket_item(ticket: Size) -> Item { 2 * ticket + 1 }
+pub fn sole_item(line: Size) -> Item { 2 * line + 2 }
+
+// This and `takes` leave out the allowance, which the search never splits on.
+pub fn items_of(job: Job) -> [Item; 3] {
+  [ticket_item(job.ticket), sole_item(job.left), sole_item(job.right)]
+}
 
 pub fn takes(job: Job, item: Item) -> Bool {
-  item == 2 * job.ticket or item == 2 * job.left + 1 or item == 2 * job.right + 1
+  item == ticket_item(job.ticket) or item == sole_item(job.left) or item == sole_item(job.right)
 }
 
 // A list of supplies says how many there are of each item. There's none of one past its end.
@@ -16,47 +25,55 @@ pub fn supply_of(supplies: [Size], item: Item) -> Size { supplies.get(item) else
 
 // This is 2 if both of the job's soles are that item.
 pub fn need(job: Job, item: Item) -> Int {
-  Int(item == 2 * job.ticket) + Int(item == 2 * job.left + 1) + Int(item == 2 * job.right + 1)
+  Int(item == ticket_item(job.ticket))
+    + Int(item == sole_item(job.left))
+    + Int(item == sole_item(job.right))
+    + Int(item == allowance and job.is_substitute)
 }
 
 pub fn has_room(supplies: [Size], job: Job) -> Bool {
-  claim result == items_of(job).all(item => need(job, item) <= supply_of(supplies, item))
+  claim result
+    == (items_of(job).all(item => need(job, item) <= supply_of(supplies, item))
+      and need(job, allowance) <= supply_of(supplies, allowance))
 
   [ticket, left, right] = items_of(job)
   supply_of(supplies, ticket) > 0
     and supply_of(supplies, left) > 0
     and supply_of(supplies, right) > Int(left == right)
+    and supply_of(supplies, allowance) >= Int(job.is_substitute)
 }
 
 pub fn use_up(edit supplies: [Size], job: Job) {
   proved require has_room(supplies, job)
-  claim supplies.size == old supplies.size and supplies.sum() == old supplies.sum() - 3
+  claim supplies.size == old supplies.size
+  claim supplies.sum() == old supplies.sum() - 3 - Int(job.is_substitute)
   claim every item: Item {
     supply_of(supplies, item) == supply_of(old supplies, item) - need(job, item)
   }
 
   for item in items_of(job) { supplies[item] -= 1 }
+  if job.is_substitute { supplies[allowance] -= 1 }
 }
 
 // True if no two jobs can both take the item.
 pub fn is_single(supplies: [Size], item: Item) -> Bool { supply_of(supplies, item) <= 1 }
 
 pub fn takes_only_singles(supplies: [Size], job: Job) -> Bool {
-  items_of(job).all(item => is_single(supplies, item))
+  not job.is_substitute and items_of(job).all(item => is_single(supplies, item))
 }
 
 // True if a list of this size has a place for each of the job's items.
 pub spec fn has_places(job: Job, count: Int) -> Bool {
-  2 * job.ticket < count and 2 * job.left + 1 < count and 2 * job.right + 1 < count
+  ticket_item(job.ticket) < count and sole_item(job.left) < count and sole_item(job.right) < count
 }
 
 // Returns the size of a list that has a place for each item of the options.
 pub fn item_count(options: [Job]) -> Int {
-  claim result >= 0 and every job in options { has_places(job, result) }
+  claim result > allowance and every job in options { has_places(job, result) }
 
-  var count = 0
+  var count = allowance + 1
   for job in options {
-    count = max(count, 2 * max(job.ticket, max(job.left, job.right)) + 2)
+    count = max(count, 2 * max(job.ticket, max(job.left, job.right)) + 3)
   }
 
   count

@@ -3,7 +3,10 @@ part proofs/plan
 
 import ./advice
 import ./leftover { Leftover }
-import ./packing { Item, allows_at_most, demand, is_plan_from, is_within, need, supply_of }
+import ./packing {
+  Item, allowance, allows_at_most, demand, is_plan_from, is_within, need, sole_item, supply_of,
+  ticket_item,
+}
 import ./search
 import ./shop {
   Job, Shop, is_valid_job, is_valid_plan, leaves_soles_for, offers, promised, serves_none_twice,
@@ -73,12 +76,14 @@ fn best_jobs(shop: Shop) -> List<Job> {
 }
 
 // No plan can use more than two soles for each ticket, so the search isn't told of any beyond that.
-// A larger quantity then makes no difference to it.
+// A larger quantity then makes no difference to it. Any job may be a substitute.
 fn all_supplies(shop: Shop) -> List<Size> {
   claim are_supplies_of(shop, result)
 
-  List.filled_by(2 * max(shop.tickets.size, shop.soles.size), item => {
-    if item % 2 == 1 and shop.soles.get(item / 2) is some(sole) {
+  List.filled_by(2 * max(shop.tickets.size, shop.soles.size) + 1, item => {
+    if item == allowance {
+      shop.tickets.size
+    } else if item % 2 == 0 and shop.soles.get(item / 2 - 1) is some(sole) {
       min(sole.quantity, 2 * shop.tickets.size)
     } else {
       1

@@ -7,7 +7,8 @@
 import random
 import ./ceiling { Group }
 import ./packing {
-  Item, has_places, has_room, item_count, items_of, supply_of, takes_only_singles, use_up,
+  Item, allowance, has_places, has_room, item_count, items_of, supply_of, takes_only_singles,
+  ticket_item, use_up,
 }
 import ./shop { Job }
 
@@ -69,8 +70,12 @@ pub fn Relaxation.new(supplies: [Size], take options: List<Job>) -> Relaxation {
 
   row_supplies = List.filled_by(rows, item => supply_of(supplies, item))
   limits = row_supplies.map(supply => F64(supply))
-  var amounts = List<F64>()
-  for limit in limits { amounts.push(limit + nudge(edit rng)) }
+
+  // A nudge for the allowance would shift the others, and so the ties in shops that don't use it.
+  var amounts = copy limits
+  for row, edit amount in amounts {
+    if row != allowance { amount += nudge(edit rng) }
+  }
 
   var inverse = List.filled(rows, List.filled(rows, 0.0))
   for row, edit entries in inverse { entries[row] = 1.0 }
@@ -132,7 +137,7 @@ pub fn Relaxation.commit_to(edit self, jobs: [Job]) {
     if has_room(unused, job) { use_up(edit unused, job) }
 
     // A job that takes only single items has no rivals left. Any other has to be held in place.
-    if not takes_only_singles(@supplies, job) { @binding.push_unique(2 * job.ticket) }
+    if not takes_only_singles(@supplies, job) { @binding.push_unique(ticket_item(job.ticket)) }
   }
 
   @rule_out(option => not has_room(unused, option) and not jobs.has(option))
@@ -233,6 +238,7 @@ fn Relaxation.rates(self, column: Column) -> List<F64> {
     :option(job) => {
       var rates = List.filled(@basis.size, 0.0)
       for item in items_of(job) { add_scaled(edit rates, 1.0, @inverse[item]) }
+      if job.is_substitute { add_scaled(edit rates, 1.0, @inverse[allowance]) }
       for at, group in @groups {
         if group.pairs_used_by(job) > 0 { add_scaled(edit rates, 1.0, @inverse[@item_count + at]) }
       }
@@ -300,7 +306,8 @@ fn Relaxation.weigh(self, weights: [F64], job: Job) -> F64 {
 
 fn weigh_items(weights: [F64], job: Job) -> F64 {
   [ticket, left, right] = items_of(job)
-  weights[ticket] + weights[left] + weights[right]
+  total = weights[ticket] + weights[left] + weights[right]
+  if job.is_substitute { total + weights[allowance] } else { total }
 }
 
 fn add_scaled(edit sums: [F64], factor: F64, terms: [F64]) {

@@ -39,3 +39,8 @@ test "a job that's committed to stays whole, though its soles would do more good
   expect relaxed.ceiling() == 2 and percents(relaxed) == [100, 100]
   expect relaxed.shares().any(share => share.job == greedy)
 }
+
+test "substitutes share the allowance" {
+  options = triangle.map(option => Job { ..option, is_substitute: option.ticket > 0 })
+  expect Relaxation(stocked([2, 2, 2], substitutes: 1), options).ceiling() == 2
+}

@@ -1,4 +1,5 @@
 // Short ways for tests to describe a shop.
+import ./packing { allowance, sole_item }
 import ./shop { Measure, Mm, Outline, Quantity, Request, Shop, Sole, Thicknesses, Ticket }
 
 pub fn outline(length: Measure, width: Measure) -> Outline { Outline { length, width } }
@@ -61,9 +62,12 @@ pub fn small_shop(pile: Pile, shelf: Shelf) -> Shop {
 }
 
 // Supplies for the search, with one of each item that a test's options take.
-pub const singles: List<Size> = List.filled(32, 1)
+pub const singles: List<Size> = List.filled(33, 1)
 
 // Supplies for the search, with one of each ticket and these quantities of the soles.
-pub fn stocked(quantities: [Size]) -> List<Size> {
-  List.filled_by(32, item => if item % 2 == 0 { 1 } else { quantities.get(item / 2) else 0 })
+pub fn stocked(quantities: [Size], substitutes: Size = 0) -> List<Size> {
+  var supplies = copy singles
+  supplies[allowance] = substitutes
+  for line in 0..singles.size / 2 { supplies[sole_item(line)] = quantities.get(line) else 0 }
+  supplies
 }

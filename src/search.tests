@@ -65,7 +65,7 @@ test "the search needs no advice" (drawn: FewOptions) {
 
 test "a split that leaves every option in one half isn't followed" {
   options = as_options([(0, 0, 1), (1, 0, 2), (2, 1, 3)])
-  split = Split { item: each(0..8), pivot: each(options) }
+  split = Split { item: each(0..9), pivot: each(options) }
   expect largest_plan(singles, options, (_, _, _, _) => Advice { ..no_advice, split }).size == 2
 }
 
@@ -105,8 +105,17 @@ test "two of a sole go to two jobs out of three, whatever split is suggested" {
   tips = Advice {
     ..no_advice,
     wanted: options,
-    split: Split { item: each(0..8), pivot: each(options) },
+    split: Split { item: each(0..9), pivot: each(options) },
   }
 
   expect largest_plan(stocked([2, 1, 1, 1]), options, (_, _, _, _) => tips).size == 2
+}
+
+test "a plan has no more substitutes than are allowed, on good advice or none" {
+  options =
+    List.filled_by(4, ticket => Job { ticket, left: 0, right: 0, is_substitute: ticket < 3 })
+  allowed = each(0..4)
+  supplies = stocked([8], substitutes: allowed)
+  expect largest_plan(supplies, options, advice.study).size == allowed + 1
+  expect largest_plan(supplies, options, (_, _, _, _) => no_advice).size == allowed + 1
 }

@@ -1,15 +1,15 @@
 part of plan
 
 spec fn are_supplies_of(shop: Shop, supplies: [Size]) -> Bool {
-  (every ticket in 0..shop.tickets.size { supply_of(supplies, 2 * ticket) == 1 })
+  (every ticket in 0..shop.tickets.size { supply_of(supplies, ticket_item(ticket)) == 1 })
     and every line, sole in shop.soles {
-      supply_of(supplies, 2 * line + 1) == min(sole.quantity, 2 * shop.tickets.size)
+      supply_of(supplies, sole_item(line)) == min(sole.quantity, 2 * shop.tickets.size)
     }
 }
 
 proof fn demand_for(jobs: [Job], at: Size) {
-  claim demand(jobs, 2 * at) == jobs.count(job => job.ticket == at)
-  claim demand(jobs, 2 * at + 1) == promised(jobs, at)
+  claim demand(jobs, ticket_item(at)) == jobs.count(job => job.ticket == at)
+  claim demand(jobs, sole_item(at)) == promised(jobs, at)
 }
 
 // A plan has at most a job for each ticket, so the soles that the search isn't told of are no loss.
@@ -43,7 +43,7 @@ proof fn either_way_around(supplies: [Size], options: [Job], jobs: List<Job>, co
   listed = jobs.map(job => if options.has(job) {
     job
   } else {
-    Job { ticket: job.ticket, left: job.right, right: job.left }
+    Job { ..job, left: job.right, right: job.left }
   })
 
   prove every item: Item { demand(listed, item) == demand(jobs, item) }
