@@ -1,7 +1,7 @@
 // Draws shops, and writes them out as files in the many ways that a person might.
 import random { Rng }
 import unicode
-import ./shop { Margin, Measure, Mm, Outline, Shop, Sole, Ticket }
+import ./shop { Margin, Measure, Mm, Outline, Request, Shop, Sole, Thicknesses, Ticket }
 
 fn one_of<T: Copy + Owned>(edit rng: Rng, choices: [T]) -> T { choices[rng.below(choices.size)] }
 
@@ -52,6 +52,25 @@ pub fn draw_boxed_shop(edit rng: Rng) -> Shop {
   }
 
   drawn
+}
+
+// A boxed shop where most tickets ask for something, which may not be in stock.
+pub fn draw_choosy_shop(edit rng: Rng) -> Shop {
+  var drawn = draw_boxed_shop(edit rng)
+  for edit sole in drawn.soles { sole.material = one_of(edit rng, materials) }
+  for edit ticket in drawn.tickets { ticket.request = draw_request(edit rng) }
+  drawn
+}
+
+fn draw_request(edit rng: Rng) -> Request {
+  var names = materials + ["cork"]
+  rng.shuffle(edit names)
+  names.truncate(rng.below(names.size + 1))
+  if rng.below(3) > 0 { return Request { materials: names } }
+
+  a = one_of(edit rng, thicknesses)
+  b = one_of(edit rng, thicknesses)
+  Request { materials: names, thickness: Thicknesses { least: min(a, b), most: max(a, b) } }
 }
 
 // The shortest way to write a size.

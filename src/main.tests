@@ -404,3 +404,33 @@ test "a substitute names the first choice, even one that's out of stock" with sc
 
   expect_report(tickets, soles, expected)
 }
+
+test "the ticket that waits is the one that would need a substitute" with scenarios {
+  tickets = """
+    id,left_length,left_width,right_length,right_width,material
+    T1,250,90,250,90,
+    T2,250,90,250,90,rubber|leather
+    T3,250,90,250,90,crepe|rubber|leather
+    T4,250,90,250,90,cork|crepe
+    """
+  soles = """
+    id,length,width,material,thickness,quantity
+    L,300,110,leather,5,2
+    R,270,104,rubber,4,2
+    C,260,100,crepe,6,2
+    """
+  expected = """
+    3 of 4 tickets can be finished with a 3 mm margin.
+
+    Job  Left sole      Right sole     Material  Thickness
+    T1   L (300 x 110)  L (300 x 110)  leather   5 mm
+    T2   R (270 x 104)  R (270 x 104)  rubber    4 mm
+    T3   C (260 x 100)  C (260 x 100)  crepe     6 mm
+
+    Left over  Why
+    T4         each pair that fits as asked has a sole that went to T3
+
+    """
+
+  expect_report(tickets, soles, expected)
+}

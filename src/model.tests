@@ -6,7 +6,7 @@ pub fn leaves_margin(shop: Shop, sole: Outline, shoe: Outline) -> Bool {
     and shoe.width + shop.margin + shop.margin <= sole.width
 }
 
-pub fn job_counts(shop: Shop, ticket: Int, left: Int, right: Int) -> Bool {
+pub fn pair_fits(shop: Shop, ticket: Int, left: Int, right: Int) -> Bool {
   left != right
     and shop.soles[left].material == shop.soles[right].material
     and shop.soles[left].thickness == shop.soles[right].thickness
@@ -14,24 +14,52 @@ pub fn job_counts(shop: Shop, ticket: Int, left: Int, right: Int) -> Bool {
     and leaves_margin(shop, shop.soles[right].outline, shop.tickets[ticket].right)
 }
 
-// Follows every set of soles that the tickets could use up. Each set has a bit for each sole.
-pub fn most_jobs(shop: Shop) -> Int {
-  var used_sets = Set.of([u64(0)])
+pub fn job_counts(shop: Shop, ticket: Int, left: Int, right: Int) -> Bool {
+  pair_fits(shop, ticket, left, right)
+    and choice(shop, ticket, left) is not none
+    and choice(shop, ticket, right) is not none
+}
+
+// This is 1 for the ticket's first choice, 2 for its second, and none for a sole that it refuses.
+pub fn choice(shop: Shop, ticket: Int, line: Int) -> Int? {
+  request = shop.tickets[ticket].request
+  sole = shop.soles[line]
+  if request.thickness is some(range) {
+    if sole.thickness < range.least or sole.thickness > range.most { return none }
+  }
+
+  for at, name in request.materials {
+    if name == sole.material { return at + 1 }
+  }
+
+  if request.materials.is_empty() { 1 } else { none }
+}
+
+// Returns the most jobs, and the fewest substitutes among plans with that many. It follows every
+// set of soles that the tickets could use up. Each set has a bit for each sole.
+pub fn best_counts(shop: Shop) -> (Int, Int) {
+  var fewest_by_set = Map.of_pairs([(u64(0), 0)])
   for ticket in 0..shop.tickets.size {
-    before = used_sets.keys()
+    before = copy fewest_by_set
     for left in 0..shop.soles.size {
       for right in 0..shop.soles.size {
         if not job_counts(shop, ticket, left, right) { continue }
         pair = (u64(1) << left) | (u64(1) << right)
-        for used in before {
-          if (used & pair) == 0 { used_sets.add(used | pair) }
+        extra = Int(choice(shop, ticket, right) != 1)
+        for used, substitutes in before {
+          if (used & pair) != 0 { continue }
+          edit fewest = fewest_by_set.get_or_insert(used | pair, substitutes + extra)
+          fewest = min(fewest, substitutes + extra)
         }
       }
     }
   }
 
-  used_sets.map(used => Int(used.count_ones()) / 2).max() else panic("the empty set is there")
+  counts = fewest_by_set.map((used, substitutes) => (Int(used.count_ones()) / 2, substitutes))
+  counts.max_by(((jobs, substitutes)) => (jobs, -substitutes)) else panic("the empty set is there")
 }
+
+pub fn most_jobs(shop: Shop) -> Int { best_counts(shop).0 }
 
 // The same shop with a line for each sole, which is what the functions above expect.
 pub fn one_per_line(shop: Shop) -> Shop {

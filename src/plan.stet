@@ -10,6 +10,7 @@ import ./packing {
 import ./search
 import ./shop {
   Job, Shop, is_valid_job, is_valid_plan, leaves_soles_for, offers, promised, serves_none_twice,
+  substitutes,
 }
 import ./thrift
 
@@ -50,8 +51,12 @@ pub fn make(shop: Shop) -> Plan {
 
 pub spec fn is_unbeaten(shop: Shop, jobs: [Job]) -> Bool {
   every other: List<Job> {
-    if is_valid_plan(shop, other) { other.size <= jobs.size }
+    if is_valid_plan(shop, other) { not beats(other, jobs) }
   }
+}
+
+spec fn beats(a: [Job], b: [Job]) -> Bool {
+  a.size > b.size or (a.size == b.size and substitutes(a) < substitutes(b))
 }
 
 fn best_jobs(shop: Shop) -> List<Job> {
@@ -61,9 +66,9 @@ fn best_jobs(shop: Shop) -> List<Job> {
 
   options = all_options(shop)
   supplies = all_supplies(shop)
-  var jobs = search.largest_plan(supplies, options, advice.study)
+  var jobs = search.best_plan(supplies, options, advice.study)
   prove every other: List<Job> {
-    if is_valid_plan(shop, other) { other.size <= jobs.size }
+    if is_valid_plan(shop, other) { not beats(other, jobs) }
   } by {
     valid_is_within(shop, supplies, other)
     either_way_around(supplies, options, other, jobs.size)

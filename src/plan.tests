@@ -1,3 +1,5 @@
+import random
+import ./drawn
 import ./model
 import ./samples { Pile, Shelf, outline, small_shop, sole, ticket }
 import ./shop { Ticket }
@@ -103,4 +105,13 @@ test "the search is given the same supplies for a thousand of a sole as for any 
 
   expect all_supplies(more) == all_supplies(thousand)
   expect make(more).jobs.size == 40
+}
+
+test "with requests, a plan has the jobs and substitutes that trying everything does" (seed: u64) {
+  var rng = random.new(seed)
+  sample = drawn.draw_choosy_shop(edit rng)
+  choices = best_jobs(sample).map(job => model.choice(sample, job.ticket, job.right))
+  expect not choices.has(none)
+  expect (choices.size, choices.count(choice => choice != 1))
+    == model.best_counts(model.one_per_line(sample))
 }

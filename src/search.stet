@@ -1,4 +1,4 @@
-// Finds a largest plan, by branch and bound.
+// Finds a largest plan with the fewest substitutes, by branch and bound.
 //
 // The advice says which plan to try, which prices may show that it's the best, and where to split
 // the options if they don't. Nothing here trusts it: poor advice costs time, and never a job.
@@ -7,12 +7,41 @@ part proofs/search
 import ./advice { Advice }
 import ./ceiling { Group }
 import ./packing {
-  Item, allows_at_most, demand, divide, first_fit, has_room, is_plan_from, is_within, need,
-  supply_of, use_up,
+  Item, allowance, allows_at_most, demand, divide, first_fit, has_room, is_plan_from, is_within,
+  need, supply_of, use_up,
 }
-import ./shop { Job }
+import ./shop { Job, substitutes }
 
-pub fn largest_plan(
+// Finds how many jobs can be done, and then bisects for the least allowance that still does them.
+pub fn best_plan(
+  supplies: [Size],
+  options: [Job],
+  advise: fn([Size], [Job], Int, [Group]) -> Advice,
+) -> List<Job> {
+  claim is_largest(supplies, options, result)
+  claim needs_substitutes(supplies, options, result.size, substitutes(result))
+
+  var best = largest_plan(supplies, options, advise), needed = 0
+  while needed < count_substitutes(best) {
+    allowed = (needed + count_substitutes(best)) / 2
+    var limited = copy supplies
+    limited[allowance] = allowed
+    match larger_plan(limited, options, best.size - 1, [], advise) {
+      some(jobs) => best = jobs
+      none => needed = allowed + 1
+    }
+  }
+
+  best
+}
+
+fn count_substitutes(jobs: [Job]) -> Int {
+  claim result == substitutes(jobs)
+
+  jobs.count(job => job.is_substitute)
+}
+
+fn largest_plan(
   supplies: [Size],
   options: [Job],
   advise: fn([Size], [Job], Int, [Group]) -> Advice,
@@ -69,4 +98,11 @@ fn larger_plan(
 
 spec fn is_largest(supplies: [Size], options: [Job], jobs: [Job]) -> Bool {
   is_plan_from(supplies, options, jobs) and allows_at_most(supplies, options, jobs.size)
+}
+
+// True if every plan with this many jobs has at least `count` substitutes.
+pub spec fn needs_substitutes(supplies: [Size], options: [Job], size: Int, count: Int) -> Bool {
+  every jobs: List<Job> {
+    if is_plan_from(supplies, options, jobs) and jobs.size == size { substitutes(jobs) >= count }
+  }
 }

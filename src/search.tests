@@ -119,3 +119,16 @@ test "a plan has no more substitutes than are allowed, on good advice or none" {
   expect largest_plan(supplies, options, advice.study).size == allowed + 1
   expect largest_plan(supplies, options, (_, _, _, _) => no_advice).size == allowed + 1
 }
+
+test "poor advice doesn't cost a substitute" (
+  drawn: FewOptions,
+  quantities: [Few; 7],
+  nonsense: Advice,
+) {
+  options =
+    drawn.map(((ticket, left, right)) => Job { ticket, left, right, is_substitute: left < 3 })
+  supplies = stocked(quantities.map(quantity => Size(quantity)), substitutes: options.size)
+  fewest = count_substitutes(best_plan(supplies, options, advice.study))
+  expect count_substitutes(best_plan(supplies, options, (_, _, _, _) => no_advice)) == fewest
+  expect count_substitutes(best_plan(supplies, options, (_, _, _, _) => nonsense)) == fewest
+}

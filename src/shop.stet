@@ -84,6 +84,8 @@ pub spec fn promised(jobs: [Job], line: Int) -> Int {
   jobs.count(job => job.left == line) + jobs.count(job => job.right == line)
 }
 
+pub spec fn substitutes(jobs: [Job]) -> Int { jobs.count(job => job.is_substitute) }
+
 pub spec fn is_valid_plan(shop: Shop, jobs: [Job]) -> Bool {
   serves_none_twice(jobs)
     and (every job in jobs { is_valid_job(shop, job) })

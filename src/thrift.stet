@@ -1,6 +1,8 @@
 // Breaks ties between plans, so that no customer gets a later choice while an earlier one is on the
 // shelf, and a large sole isn't cut down while a smaller one would do.
-import ./shop { Job, Outline, Shop, is_valid_job, is_valid_plan, leaves_soles_for, promised }
+import ./shop {
+  Job, Outline, Shop, is_valid_job, is_valid_plan, leaves_soles_for, promised, substitutes,
+}
 
 // True if no job could change to a better pair, while the other jobs keep their soles.
 pub spec fn is_thrifty(shop: Shop, jobs: [Job]) -> Bool {
@@ -48,6 +50,7 @@ spec fn exact_area(shop: Shop, job: Job) -> Int {
 pub fn trade_down(shop: Shop, edit jobs: List<Job>) {
   proved require is_valid_plan(shop, jobs)
   claim is_valid_plan(shop, jobs) and jobs.size == old jobs.size
+  claim substitutes(jobs) <= substitutes(old jobs)
   claim is_thrifty(shop, jobs)
   claim terminates
 
