@@ -1,10 +1,13 @@
-// Says why a ticket isn't in the plan.
+// Says why a ticket isn't in the plan, and what its customer could have instead.
 import ./shop {
-  Job, Outline, Shop, has_margin, is_fitting_pair, is_valid_job, leaves_soles_for,
+  Job, Measure, Outline, Shop, has_margin, is_fitting_pair, is_valid_job, leaves_soles_for,
   serves_none_twice, share_a_line,
 }
 
-pub data Leftover { ticket: Size, reason: Reason }
+pub data Leftover { ticket: Size, reason: Reason, could_offer: List<Offer> = [] }
+pub data Offer { material: Text, thickness: Measure }
+
+Offer is Ordered
 
 pub type Reason =
   | neither_shoe_fits
@@ -30,6 +33,28 @@ pub spec fn is_true(shop: Shop, jobs: [Job], leftover: Leftover) -> Bool {
       and are_the_rivals(shop, jobs, rivals, leftover.ticket)
       and take_every_pair(shop, rivals, leftover.ticket)
   }
+}
+
+// The offers are just those that the shelf can meet, each once, by material and then thickness.
+pub spec fn has_true_offers(shop: Shop, jobs: [Job], leftover: Leftover) -> Bool {
+  listed = leftover.could_offer
+  (every offer: Offer {
+    listed.has(offer) == can_meet(shop, jobs, leftover.ticket, offer)
+  }) and every at in 1..listed.size { listed[at - 1] < listed[at] }
+}
+
+spec fn can_meet(shop: Shop, jobs: [Job], ticket: Size, offer: Offer) -> Bool {
+  any pair: Job {
+    pair.ticket == ticket
+      and is_fitting_pair(shop, pair)
+      and leaves_soles_for(shop, jobs, pair)
+      and is_as_offered(shop, pair.left, offer)
+  }
+}
+
+spec fn is_as_offered(shop: Shop, line: Size, offer: Offer) -> Bool {
+  sole = shop.soles.get(line) else return false
+  sole.material == offer.material and sole.thickness == offer.thickness
 }
 
 spec fn has_sole_for(shop: Shop, shoe: Outline) -> Bool {
@@ -72,6 +97,7 @@ pub fn explain(shop: Shop, jobs: [Job], ticket: Size) -> Leftover {
   proved require serves_none_twice(jobs), every job in jobs { job.ticket != ticket }
   proved require take_every_pair(shop, jobs, ticket)
   claim result.ticket == ticket and is_true(shop, jobs, result)
+  claim has_true_offers(shop, jobs, result)
 
   left_fits = shop.soles.any(sole => shop.fits(sole, shop.tickets[ticket].left))
   right_fits = shop.soles.any(sole => shop.fits(sole, shop.tickets[ticket].right))
@@ -86,7 +112,20 @@ pub fn explain(shop: Shop, jobs: [Job], ticket: Size) -> Leftover {
     (true, true) => :soles_taken(jobs.filter(job => options.any(option => compete(job, option))))
   }
 
-  Leftover { ticket, reason }
+  // No pair that the ticket accepts is spare, so those are skipped without counting their soles.
+  spare = pairs.filter(pair => not shop.is_accepted(pair) and shop.has_soles_for(jobs, pair))
+  Leftover { ticket, reason, could_offer: offers_of(shop, spare) }
+}
+
+fn offers_of(shop: Shop, pairs: [Job]) -> List<Offer> {
+  var offers = pairs.map(pair => {
+    sole = shop.soles[pair.left]
+    Offer { material: sole.material, thickness: sole.thickness }
+  })
+
+  offers.sort()
+  offers.dedup()
+  offers
 }
 
 fn compete(a: Job, b: Job) -> Bool {

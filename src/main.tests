@@ -434,3 +434,64 @@ test "the ticket that waits is the one that would need a substitute" with scenar
 
   expect_report(tickets, soles, expected)
 }
+
+test "each spare material and thickness that fits is offered once, in order" with scenarios {
+  tickets = """
+    id,left_length,left_width,right_length,right_width,material,thickness
+    T1,280,100,280,100,leather,
+    T2,250,90,250,90,cork|leather,
+    T3,250,90,250,90,leather|EVA|cork,6 to 8.5
+    T4,280,100,280,100,rubber,
+    T5,310,100,250,90,cork,
+    """
+  soles = """
+    id,length,width,material,thickness,quantity
+    L,300,110,leather,5,3
+    R10,260,100,rubber,10,2
+    R4,260,100,rubber,4,2
+    R4b,270,104,rubber,4,2
+    C1,260,100,crepe,6,1
+    C2,300,110,crepe,6,1
+    """
+  expected = """
+    1 of 5 tickets can be finished with a 3 mm margin.
+
+    Job  Left sole      Right sole     Material  Thickness
+    T1   L (300 x 110)  L (300 x 110)  leather   5 mm
+
+    Left over  Why
+    T2         each pair that fits as asked has a sole that went to T1; could offer crepe 6 mm, rubber 4 mm, rubber 10 mm
+    T3         no pair that fits is leather, eva or cork, 6 to 8.5 mm; could offer crepe 6 mm, rubber 4 mm, rubber 10 mm
+    T4         no pair that fits is rubber
+    T5         no sole leaves the margin on the left shoe (310 x 100)
+
+    """
+
+  expect_report(tickets, soles, expected)
+}
+
+test "a thickness just outside a range is offered, and not given" with scenarios {
+  tickets = """
+    id,left_length,left_width,right_length,right_width,thickness
+    T1,250,90,250,90,4 to 5
+    T2,250,90,250,90,6
+    T3,280,100,280,100,8
+    """
+  soles = """
+    id,length,width,material,thickness,quantity
+    A,300,110,rubber,4,1
+    B,300,110,rubber,5,1
+    C,260,100,rubber,5.001,2
+    """
+  expected = """
+    0 of 3 tickets can be finished with a 3 mm margin.
+
+    Left over  Why
+    T1         no pair that fits is 4 to 5 mm; could offer rubber 5.001 mm
+    T2         no pair that fits is 6 mm; could offer rubber 5.001 mm
+    T3         a sole fits each shoe, but no two of one material and thickness fit both
+
+    """
+
+  expect_report(tickets, soles, expected)
+}

@@ -28,6 +28,9 @@ pub fn make(shop: Shop) -> Plan {
   }
 
   claim every left_over in result.leftovers { leftover.is_true(shop, result.jobs, left_over) }
+  claim every left_over in result.leftovers {
+    leftover.has_true_offers(shop, result.jobs, left_over)
+  }
 
   // Every shop gets a plan, unless memory or the stack runs out.
   claim terminates

@@ -50,7 +50,7 @@ test "only the jobs that took a ticket's soles are blamed" {
   tickets = [ticket("large", 290, 105), ticket("large too", 290, 105), ticket("small", 240, 85)]
   soles = [sole("a", 290, 105), sole("b", 290, 105), sole("c", 240, 85), sole("d", 240, 85)]
   planned = make(Shop { tickets, soles, margin: 0 })
-  [Leftover { ticket: loser, reason: :soles_taken([rival]) }] =
+  [Leftover { ticket: loser, reason: :soles_taken([rival]), could_offer: [] }] =
     planned.leftovers else panic("one large ticket loses to the other")
 
   expect loser + rival.ticket == 1

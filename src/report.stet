@@ -53,7 +53,8 @@ fn leftover_row(shop: Shop, left_over: Leftover) -> List<Text> {
     }
   }
 
-  [ticket.id, why]
+  offers = left_over.could_offer.map(offer => "{offer.material} {mm(offer.thickness)} mm")
+  [ticket.id, if offers.is_empty() { why } else { "{why}; could offer {offers.join(", ")}" }]
 }
 
 fn names(shop: Shop, jobs: [Job]) -> Text {
