@@ -1,6 +1,6 @@
 // Says why a ticket isn't in the plan, and what its customer could have instead.
 import ./shop {
-  Job, Measure, Outline, Shop, has_margin, is_fitting_pair, is_valid_job, leaves_soles_for,
+  Job, Measure, Outline, Shop, has_margin, is_fitting_pair, is_valid_job, leaves_soles_for, offers,
   serves_none_twice, share_a_line,
 }
 
@@ -109,23 +109,60 @@ pub fn explain(shop: Shop, jobs: [Job], ticket: Size) -> Leftover {
     (true, false) => :right_does_not_fit
     (true, true) if pairs.is_empty() => :no_matching_pair
     (true, true) if options.is_empty() => :no_accepted_pair
-    (true, true) => :soles_taken(jobs.filter(job => options.any(option => compete(job, option))))
+    (true, true) => :soles_taken(rivals_for(shop, jobs, ticket, options))
   }
+
+  Leftover { ticket, reason, could_offer: offers_for(shop, jobs, ticket, pairs) }
+}
+
+fn rivals_for(shop: Shop, jobs: [Job], ticket: Size, options: [Job]) -> List<Job> {
+  proved require serves_none_twice(jobs), take_every_pair(shop, jobs, ticket)
+  proved require every job in options { job.ticket == ticket and is_valid_job(shop, job) }
+  proved require every job: Job {
+    if job.ticket == ticket and is_valid_job(shop, job) { offers(options, job) }
+  }
+
+  claim are_the_rivals(shop, jobs, result, ticket) and take_every_pair(shop, result, ticket)
+
+  jobs.filter(job => options.any(option => compete(job, option)))
+}
+
+fn offers_for(shop: Shop, jobs: [Job], ticket: Size, pairs: [Job]) -> List<Offer> {
+  proved require take_every_pair(shop, jobs, ticket)
+  proved require every job in pairs { job.ticket == ticket and is_fitting_pair(shop, job) }
+  proved require every job: Job {
+    if job.ticket == ticket and is_fitting_pair(shop, job) { offers(pairs, job) }
+  }
+
+  claim every offer: Offer { result.has(offer) == can_meet(shop, jobs, ticket, offer) }
+  claim every at in 1..result.size { result[at - 1] < result[at] }
 
   // No pair that the ticket accepts is spare, so those are skipped without counting their soles.
   spare = pairs.filter(pair => not shop.is_accepted(pair) and shop.has_soles_for(jobs, pair))
-  Leftover { ticket, reason, could_offer: offers_of(shop, spare) }
-}
+  prove every pair: Job {
+    if pair.ticket == ticket
+        and is_fitting_pair(shop, pair)
+        and leaves_soles_for(shop, jobs, pair) {
+      offers(spare, pair)
+    }
+  } by {
+    prove leaves_soles_for(shop, jobs, Job { ..pair, left: pair.right, right: pair.left })
+    prove not is_valid_job(shop, pair)
+  }
 
-fn offers_of(shop: Shop, pairs: [Job]) -> List<Offer> {
-  var offers = pairs.map(pair => {
+  var kinds = spare.map(pair => {
     sole = shop.soles[pair.left]
     Offer { material: sole.material, thickness: sole.thickness }
   })
 
-  offers.sort()
-  offers.dedup()
-  offers
+  prove every offer in kinds { can_meet(shop, jobs, ticket, offer) }
+  prove every offer: Offer {
+    if can_meet(shop, jobs, ticket, offer) { kinds.has(offer) }
+  }
+
+  kinds.sort()
+  kinds.dedup()
+  kinds
 }
 
 fn compete(a: Job, b: Job) -> Bool {

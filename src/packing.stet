@@ -176,6 +176,12 @@ pub fn divide(supplies: [Size], options: [Job], suggested: Split?) -> (List<Job>
     try options.first_where(job => options.any(other => not leaves_room(supplies, job, other)))
 
   beside = options.filter(job => leaves_room(supplies, contested, job))
+  prove every jobs: List<Job> {
+    if is_within(supplies, jobs) and jobs.has(contested) {
+      every job in jobs { leaves_room(supplies, contested, job) }
+    }
+  }
+
   (beside, options.filter(job => job != contested))
 }
 

@@ -74,7 +74,7 @@ fn best_jobs(shop: Shop) -> List<Job> {
     if is_valid_plan(shop, other) { not beats(other, jobs) }
   } by {
     valid_is_within(shop, supplies, other)
-    either_way_around(supplies, options, other, jobs.size)
+    either_way_around(supplies, options, other, jobs)
   }
 
   proof within_is_valid(shop, supplies, jobs)

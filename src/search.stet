@@ -23,12 +23,23 @@ pub fn best_plan(
 
   var best = largest_plan(supplies, options, advise), needed = 0
   while needed < count_substitutes(best) {
+    invariant needed >= 0 and is_largest(supplies, options, best)
+    invariant needs_substitutes(supplies, options, best.size, needed)
+    decreases max(substitutes(best) - needed, 0)
+
+    proof demand_for_allowance(best)
     allowed = (needed + count_substitutes(best)) / 2
     var limited = copy supplies
     limited[allowance] = allowed
     match larger_plan(limited, options, best.size - 1, [], advise) {
-      some(jobs) => best = jobs
-      none => needed = allowed + 1
+      some(jobs) => {
+        proof within_limit(supplies, limited, allowed, jobs)
+        best = jobs
+      }
+      none => {
+        proof over_limit(supplies, limited, allowed, options, best.size)
+        needed = allowed + 1
+      }
     }
   }
 

@@ -153,7 +153,11 @@ pub spec fn offers(options: [Job], job: Job) -> Bool {
   options.has(job) or options.has(Job { ..job, left: job.right, right: job.left })
 }
 
+// Fills in whether the job is a substitute.
 fn Shop.marked(self, job: Job) -> Job {
+  require job.ticket < @tickets.size, job.left < @soles.size
+  claim never panics
+
   Job { ..job, is_substitute: @tickets[job.ticket].request.place_of(@soles[job.left].material) > 0 }
 }
 

@@ -1,7 +1,7 @@
 // Breaks ties between plans, so that no customer gets a later choice while an earlier one is on the
 // shelf, and a large sole isn't cut down while a smaller one would do.
 import ./shop {
-  Job, Outline, Shop, is_valid_job, is_valid_plan, leaves_soles_for, promised, substitutes,
+  Job, Outline, Shop, is_valid_job, is_valid_plan, leaves_soles_for, offers, promised, substitutes,
 }
 
 // True if no job could change to a better pair, while the other jobs keep their soles.
@@ -80,8 +80,9 @@ pub fn trade_down(shop: Shop, edit jobs: List<Job>) {
 fn best_trade(shop: Shop, jobs: [Job], at: Size) -> Job? {
   proved require at < jobs.size, is_valid_plan(shop, jobs)
   claim match result {
-    some(trade) =>
-      is_valid_plan(shop, jobs.with_item_at(at, trade)) and is_better(shop, trade, jobs[at])
+    some(trade) => is_valid_plan(shop, jobs.with_item_at(at, trade))
+      and is_better(shop, trade, jobs[at])
+      and (jobs[at].is_substitute or not trade.is_substitute)
     none => has_best_pair(shop, jobs, at)
   }
 
@@ -99,6 +100,17 @@ fn best_trade(shop: Shop, jobs: [Job], at: Size) -> Job? {
   prove every other: Job {
     turned = Job { ..other, left: other.right, right: other.left }
     leaves_soles_for(shop, others, other) == leaves_soles_for(shop, others, turned)
+  }
+
+  prove every other: Job {
+    is_free = leaves_soles_for(shop, others, other)
+    if other.ticket == jobs[at].ticket and is_valid_job(shop, other) and is_free {
+      offers(trades, other) or not is_better(shop, other, jobs[at])
+    }
+  } by {
+    turned = Job { ..other, left: other.right, right: other.left }
+    prove place(shop, turned) == place(shop, other)
+    prove exact_area(shop, turned) == exact_area(shop, other)
   }
 
   trades.min_by(trade => drawbacks(shop, trade))

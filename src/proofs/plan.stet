@@ -1,7 +1,8 @@
 part of plan
 
 spec fn are_supplies_of(shop: Shop, supplies: [Size]) -> Bool {
-  (every ticket in 0..shop.tickets.size { supply_of(supplies, ticket_item(ticket)) == 1 })
+  supply_of(supplies, allowance) == shop.tickets.size
+    and (every ticket in 0..shop.tickets.size { supply_of(supplies, ticket_item(ticket)) == 1 })
     and every line, sole in shop.soles {
       supply_of(supplies, sole_item(line)) == min(sole.quantity, 2 * shop.tickets.size)
     }
@@ -19,8 +20,8 @@ proof fn valid_is_within(shop: Shop, supplies: [Size], jobs: [Job]) {
 
   pigeonhole_in_range(jobs, job => job.ticket, 0, shop.tickets.size)
   prove every item: Item { demand(jobs, item) <= supply_of(supplies, item) } by {
-    at = item / 2
-    if at < max(shop.tickets.size, shop.soles.size) { demand_for(jobs, at) }
+    at = (item - 1) / 2
+    if item != allowance and at < max(shop.tickets.size, shop.soles.size) { demand_for(jobs, at) }
   }
 }
 
@@ -35,10 +36,12 @@ proof fn within_is_valid(shop: Shop, supplies: [Size], jobs: [Job]) {
 }
 
 // Swapping a job's soles takes the same items, so nothing is lost by listing a pair only once.
-proof fn either_way_around(supplies: [Size], options: [Job], jobs: List<Job>, count: Int) {
-  require allows_at_most(supplies, options, count), is_within(supplies, jobs), jobs.size <= 1 << 48
+proof fn either_way_around(supplies: [Size], options: [Job], jobs: List<Job>, best: [Job]) {
+  require allows_at_most(supplies, options, best.size)
+  require search.needs_substitutes(supplies, options, best.size, substitutes(best))
+  require is_within(supplies, jobs), jobs.size <= 1 << 48
   require every job in jobs { offers(options, job) }
-  claim jobs.size <= count
+  claim not beats(jobs, best)
 
   listed = jobs.map(job => if options.has(job) {
     job
@@ -47,6 +50,7 @@ proof fn either_way_around(supplies: [Size], options: [Job], jobs: List<Job>, co
   })
 
   prove every item: Item { demand(listed, item) == demand(jobs, item) }
+  prove substitutes(listed) == substitutes(jobs)
   prove is_plan_from(supplies, options, listed)
 }
 
