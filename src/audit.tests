@@ -1,8 +1,8 @@
 // Checks a printed plan against the shop, as a careful cobbler would. It calls none of the
 // program's functions. Only the choice of jobs is taken from the print, and all else must follow.
 import ./drawn { plain }
-import ./model { job_counts, leaves_margin }
-import ./shop { Job, Outline, Shop, Sole }
+import ./model { choice, job_counts, leaves_margin, pair_fits }
+import ./shop { Job, Outline, Request, Shop, Sole }
 
 type Row = List<Text>
 
@@ -46,22 +46,31 @@ fn take_sole(shop: Shop, cell: Str, edit taken: List<Size>) -> Size? {
 }
 
 fn check_jobs(shop: Shop, jobs: [Job]) {
-  expect jobs.size == model.most_jobs(shop)
+  expect (jobs.size, jobs.count(job => place(shop, job) > 1)) == model.best_counts(shop)
   for job in jobs {
     expect job_counts(shop, job.ticket, job.left, job.right)
     expect jobs.count(other => other.ticket == job.ticket or overlap(job, other)) == 1
     for pair in pairs_for(shop, job.ticket) {
       is_free = jobs.all(other => other == job or not overlap(pair, other))
-      expect not is_free or area(shop, pair) >= area(shop, job)
+      expect not is_free
+        or (place(shop, pair), area(shop, pair)) >= (place(shop, job), area(shop, job))
     }
   }
 }
 
+fn place(shop: Shop, job: Job) -> Int {
+  choice(shop, job.ticket, job.right) else panic("the ticket accepts it")
+}
+
 fn pairs_for(shop: Shop, ticket: Size) -> List<Job> {
+  fitting_pairs(shop, ticket).filter(pair => job_counts(shop, ticket, pair.left, pair.right))
+}
+
+fn fitting_pairs(shop: Shop, ticket: Size) -> List<Job> {
   var pairs = List<Job>()
   for left in 0..shop.soles.size {
     for right in 0..shop.soles.size {
-      if job_counts(shop, ticket, left, right) { pairs.push(Job { ticket, left, right }) }
+      if pair_fits(shop, ticket, left, right) { pairs.push(Job { ticket, left, right }) }
     }
   }
 
@@ -82,9 +91,11 @@ fn expected_rows(shop: Shop, jobs: [Job]) -> List<Row> {
       left = shop.soles[job.left]
       right = shop.soles[job.right]
       thickness = "{plain(right.thickness)} mm"
-      done.push([ticket.id, label(left), label(right), right.material, thickness])
+      var material = copy right.material
+      if place(shop, job) > 1 { material += " (instead of {ticket.request.materials[0]})" }
+      done.push([ticket.id, label(left), label(right), material, thickness])
     } else {
-      left_over.push([ticket.id, reason(shop, jobs, at)])
+      left_over.push([ticket.id, reason(shop, jobs, at) + offers(shop, jobs, at)])
     }
   }
 
@@ -119,22 +130,50 @@ fn reason(shop: Shop, jobs: [Job], at: Size) -> Text {
     return "no sole leaves the margin on the right shoe ({size(ticket.right)})"
   }
 
-  pairs = pairs_for(shop, at)
-  if pairs.is_empty() {
+  if fitting_pairs(shop, at).is_empty() {
     return "a sole fits each shoe, but no two of one material and thickness fit both"
   }
+
+  pairs = pairs_for(shop, at)
+  asked = request_words(ticket.request)
+  if pairs.is_empty() { return "no pair that fits is {asked}" }
 
   rivals = jobs.filter(job => pairs.any(pair => overlap(job, pair)))
   expect pairs.all(pair => rivals.any(rival => overlap(rival, pair)))
 
   // A drawn shop has at most five jobs, so they're all named. test/busy_shop.py has more.
-  var names = ""
-  for nth, rival in rivals {
-    names += if nth == 0 { "" } else if nth == rivals.size - 1 { " or " } else { ", " }
-    names += shop.tickets[rival.ticket].id
+  names = either(rivals.map(rival => shop.tickets[rival.ticket].id))
+  if asked == "" { return "each pair that fits has a sole that went to {names}" }
+  "each pair that fits as asked has a sole that went to {names}"
+}
+
+fn either(names: [Text]) -> Text {
+  var text = ""
+  for nth, name in names {
+    text += if nth == 0 { "" } else if nth == names.size - 1 { " or " } else { ", " }
+    text += name
   }
 
-  "each pair that fits has a sole that went to {names}"
+  text
+}
+
+fn request_words(request: Request) -> Text {
+  var text = either(request.materials)
+  range = request.thickness else return text
+  if text != "" { text += ", " }
+  if range.least < range.most { text += "{plain(range.least)} to " }
+  "{text}{plain(range.most)} mm"
+}
+
+fn offers(shop: Shop, jobs: [Job], at: Size) -> Text {
+  spare = fitting_pairs(shop, at).filter(pair => jobs.all(job => not overlap(job, pair)))
+  soles = spare.map(pair => shop.soles[pair.right])
+  var kinds = List<Text>()
+  for sole in soles.sorted_by(sole => (sole.material[..], sole.thickness)) {
+    kinds.push_unique("{sole.material} {plain(sole.thickness)} mm")
+  }
+
+  if kinds.is_empty() { "" } else { "; could offer {kinds.join(", ")}" }
 }
 
 fn label(sole: Sole) -> Text { "{sole.id} ({size(sole.outline)})" }

@@ -90,7 +90,29 @@ fn spell_name(edit rng: Rng, name: Str) -> Text {
 
 pub data Sheet { columns: List<Text>, rows: List<List<Text>> }
 
+// The columns for requests are only there if some ticket has one.
 pub fn ticket_sheet(edit rng: Rng, drawn: Shop) -> Sheet {
+  var sheet = size_sheet(edit rng, drawn)
+  if drawn.tickets.all(ticket => ticket.request == Request {}) { return sheet }
+
+  sheet.columns += ["material", "thickness"]
+  for edit row in sheet.rows {
+    ticket = drawn.tickets.first_where(line => line.id == row[0]) else panic("each row is a line's")
+    names = ticket.request.materials.map(name => spell_name(edit rng, name))
+    row.push(names.join(if rng.below(2) == 0 { "|" } else { " | " }))
+    row.push(ticket.request.thickness.map(range => spell_range(edit rng, range)) else "")
+  }
+
+  sheet
+}
+
+fn spell_range(edit rng: Rng, range: Thicknesses) -> Text {
+  least = spell_size(edit rng, range.least)
+  if range.least == range.most and rng.below(2) == 0 { return least }
+  "{least} to {spell_size(edit rng, range.most)}"
+}
+
+fn size_sheet(edit rng: Rng, drawn: Shop) -> Sheet {
   var rows = drawn.tickets.map(ticket => {
     sizes = [ticket.left.length, ticket.left.width, ticket.right.length, ticket.right.width]
     [ticket.id] + sizes.map(size => spell_size(edit rng, size))

@@ -2,7 +2,9 @@
 import random
 import server/scenarios { CommandResult, run_command, start_command, write_file }
 import ./audit
-import ./drawn { Sheet, boxed_sheet, draw_boxed_shop, draw_shop, plain, sole_sheet, ticket_sheet }
+import ./drawn {
+  Sheet, boxed_sheet, draw_boxed_shop, draw_choosy_shop, draw_shop, plain, sole_sheet, ticket_sheet,
+}
 import ./samples { Pile, Shelf, small_shop }
 
 const sample_tickets: [u8] = embed "../sample/tickets.csv"
@@ -149,6 +151,49 @@ test "a quantity of 1 on every line gives the same plan as no column" (seed: u64
   with_tool(() => {
     expect print_plan(edit rng, sample, is_boxed: true) == print_plan(edit rng, sample)
   })
+}
+
+test "with requests, every printed word follows from the files, in any order" (seed: u64)
+    with scenarios {
+  var rng = random.new(seed)
+  sample = draw_choosy_shop(edit rng)
+  with_tool(() => {
+    printed = print_plan(edit rng, sample, is_boxed: true)
+    audit.check_report(sample, printed)
+    expect print_plan(edit rng, sample, is_boxed: true) == printed
+  })
+}
+
+test "drawn requests get substitutes, reasons and offers, and each is right" with scenarios {
+  var rng = random.new(1), all_printed = ""
+  with_tool(
+    () => for _ in 0..200 {
+      sample = draw_choosy_shop(edit rng)
+      printed = print_plan(edit rng, sample, is_boxed: true)
+      audit.check_report(sample, printed)
+      all_printed += printed
+    }
+  )
+
+  for words in [
+    "instead of", "no pair that", " to 10 mm", "as asked", "fits has", "offer", "mm, ",
+  ] {
+    expect all_printed.contains(words)
+  }
+}
+
+test "a request matches the stock under another spelling, and prints as the stock's"
+    with scenarios {
+  tickets = "{ticket_header.trim()},material\nT1,250,90,250,90,WEISS\n"
+  expected = """
+    1 of 1 ticket can be finished with a 3 mm margin.
+
+    Job  Left sole      Right sole     Material  Thickness
+    T1   A (260 x 100)  A (260 x 100)  wei\u{df}      4 mm
+
+    """
+
+  expect_report(tickets, counted_header + "A,260,100,Wei\u{df},4,2\n", expected)
 }
 
 const size_slips: List<Text> = ["", "0", "-270", "27O", "270,5", "270 mm", "270.0001"]
