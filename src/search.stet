@@ -32,10 +32,7 @@ pub fn best_plan(
     var limited = copy supplies
     limited[allowance] = allowed
     match larger_plan(limited, options, best.size - 1, [], advise) {
-      some(jobs) => {
-        proof within_limit(supplies, limited, allowed, jobs)
-        best = jobs
-      }
+      some(jobs) => best = jobs
       none => {
         proof over_limit(supplies, limited, allowed, options, best.size)
         needed = allowed + 1

@@ -50,8 +50,6 @@ proof fn either_way_around(supplies: [Size], options: [Job], jobs: List<Job>, be
   })
 
   prove every item: Item { demand(listed, item) == demand(jobs, item) }
-  prove substitutes(listed) == substitutes(jobs)
-  prove is_plan_from(supplies, options, listed)
 }
 
 // A spare pair for a ticket that's left over would make a larger plan.

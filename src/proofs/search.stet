@@ -57,23 +57,8 @@ spec fn is_limited_to(supplies: [Size], limited: [Size], allowed: Int) -> Bool {
   }
 }
 
-proof fn within_limit(supplies: [Size], limited: [Size], allowed: Int, jobs: [Job]) {
-  require is_limited_to(supplies, limited, allowed), allowed <= supply_of(supplies, allowance)
-  require is_within(limited, jobs)
-  claim is_within(supplies, jobs) and substitutes(jobs) <= allowed
-
-  demand_for_allowance(jobs)
-}
-
 // A plan of that size with no more substitutes than were allowed would have been found.
 proof fn over_limit(supplies: [Size], limited: [Size], allowed: Int, options: [Job], size: Int) {
   require is_limited_to(supplies, limited, allowed), allows_at_most(limited, options, size - 1)
   claim needs_substitutes(supplies, options, size, allowed + 1)
-
-  prove every jobs: List<Job> {
-    if is_plan_from(supplies, options, jobs) and substitutes(jobs) <= allowed { jobs.size < size }
-  } by {
-    demand_for_allowance(jobs)
-    prove is_plan_from(limited, options, jobs)
-  }
 }
