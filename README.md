@@ -1,7 +1,8 @@
 # Sole Blank Matcher
 
 Matches shoe repair tickets to the soles in stock, so that a cobbler finishes as many jobs as
-possible. It prints which two soles go to each job, and why any ticket is left over.
+possible, with soles that the customers accept. It prints which two soles go to each job, and why any
+ticket is left over.
 
 Build it with `stet release -o out/solematch`, and try it on the sample files:
 
@@ -27,11 +28,37 @@ Both are CSV, with a header line. Sizes are in millimeters, with up to three dec
 
 | File | One line for each | Columns |
 |-|-|-|
-| Tickets | pair of shoes | `id`, `left_length`, `left_width`, `right_length`, `right_width` |
+| Tickets | pair of shoes | `id`, `left_length`, `left_width`, `right_length`, `right_width`, and `material` or `thickness` or both if you like |
 | Soles | sole, or box of identical soles | `id`, `length`, `width`, `material`, `thickness`, and `quantity` if you like |
 
 The columns can come in any order, and any others are ignored. An id can't repeat within a file.
-A ticket can't ask for a material or a thickness: such columns in the tickets file are ignored.
+
+### Requests
+
+A ticket's `material` and `thickness` say what its customer accepts. A blank cell accepts anything.
+
+    id,left_length,left_width,right_length,right_width,material,thickness
+    T1,250,90,250,90,leather|rubber,4 to 6
+    T2,250,90,250,90,,5
+
+- `material` is one name, or several with `|` between them, best first. Names match as the stock's
+  do, and needn't be in stock. An empty or repeated name in a list is a mistake in the file.
+- `thickness` is one size, or a range that includes both ends. A backward range, or any other form
+  such as `4-6`, is a mistake in the file.
+
+A job is a *substitute* if its material is on its ticket's list, but not first. It prints as
+`rubber (instead of leather)`. The plan finishes the most jobs, and of all plans that do, it has the
+fewest substitutes. Then, among the pairs that the other jobs leave for it, each job gets the earliest
+material on its list, and after that the least area.
+
+If some matching pair in stock fits a left-over ticket that asks for something, its reason is like
+one of these:
+
+    no pair that fits is leather or cork, 4 to 6 mm
+    each pair that fits as asked has a sole that went to T1
+
+It ends like `; could offer crepe 6 mm, rubber 4 mm` if the plan leaves such pairs on the shelf, and
+they fit. An offer promises nothing, so two tickets may show the same one.
 
 ### Quantities
 
@@ -60,18 +87,24 @@ column, each line is one sole.
 
 ## What's proved
 
-For any tickets, soles, quantities and margin, the plan that's worked out keeps these rules. They're stated in
-src/plan.stet, in terms from src/shop.stet, src/leftover.stet and src/thrift.stet.
+For any tickets, requests, soles, quantities and margin, the plan that's worked out keeps these rules.
+They're stated in src/plan.stet, in terms from src/shop.stet, src/leftover.stet and src/thrift.stet.
 
 - Both shoes of each job get the full margin, and its two soles match in material and thickness.
+- No job has a material or thickness that its ticket doesn't accept. A job is marked as a substitute
+  just when its material is on the list, but not first.
 - No line of stock is promised more often than its quantity, so no sole is promised twice. No ticket
   is served twice.
 - No valid plan finishes more jobs, with every sole of every line counted. So the order of the
   tickets can't change how many are finished.
+- No valid plan that finishes as many jobs has fewer substitutes.
 - Each ticket is either a job or left over, once, and the reason for leaving it over is true. A
-  reason that blames other jobs has just those that took a sole from a pair that the ticket could
-  have used, each once.
-- No job could change to a pair with less area while the other jobs keep their soles.
+  reason that blames other jobs has just those that took a sole from a pair that fits the ticket
+  and that it accepts, each once.
+- Any one offer can be met with a matching pair that fits, without taking a sole from a job. Every
+  material and thickness that could be offered is listed, once, by material and then thinnest first.
+- While the other jobs keep their soles, no job could change to an earlier material on its list, or
+  to an accepted pair with less area and no later material.
 - Working out the plan always ends, and can only crash by running out of memory or stack.
 
 The proofs begin with the tickets and soles as they were read, and end where the plan is handed to
@@ -82,21 +115,26 @@ its advice is any good.
 So for quantities, all of the planning is proved: the count of jobs, the least area and the reasons.
 Reading the column, and leaving out the lines with quantity 0, are only tested.
 
+So it is for requests: what a job may get, the fewest substitutes, the earliest material, the reasons
+and the offers are proved. Reading a request, matching its names to the stock's spellings, and the
+report's wording are only tested.
+
 ## What's only tested
 
 - Reading the files, refusing mistakes in them, refusing a repeated id, and telling which spellings
   are one material. On drawn shops, each of several slips is tried in every column of both files,
   and two stray quotes at every pair of cells.
 - Reading a quantity, refusing a bad one, and leaving out a line that has none.
+- Reading a request, refusing a bad one, and matching its names to the stock's spellings.
 - That quantities come to the same as a line for each sole. The proved rules count each line's
   soles, and drawn shops are checked against the rules for single soles (src/audit.tests and
   test/boxed_shop.py).
-- Putting the plan into words. On drawn shops, every printed id, size, material, thickness and
-  reason is compared with the files by code that calls none of the program's functions
+- Putting the plan into words. On drawn shops, every printed id, size, material, thickness, substitute,
+  reason and offer is compared with the files by code that calls none of the program's functions
   (src/audit.tests). test/busy_shop.py checks plans for up to 100 tickets and 300 soles.
 - That the very same plan is printed, whatever order the lines are in.
 - The exit codes, that reading and printing don't crash, and that busy or tight shops finish in good
-  time, as do those with large quantities.
+  time, as do those with large quantities or with requests (test/choosy_shop.py).
 
 Any index or sum in reading and printing that isn't proved safe is checked at run time. A failed
 check stops the program with 101, as does output from `--help` that can't be written.
@@ -106,7 +144,8 @@ check stops the program with 101, as does output from `--help` that can't be wri
 It's an exact branch-and-bound search (src/search.stet). A linear program suggests a plan, along
 with prices that show that none is larger, and proved code checks both. If they don't settle it,
 the search divides the options in two, by itself if no useful split is suggested. A poor suggestion
-can cost time, memory and stack, but never a job.
+can cost time, memory and stack, but never a job. If the plan has substitutes, the search runs again
+with limits on them, and bisects for the lowest limit that still finishes as many jobs.
 
 Most shops with up to 50 tickets and 100 soles take under a second. The hard ones have barely enough
 stock, in several materials. Of 2,000 such shops with 50 tickets, one in a hundred took over 4
@@ -114,8 +153,13 @@ seconds, and the slowest about a minute. Of 400 with 80 tickets, at least two to
 minute and a half. Nothing bounds the time, and nothing is printed until the plan is known.
 After a change to the search, run slow/tight_shops.py.
 
+Those shops had no requests. With requests, of 45,000 shops with 40 tickets and 30 lines of up to 10
+soles, the slowest took 0.2 seconds. The extra searches do slow the hard shops: of 200 with 40 tickets
+and 80 lines of one sole that barely fits, 12 took over a second, and the slowest 19 seconds. Eight
+shops with 1,000 tickets and 30 lines took from 2 to 15 seconds.
+
 Memory grows with the number of matching pairs of lines: 40 tickets and 1,000 lines that all match
-and all fit took 1.4 GB.
+and all fit took 1.5 GB.
 
 The search counts a line's soles, and never lists them, so a million cost no more than a thousand.
 With either on each of 30 lines (five sizes in six materials), 40 tickets took 0.01 seconds, and
