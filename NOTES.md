@@ -2,7 +2,14 @@
 
 ## Open questions about the spec
 
-None.
+The ticket for rush tickets says to finish as many of them as possible. In some shops that clashes with
+rule 4, which the ticket doesn't lift, so rule 4 wins there. Should rush outrank either half of it?
+
+- **Should a rush ticket be served if that finishes fewer jobs?** Today it isn't. If it needs one sole
+  from each of two ordinary jobs, and they have no others, both are finished and the rush ticket waits.
+- **Should a rush ticket be served if that takes one more substitute?** Today it isn't. With one pair
+  of rubber soles, an ordinary ticket for `rubber` is served, and a rush ticket for `leather|rubber`
+  waits. It also waits if making room for it would add a substitute for somebody else.
 
 ## Rules that must always hold
 
@@ -16,6 +23,8 @@ None.
 7. A mistake in a file is pointed out, and never planned around.
 8. No customer gets a material or thickness that their ticket doesn't accept.
 9. Any one offer can be met without taking a sole from a job.
+10. Of the plans that keep rule 4, none finishes more rush tickets than the one I'm given.
+11. If no ticket is a rush ticket, the report is exactly as it was before there were rush tickets.
 
 ## Other rules
 
@@ -36,7 +45,11 @@ None.
   sole had a line of its own. A tie may be broken another way than it would be then.
 - A sole is never turned sideways, and is never cut into two.
 - Tickets are listed by id, with shorter ids first, so T9 comes before T10.
-- No ticket has priority. Which of two tied tickets is served is arbitrary, but the same each time.
+- Only rush gives a ticket priority, and no rush ticket ranks above another. Which of two tied
+  tickets is served is arbitrary, but the same each time.
+- Rush decides who is served. It gives no first pick of materials or sizes, and no earlier place in
+  a table.
+- Invisible characters don't count in a rush cell, so one with nothing else is blank.
 - Among the pairs that the other jobs leave for it, a job gets the earliest material on its list,
   and then the least area. The plan as a whole may not use the least area.
 - A third choice counts as one substitute, just as a second does. So does a job whose first choice
