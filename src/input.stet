@@ -36,6 +36,7 @@ data TicketRow {
   right_width: Measure,
   material: AskedMaterials = AskedMaterials { names: [] },
   thickness: AskedThickness = AskedThickness { range: none },
+  rush: Urgency = Urgency { is_rush: false },
 }
 
 data SoleRow {
@@ -108,16 +109,37 @@ AskedThickness is FromText {
   }
 }
 
+data Urgency { is_rush: Bool }
+
+Urgency is Shown {
+  fn text(self) -> Text {
+    if @is_rush { "yes" } else { "no" }
+  }
+}
+
+Urgency is FromText {
+  misfit = "must be yes, no or blank"
+
+  fn read(text: Str) -> Urgency? {
+    match visible(text).lower_ascii() {
+      "yes" => Urgency { is_rush: true }
+      "no" | "" => Urgency { is_rush: false }
+      else => none
+    }
+  }
+}
+
 TicketRow is csv.Csv
 SoleRow is csv.Csv
 
 pub fn read_tickets(text: Str) -> List<Ticket> {
-  tickets = read_rows<TicketRow>(text, optional_columns: ["material", "thickness"])
+  tickets = read_rows<TicketRow>(text, optional_columns: ["material", "thickness", "rush"])
     .map(row => Ticket {
       id: unicode.trim(row.id),
       left: Outline { length: row.left_length, width: row.left_width },
       right: Outline { length: row.right_length, width: row.right_width },
       request: Request { materials: row.material.names, thickness: row.thickness.range },
+      is_rush: row.rush.is_rush,
     })
 
   tickets.sorted_by(ticket => id_order(ticket.id))

@@ -352,3 +352,26 @@ test "a request matches the stock however either is spelled, and takes the stock
   spell_like_stock(edit tickets, soles)
   expect tickets[0].request.materials == ["cork", soles[0].material]
 }
+
+fn with_rush(cell: Str) -> List<Ticket> {
+  read_tickets(" Rush ,{ticket_header}{cell},T1,270,95,270,95")
+}
+
+test "yes marks a rush ticket, whatever its capitals and the spaces around it" {
+  expect with_rush(each("yes", " YES ", "\" Yes\"", "\u{a0}yes\u{200b}"))[0].is_rush
+}
+
+test "no or a blank is the same as having no rush column" {
+  cell = each("no", " NO ", "", " ", "\"\"", "\u{a0}", "\u{200b}")
+  expect with_rush(cell) == read_tickets(ticket_header + "T1,270,95,270,95")
+  expect not with_rush(cell)[0].is_rush
+}
+
+test "any other word for rush is refused" {
+  slip = each("Friday", "y", "n", "true", "false", "1", "0", "rush", "y es", "yes!", "yes|no", "-")
+  expect with_rush(slip) fails Mistake { line: 2, message: "rush: must be yes, no or blank" }
+}
+
+test "a rush column is ignored for soles" {
+  expect read_soles("rush,{sole_header}Friday,S1,300,110,rubber,4") == [sole("S1", 300, 110)]
+}

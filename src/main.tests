@@ -540,3 +540,50 @@ test "a thickness just outside a range is offered, and not given" with scenarios
 
   expect_report(tickets, soles, expected)
 }
+
+test "a rush ticket that's left over is marked, and gets its reason and offers" with scenarios {
+  tickets = """
+    id,left_length,left_width,right_length,right_width,material,rush
+    T1,250,90,250,90,,
+    T2,250,90,250,90,cork,yes
+    T3,310,112,250,90,,yes
+    """
+  soles = counted_header + "R,260,100,rubber,4,4\n"
+  expected = """
+    1 of 3 tickets can be finished with a 3 mm margin.
+
+    Job  Left sole      Right sole     Material  Thickness
+    T1   R (260 x 100)  R (260 x 100)  rubber    4 mm
+
+    Left over  Why
+    T2 (rush)  no pair that fits is cork; could offer rubber 4 mm
+    T3 (rush)  no sole leaves the margin on the left shoe (310 x 112)
+
+    """
+
+  expect_report(tickets, soles, expected)
+}
+
+test "a rush column with no rush ticket leaves no mark" with scenarios {
+  tickets = """
+    id,left_length,left_width,right_length,right_width,rush
+    T1,250,90,250,90,no
+    T2,280,100,280,100,
+    """
+  soles = counted_header + "L,300,110,leather,5,2\nR,260,100,rubber,4,2\n"
+  expected = """
+    2 of 2 tickets can be finished with a 3 mm margin.
+
+    Job  Left sole      Right sole     Material  Thickness
+    T1   R (260 x 100)  R (260 x 100)  rubber    4 mm
+    T2   L (300 x 110)  L (300 x 110)  leather   5 mm
+
+    """
+
+  expect_report(tickets, soles, expected)
+}
+
+test "a rush cell that isn't yes, no or blank is pointed out" with scenarios {
+  tickets = "{ticket_header.trim()},rush\nT1,250,90,250,90,yes\nT2,250,90,250,90,Friday\n"
+  with_tool(() => expect_refused("tickets", tickets, "line 3: rush: "))
+}

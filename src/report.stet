@@ -2,7 +2,7 @@
 import unicode
 import ./leftover { Leftover }
 import ./plan { Plan }
-import ./shop { Job, Mm, Outline, Request, Shop, Sole }
+import ./shop { Job, Mm, Outline, Request, Shop, Sole, Ticket }
 
 const most_rivals_named = 5
 
@@ -34,7 +34,7 @@ fn job_row(shop: Shop, job: Job) -> List<Text> {
   right = shop.soles[job.right]
   ticket = shop.tickets[job.ticket]
   instead = if job.is_substitute { " (instead of {ticket.request.materials[0]})" } else { "" }
-  [ticket.id, label(left), label(right), left.material + instead, "{mm(left.thickness)} mm"]
+  [title(ticket), label(left), label(right), left.material + instead, "{mm(left.thickness)} mm"]
 }
 
 fn leftover_row(shop: Shop, left_over: Leftover) -> List<Text> {
@@ -54,7 +54,7 @@ fn leftover_row(shop: Shop, left_over: Leftover) -> List<Text> {
   }
 
   offers = left_over.could_offer.map(offer => "{offer.material} {mm(offer.thickness)} mm")
-  [ticket.id, if offers.is_empty() { why } else { "{why}; could offer {offers.join(", ")}" }]
+  [title(ticket), if offers.is_empty() { why } else { "{why}; could offer {offers.join(", ")}" }]
 }
 
 fn names(shop: Shop, jobs: [Job]) -> Text {
@@ -76,6 +76,10 @@ fn describe(request: Request) -> Text {
 fn one_of(take words: List<Text>) -> Text {
   last = words.pop() else panic("there's something to name")
   if words.is_empty() { last } else { "{words.join(", ")} or {last}" }
+}
+
+fn title(ticket: Ticket) -> Text {
+  if ticket.is_rush { "{ticket.id} (rush)" } else { ticket.id }
 }
 
 fn label(sole: Sole) -> Text { "{sole.id} ({size(sole.outline)})" }

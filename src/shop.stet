@@ -9,7 +9,14 @@ pub type Margin = Mm where it >= 0, "can't be negative"
 pub type Quantity = Int where it > 0
 
 pub data Outline { length: Measure, width: Measure }
-pub data Ticket { id: Text, left: Outline, right: Outline, request: Request = Request {} }
+
+pub data Ticket {
+  id: Text,
+  left: Outline,
+  right: Outline,
+  request: Request = Request {},
+  is_rush: Bool = false,
+}
 
 // What a customer accepts. The materials are best first, and if there are none, any will do.
 pub data Request { materials: List<Text> = [], thickness: Thicknesses? = none }
