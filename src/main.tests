@@ -587,3 +587,95 @@ test "a rush cell that isn't yes, no or blank is pointed out" with scenarios {
   tickets = "{ticket_header.trim()},rush\nT1,250,90,250,90,yes\nT2,250,90,250,90,Friday\n"
   with_tool(() => expect_refused("tickets", tickets, "line 3: rush: "))
 }
+
+test "a rush ticket gets the only pair, and a reason names it by its id alone" with scenarios {
+  tickets = """
+    id,left_length,left_width,right_length,right_width,rush
+    T1,250,90,250,90,
+    T2,250,90,250,90,yes
+    T3,250,90,250,90,no
+    """
+  soles = counted_header + "R,260,100,rubber,4,2\n"
+  expected = """
+    1 of 3 tickets can be finished with a 3 mm margin.
+
+    Job        Left sole      Right sole     Material  Thickness
+    T2 (rush)  R (260 x 100)  R (260 x 100)  rubber    4 mm
+
+    Left over  Why
+    T1         each pair that fits has a sole that went to T2
+    T3         each pair that fits has a sole that went to T2
+
+    """
+
+  expect_report(tickets, soles, expected)
+}
+
+test "two rush tickets get the two pairs, however the column is written" with scenarios {
+  tickets = """
+     Rush ,id,left_length,left_width,right_length,right_width
+     YES ,T4,250,90,250,90
+    No,T3,250,90,250,90
+    Yes,T2,250,90,250,90
+     ,T1,250,90,250,90
+    """
+  soles = counted_header + "R,260,100,rubber,4,5\n"
+  expected = """
+    2 of 4 tickets can be finished with a 3 mm margin.
+
+    Job        Left sole      Right sole     Material  Thickness
+    T2 (rush)  R (260 x 100)  R (260 x 100)  rubber    4 mm
+    T4 (rush)  R (260 x 100)  R (260 x 100)  rubber    4 mm
+
+    Left over  Why
+    T1         each pair that fits has a sole that went to T2 or T4
+    T3         each pair that fits has a sole that went to T2 or T4
+
+    """
+
+  expect_report(tickets, soles, expected)
+}
+
+test "a rush job moves to other soles, so that a second can be finished" with scenarios {
+  tickets = """
+    id,left_length,left_width,right_length,right_width,material,rush
+    T1,250,90,250,90,,yes
+    T2,250,90,250,90,rubber,
+    T3,280,100,280,100,,yes
+    """
+  soles = counted_header + "L,300,110,leather,5,2\nR,260,100,rubber,4,2\n"
+  expected = """
+    2 of 3 tickets can be finished with a 3 mm margin.
+
+    Job        Left sole      Right sole     Material  Thickness
+    T1 (rush)  R (260 x 100)  R (260 x 100)  rubber    4 mm
+    T3 (rush)  L (300 x 110)  L (300 x 110)  leather   5 mm
+
+    Left over  Why
+    T2         each pair that fits as asked has a sole that went to T1
+
+    """
+
+  expect_report(tickets, soles, expected)
+}
+
+test "of two tickets that need a substitute, the rush one gets it" with scenarios {
+  tickets = """
+    id,left_length,left_width,right_length,right_width,material,rush
+    T1,250,90,250,90,leather|rubber,
+    T2,250,90,250,90,leather|rubber,yes
+    """
+  soles = counted_header + "R,260,100,rubber,4,2\n"
+  expected = """
+    1 of 2 tickets can be finished with a 3 mm margin.
+
+    Job        Left sole      Right sole     Material                     Thickness
+    T2 (rush)  R (260 x 100)  R (260 x 100)  rubber (instead of leather)  4 mm
+
+    Left over  Why
+    T1         each pair that fits as asked has a sole that went to T2
+
+    """
+
+  expect_report(tickets, soles, expected)
+}

@@ -7,6 +7,7 @@ import ./packing {
   Item, allowance, allows_at_most, demand, is_plan_from, is_within, need, sole_item, supply_of,
   ticket_item,
 }
+import ./rush
 import ./search
 import ./shop {
   Job, Shop, is_valid_job, is_valid_plan, leaves_soles_for, offers, promised, serves_none_twice,
@@ -77,6 +78,7 @@ fn best_jobs(shop: Shop) -> List<Job> {
     either_way_around(supplies, options, other, jobs)
   }
 
+  jobs = rush.serve_first(shop, supplies, options, jobs)
   proof within_is_valid(shop, supplies, jobs)
 
   thrift.trade_down(shop, edit jobs)

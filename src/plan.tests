@@ -1,7 +1,7 @@
 import random
 import ./drawn
 import ./model
-import ./samples { Pile, Shelf, outline, small_shop, sole, ticket }
+import ./samples { Pile, Shelf, asking, outline, rushed, small_shop, sole, ticket }
 import ./shop { Ticket }
 
 test "an easy ticket doesn't take the only soles that a hard one can use" {
@@ -114,4 +114,37 @@ test "with requests, a plan has the jobs and substitutes that trying everything 
   expect not choices.has(none)
   expect (choices.size, choices.count(choice => choice != 1))
     == model.best_counts(model.one_per_line(sample))
+}
+
+fn served(sample: Shop) -> List<Size> { best_jobs(sample).map(job => job.ticket).sorted() }
+
+test "whichever tickets are rush, those are the ones that are served" {
+  is_rush = [each(true, false), each(true, false), each(true, false), each(true, false)]
+  tickets = List.filled_by(4, n => Ticket { ..ticket("T{n}", 270, 95), is_rush: is_rush[n] })
+  pairs = each(1..4)
+  done = served(Shop { tickets, soles: [sole("S", 300, 110, quantity: 2 * pairs)], margin: 3 })
+  expect done.size == pairs
+  expect done.count(n => is_rush[n]) == min(pairs, is_rush.count(flag => flag))
+}
+
+test "a rush ticket waits if it would take the place of two jobs" {
+  uneven = Ticket { id: "uneven", left: outline(290, 105), right: outline(240, 85) }
+  tickets = [rushed(ticket("large", 290, 105)), uneven, uneven]
+  soles = [sole("large", 290, 105, quantity: 2), sole("small", 240, 85, quantity: 2)]
+  expect served(Shop { tickets, soles, margin: 0 }) == [1, 2]
+}
+
+test "a rush ticket waits if it would be one more substitute" {
+  tickets = [rushed(asking("T0", ["leather", "rubber"])), asking("T1", ["rubber"])]
+  expect served(Shop { tickets, soles: [sole("S", 300, 110, quantity: 2)], margin: 3 }) == [1]
+}
+
+test "a rush ticket waits if making room for it would add a substitute" {
+  tickets = [
+    rushed(asking("T0", ["leather"])),
+    rushed(asking("T1", ["leather", "rubber"])),
+    asking("T2", ["rubber"]),
+  ]
+  soles = [sole("L", 300, 110, material: "leather", quantity: 2), sole("R", 300, 110, quantity: 2)]
+  expect served(Shop { tickets, soles, margin: 3 }) is [0 | 1, 2]
 }

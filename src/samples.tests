@@ -14,6 +14,8 @@ pub fn asking(id: Str, take materials: List<Text>, thickness: Thicknesses? = non
   Ticket { ..ticket(id, 270, 95), request: Request { materials, thickness } }
 }
 
+pub fn rushed(take ordinary: Ticket) -> Ticket { Ticket { ..ordinary, is_rush: true } }
+
 pub fn between(least: Measure, most: Measure) -> Thicknesses { Thicknesses { least, most } }
 
 pub fn sole(

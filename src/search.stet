@@ -43,7 +43,7 @@ pub fn best_plan(
   best
 }
 
-fn count_substitutes(jobs: [Job]) -> Int {
+pub fn count_substitutes(jobs: [Job]) -> Int {
   claim result == substitutes(jobs)
 
   jobs.count(job => job.is_substitute)
@@ -60,7 +60,7 @@ fn largest_plan(
 }
 
 // Returns a largest plan, or none if no plan has more jobs than `to_beat`.
-fn larger_plan(
+pub fn larger_plan(
   supplies: [Size],
   options: [Job],
   to_beat: Int,
