@@ -10,8 +10,8 @@ import ./packing {
 import ./rush
 import ./search
 import ./shop {
-  Job, Shop, is_valid_job, is_valid_plan, leaves_soles_for, offers, promised, serves_none_twice,
-  substitutes,
+  Job, Shop, is_rush_job, is_valid_job, is_valid_plan, leaves_soles_for, offers, promised,
+  rush_jobs, serves_none_twice, substitutes,
 }
 import ./thrift
 
@@ -21,6 +21,7 @@ pub fn make(shop: Shop) -> Plan {
   claim is_valid_plan(shop, result.jobs)
   claim is_unbeaten(shop, result.jobs)
   claim thrift.is_thrifty(shop, result.jobs)
+  claim passes_over_no_rush(shop, result.jobs)
 
   // No customer is forgotten, or told two things.
   claim every ticket in 0..shop.tickets.size {
@@ -38,6 +39,7 @@ pub fn make(shop: Shop) -> Plan {
   claim never panics except ["deep recursion"]
 
   jobs = best_jobs(shop)
+  proof no_swap_helps(shop, jobs)
   var leftovers = List<Leftover>()
   for ticket in 0..shop.tickets.size {
     invariant every other in 0..shop.tickets.size {
@@ -55,12 +57,33 @@ pub fn make(shop: Shop) -> Plan {
 
 pub spec fn is_unbeaten(shop: Shop, jobs: [Job]) -> Bool {
   every other: List<Job> {
-    if is_valid_plan(shop, other) { not beats(other, jobs) }
+    if is_valid_plan(shop, other) { not beats(shop, other, jobs) }
   }
 }
 
-spec fn beats(a: [Job], b: [Job]) -> Bool {
-  a.size > b.size or (a.size == b.size and substitutes(a) < substitutes(b))
+// More jobs come first, then fewer substitutes, and then more rush tickets.
+spec fn beats(shop: Shop, a: [Job], b: [Job]) -> Bool {
+  if a.size != b.size { return a.size > b.size }
+  if substitutes(a) != substitutes(b) { return substitutes(a) < substitutes(b) }
+  rush_jobs(shop, a) > rush_jobs(shop, b)
+}
+
+// Nobody who paid for rush waits while one ordinary job holds the soles that they need, unless
+// handing those over would add a substitute.
+spec fn passes_over_no_rush(shop: Shop, jobs: [Job]) -> Bool {
+  every at in 0..jobs.size {
+    every wanted: Job { not is_passed_over(shop, jobs, at, wanted) }
+  }
+}
+
+spec fn is_passed_over(shop: Shop, jobs: [Job], at: Int, wanted: Job) -> Bool {
+  held = jobs.get(at) else return false
+  is_rush_job(shop, wanted)
+    and not is_rush_job(shop, held)
+    and (every job in jobs { job.ticket != wanted.ticket })
+    and is_valid_job(shop, wanted)
+    and leaves_soles_for(shop, jobs.without(at), wanted)
+    and (held.is_substitute or not wanted.is_substitute)
 }
 
 fn best_jobs(shop: Shop) -> List<Job> {
@@ -70,15 +93,15 @@ fn best_jobs(shop: Shop) -> List<Job> {
 
   options = all_options(shop)
   supplies = all_supplies(shop)
-  var jobs = search.best_plan(supplies, options, advice.study)
+  largest = search.best_plan(supplies, options, advice.study)
+  var jobs = rush.serve_first(shop, supplies, options, largest)
   prove every other: List<Job> {
-    if is_valid_plan(shop, other) { not beats(other, jobs) }
+    if is_valid_plan(shop, other) { not beats(shop, other, jobs) }
   } by {
     valid_is_within(shop, supplies, other)
-    either_way_around(supplies, options, other, jobs)
+    either_way_around(shop, supplies, options, other, jobs)
   }
 
-  jobs = rush.serve_first(shop, supplies, options, jobs)
   proof within_is_valid(shop, supplies, jobs)
 
   thrift.trade_down(shop, edit jobs)

@@ -93,6 +93,13 @@ pub spec fn promised(jobs: [Job], line: Int) -> Int {
 
 pub spec fn substitutes(jobs: [Job]) -> Int { jobs.count(job => job.is_substitute) }
 
+pub spec fn is_rush_job(shop: Shop, job: Job) -> Bool {
+  ticket = shop.tickets.get(job.ticket) else return false
+  ticket.is_rush
+}
+
+pub spec fn rush_jobs(shop: Shop, jobs: [Job]) -> Int { jobs.count(job => is_rush_job(shop, job)) }
+
 pub spec fn is_valid_plan(shop: Shop, jobs: [Job]) -> Bool {
   serves_none_twice(jobs)
     and (every job in jobs { is_valid_job(shop, job) })

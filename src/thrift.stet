@@ -1,7 +1,8 @@
 // Breaks ties between plans, so that no customer gets a later choice while an earlier one is on the
 // shelf, and a large sole isn't cut down while a smaller one would do.
 import ./shop {
-  Job, Outline, Shop, is_valid_job, is_valid_plan, leaves_soles_for, offers, promised, substitutes,
+  Job, Outline, Shop, is_valid_job, is_valid_plan, leaves_soles_for, offers, promised, rush_jobs,
+  substitutes,
 }
 
 // True if no job could change to a better pair, while the other jobs keep their soles.
@@ -51,6 +52,7 @@ pub fn trade_down(shop: Shop, edit jobs: List<Job>) {
   proved require is_valid_plan(shop, jobs)
   claim is_valid_plan(shop, jobs) and jobs.size == old jobs.size
   claim substitutes(jobs) <= substitutes(old jobs)
+  claim rush_jobs(shop, jobs) == rush_jobs(shop, old jobs)
   claim is_thrifty(shop, jobs)
   claim terminates
 
@@ -81,6 +83,7 @@ fn best_trade(shop: Shop, jobs: [Job], at: Size) -> Job? {
   proved require at < jobs.size, is_valid_plan(shop, jobs)
   claim match result {
     some(trade) => is_valid_plan(shop, jobs.with_item_at(at, trade))
+      and trade.ticket == jobs[at].ticket
       and is_better(shop, trade, jobs[at])
       and (jobs[at].is_substitute or not trade.is_substitute)
     none => has_best_pair(shop, jobs, at)

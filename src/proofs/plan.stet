@@ -36,12 +36,19 @@ proof fn within_is_valid(shop: Shop, supplies: [Size], jobs: [Job]) {
 }
 
 // Swapping a job's soles takes the same items, so nothing is lost by listing a pair only once.
-proof fn either_way_around(supplies: [Size], options: [Job], jobs: List<Job>, best: [Job]) {
+proof fn either_way_around(
+  shop: Shop,
+  supplies: [Size],
+  options: [Job],
+  jobs: List<Job>,
+  best: [Job],
+) {
   require allows_at_most(supplies, options, best.size)
   require search.needs_substitutes(supplies, options, best.size, substitutes(best))
+  require rush.allows_rush(shop, supplies, options, best, rush_jobs(shop, best))
   require is_within(supplies, jobs), jobs.size <= 1 << 48
   require every job in jobs { offers(options, job) }
-  claim not beats(jobs, best)
+  claim not beats(shop, jobs, best)
 
   listed = jobs.map(job => if options.has(job) {
     job
@@ -50,6 +57,7 @@ proof fn either_way_around(supplies: [Size], options: [Job], jobs: List<Job>, be
   })
 
   prove every item: Item { demand(listed, item) == demand(jobs, item) }
+  prove rush_jobs(shop, listed) == rush_jobs(shop, jobs)
 }
 
 // A spare pair for a ticket that's left over would make a larger plan.
@@ -68,5 +76,31 @@ proof fn no_pair_is_spare(shop: Shop, jobs: List<Job>, ticket: Size) {
       prove is_valid_plan(shop, larger)  // It has one more job, so `jobs` would be beaten.
       pigeonhole_in_range(larger, job => job.ticket, 0, shop.tickets.size)
     }
+  }
+}
+
+proof fn no_swap_helps(shop: Shop, jobs: List<Job>) {
+  require is_valid_plan(shop, jobs), is_unbeaten(shop, jobs)
+  claim passes_over_no_rush(shop, jobs)
+
+  prove every at in 0..jobs.size {
+    every wanted: Job { not is_passed_over(shop, jobs, at, wanted) }
+  } by {
+    if is_passed_over(shop, jobs, at, wanted) {
+      swapped: List<Job> = jobs.with_item_at(at, wanted)
+      swap_is_better(shop, jobs, at, wanted)
+      prove is_valid_plan(shop, swapped) and beats(shop, swapped, jobs)
+    }
+  }
+}
+
+// The rush ticket takes the ordinary one's place, which costs no job and adds no substitute.
+proof fn swap_is_better(shop: Shop, jobs: [Job], at: Size, wanted: Job) {
+  require at < jobs.size, is_valid_plan(shop, jobs), is_passed_over(shop, jobs, at, wanted)
+  claim is_valid_plan(shop, jobs.with_item_at(at, wanted))
+  claim beats(shop, jobs.with_item_at(at, wanted), jobs)
+
+  prove every line: Int {
+    promised(jobs.with_item_at(at, wanted), line) == promised(jobs.without(at) + [wanted], line)
   }
 }
