@@ -2,7 +2,7 @@
 // program's functions. Only the choice of jobs is taken from the print, and all else must follow.
 import ./drawn { plain }
 import ./model { choice, job_counts, leaves_margin, pair_fits }
-import ./shop { Job, Outline, Request, Shop, Sole }
+import ./shop { Job, Outline, Request, Shop, Sole, Ticket }
 
 type Row = List<Text>
 
@@ -27,7 +27,7 @@ fn cells_of(line: Str) -> Row {
 fn job_in(shop: Shop, row: Row, edit taken: List<Size>) -> Job? {
   [id, left, right, _, _] = row else return none
   Job {
-    ticket: try shop.tickets.find_where(ticket => ticket.id == id),
+    ticket: try shop.tickets.find_where(ticket => first_cell(ticket) == id),
     left: try take_sole(shop, left, edit taken),
     right: try take_sole(shop, right, edit taken),
   }
@@ -46,7 +46,8 @@ fn take_sole(shop: Shop, cell: Str, edit taken: List<Size>) -> Size? {
 }
 
 fn check_jobs(shop: Shop, jobs: [Job]) {
-  expect (jobs.size, jobs.count(job => place(shop, job) > 1)) == model.best_counts(shop)
+  rush_count = jobs.count(job => shop.tickets[job.ticket].is_rush)
+  expect (jobs.size, jobs.count(job => place(shop, job) > 1), rush_count) == model.best_counts(shop)
   for job in jobs {
     expect job_counts(shop, job.ticket, job.left, job.right)
     expect jobs.count(other => other.ticket == job.ticket or overlap(job, other)) == 1
@@ -93,9 +94,9 @@ fn expected_rows(shop: Shop, jobs: [Job]) -> List<Row> {
       thickness = "{plain(right.thickness)} mm"
       var material = copy right.material
       if place(shop, job) > 1 { material += " (instead of {ticket.request.materials[0]})" }
-      done.push([ticket.id, label(left), label(right), material, thickness])
+      done.push([first_cell(ticket), label(left), label(right), material, thickness])
     } else {
-      left_over.push([ticket.id, reason(shop, jobs, at) + offers(shop, jobs, at)])
+      left_over.push([first_cell(ticket), reason(shop, jobs, at) + offers(shop, jobs, at)])
     }
   }
 
@@ -174,6 +175,10 @@ fn offers(shop: Shop, jobs: [Job], at: Size) -> Text {
   }
 
   if kinds.is_empty() { "" } else { "; could offer {kinds.join(", ")}" }
+}
+
+fn first_cell(ticket: Ticket) -> Text {
+  ticket.id + if ticket.is_rush { " (rush)" } else { "" }
 }
 
 fn label(sole: Sole) -> Text { "{sole.id} ({size(sole.outline)})" }

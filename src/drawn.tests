@@ -62,6 +62,13 @@ pub fn draw_choosy_shop(edit rng: Rng) -> Shop {
   drawn
 }
 
+// A boxed shop, with requests or without, where some of the tickets are rush.
+pub fn draw_rush_shop(edit rng: Rng) -> Shop {
+  var drawn = if rng.below(2) == 0 { draw_boxed_shop(edit rng) } else { draw_choosy_shop(edit rng) }
+  for edit ticket in drawn.tickets { ticket.is_rush = rng.below(5) < 2 }
+  drawn
+}
+
 fn draw_request(edit rng: Rng) -> Request {
   var names = materials + ["cork"]
   rng.shuffle(edit names)
@@ -90,8 +97,23 @@ fn spell_name(edit rng: Rng, name: Str) -> Text {
 
 pub data Sheet { columns: List<Text>, rows: List<List<Text>> }
 
-// The columns for requests are only there if some ticket has one.
+// The rush column is only there if some ticket is rush.
 pub fn ticket_sheet(edit rng: Rng, drawn: Shop) -> Sheet {
+  var sheet = request_sheet(edit rng, drawn)
+  if not drawn.tickets.any(ticket => ticket.is_rush) { return sheet }
+
+  sheet.columns.push("rush")
+  for edit row in sheet.rows {
+    is_rush = drawn.tickets.any(ticket => ticket.id == row[0] and ticket.is_rush)
+    word = if is_rush { "yes" } else if rng.below(2) == 0 { "no" } else { "" }
+    row.push(spell_name(edit rng, word))
+  }
+
+  sheet
+}
+
+// The columns for requests are only there if some ticket has one.
+fn request_sheet(edit rng: Rng, drawn: Shop) -> Sheet {
   var sheet = size_sheet(edit rng, drawn)
   if drawn.tickets.all(ticket => ticket.request == Request {}) { return sheet }
 

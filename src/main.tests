@@ -3,7 +3,8 @@ import random
 import server/scenarios { CommandResult, run_command, start_command, write_file }
 import ./audit
 import ./drawn {
-  Sheet, boxed_sheet, draw_boxed_shop, draw_choosy_shop, draw_shop, plain, sole_sheet, ticket_sheet,
+  Sheet, boxed_sheet, draw_boxed_shop, draw_choosy_shop, draw_rush_shop, draw_shop, plain,
+  sole_sheet, ticket_sheet,
 }
 import ./samples { Pile, Shelf, small_shop }
 
@@ -678,4 +679,32 @@ test "of two tickets that need a substitute, the rush one gets it" with scenario
     """
 
   expect_report(tickets, soles, expected)
+}
+
+test "with rush tickets, every printed word follows from the files, in any order" (seed: u64)
+    with scenarios {
+  var rng = random.new(seed)
+  sample = draw_rush_shop(edit rng)
+  with_tool(() => {
+    printed = print_plan(edit rng, sample, is_boxed: true)
+    audit.check_report(sample, printed)
+    expect print_plan(edit rng, sample, is_boxed: true) == printed
+  })
+}
+
+test "a rush column with no yes gives the same report as no column" (seed: u64) with scenarios {
+  var rng = random.new(seed)
+  sample = draw_choosy_shop(edit rng)
+  var sheet = ticket_sheet(edit rng, sample)
+  sheet.columns.push("rush")
+  for at, edit row in sheet.rows {
+    row.push(if at % 2 == 0 { "no" } else { "" })
+  }
+
+  with_tool(() => {
+    printed = print_plan(edit rng, sample, is_boxed: true)
+    write_file("tickets", sheet.file(edit rng))
+    expect run_command("tickets soles -m {plain(sample.margin)}")
+      == CommandResult { stdout: printed }
+  })
 }

@@ -35,28 +35,31 @@ pub fn choice(shop: Shop, ticket: Int, line: Int) -> Int? {
   if request.materials.is_empty() { 1 } else { none }
 }
 
-// Returns the most jobs, and the fewest substitutes among plans with that many. It follows every
-// set of soles that the tickets could use up. Each set has a bit for each sole.
-pub fn best_counts(shop: Shop) -> (Int, Int) {
-  var fewest_by_set = Map.of_pairs([(u64(0), 0)])
+// Returns the most jobs, the fewest substitutes among plans with that many, and the most rush
+// tickets among those. It follows every set of soles that the tickets could use up. Each set has a
+// bit for each sole, and a score in which a substitute counts as -1.
+pub fn best_counts(shop: Shop) -> (Int, Int, Int) {
+  var best_by_set = Map.of_pairs([(u64(0), (0, 0))])
   for ticket in 0..shop.tickets.size {
-    before = copy fewest_by_set
+    before = copy best_by_set
     for left in 0..shop.soles.size {
       for right in 0..shop.soles.size {
         if not job_counts(shop, ticket, left, right) { continue }
         pair = (u64(1) << left) | (u64(1) << right)
         extra = Int(choice(shop, ticket, right) != 1)
-        for used, substitutes in before {
+        for used, earlier in before {
           if (used & pair) != 0 { continue }
-          edit fewest = fewest_by_set.get_or_insert(used | pair, substitutes + extra)
-          fewest = min(fewest, substitutes + extra)
+          score = (earlier.0 - extra, earlier.1 + Int(shop.tickets[ticket].is_rush))
+          edit best = best_by_set.get_or_insert(used | pair, score)
+          if score > best { best = score }
         }
       }
     }
   }
 
-  counts = fewest_by_set.map((used, substitutes) => (Int(used.count_ones()) / 2, substitutes))
-  counts.max_by(((jobs, substitutes)) => (jobs, -substitutes)) else panic("the empty set is there")
+  scores = best_by_set.map((used, score) => (Int(used.count_ones()) / 2, score.0, score.1))
+  top = scores.max() else panic("the empty set is there")
+  (top.0, -top.1, top.2)
 }
 
 pub fn most_jobs(shop: Shop) -> Int { best_counts(shop).0 }

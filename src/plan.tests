@@ -112,7 +112,7 @@ test "with requests, a plan has the jobs and substitutes that trying everything 
   sample = drawn.draw_choosy_shop(edit rng)
   choices = best_jobs(sample).map(job => model.choice(sample, job.ticket, job.right))
   expect not choices.has(none)
-  expect (choices.size, choices.count(choice => choice != 1))
+  expect (choices.size, choices.count(choice => choice != 1), 0)
     == model.best_counts(model.one_per_line(sample))
 }
 
@@ -147,4 +147,17 @@ test "a rush ticket waits if making room for it would add a substitute" {
   ]
   soles = [sole("L", 300, 110, material: "leather", quantity: 2), sole("R", 300, 110, quantity: 2)]
   expect served(Shop { tickets, soles, margin: 3 }) is [0 | 1, 2]
+}
+
+test "in drawn shops, rush changes who waits, and finishes as many as trying everything does" {
+  var rng = random.new(1), changed = 0
+  for _ in 0..1000 {
+    sample = drawn.draw_rush_shop(edit rng)
+    unhurried = Shop { ..sample, tickets: sample.tickets.map(t => Ticket { ..t, is_rush: false }) }
+    rush_count = served(sample).count(at => sample.tickets[at].is_rush)
+    expect rush_count == model.best_counts(model.one_per_line(sample)).2
+    if rush_count > served(unhurried).count(at => sample.tickets[at].is_rush) { changed += 1 }
+  }
+
+  expect changed >= 20
 }
