@@ -41,9 +41,11 @@ def place(request, sole):
     return names.index(material) if names else 0
 
 
-def check(tickets, requests, soles, stock):
-    write("tickets", "id,left_length,left_width,right_length,right_width,material,thickness",
-          {name: (*tickets[name], "|".join(names), " to ".join(map(str, ends)))
+# Returns each job's pair of soles, by its ticket's id.
+def check(tickets, requests, soles, stock, rush=()):
+    write("tickets", "id,left_length,left_width,right_length,right_width,material,thickness,rush",
+          {name: (*tickets[name], "|".join(names), " to ".join(map(str, ends)),
+                  "yes" if name in rush else "")
            for name, (names, ends) in requests.items()})
     write("soles", "id,length,width,material,thickness,quantity",
           {name: (*sole, stock[name]) for name, sole in soles.items()})
@@ -51,7 +53,9 @@ def check(tickets, requests, soles, stock):
     printed = subprocess.check_output(command, text=True, timeout=10)
 
     rows = [re.split("  +", line) for line in printed.splitlines() if line.startswith("T")]
-    assert sorted(row[0] for row in rows) == sorted(tickets)
+    names = {f"{name} (rush)" if name in rush else name: name for name in tickets}
+    assert sorted(row[0] for row in rows) == sorted(names)
+    rows = [[names[title], *cells] for title, *cells in rows]
     jobs = {row[0]: (row[1].split()[0], row[2].split()[0]) for row in rows if len(row) == 5}
     promised = collections.Counter(sole for pair in jobs.values() for sole in pair)
     assert not promised - stock
@@ -68,6 +72,8 @@ def check(tickets, requests, soles, stock):
             kinds = sorted({soles[left][2:] for left, _ in free})
             offers = ", ".join(f"{material} {thickness} mm" for material, thickness in kinds)
             assert cells[0].partition("; could offer ")[2] == offers, name
+
+    return jobs
 
 
 if __name__ == "__main__":
