@@ -25,7 +25,6 @@ pub fn serve_first(shop: Shop, supplies: [Size], options: [Job], jobs: [Job]) ->
   while count_rush(shop, best) < most {
     invariant most <= jobs.size and is_as_good(supplies, options, best, jobs)
     invariant allows_rush(shop, supplies, options, jobs, most)
-    invariant if shop.tickets.all(ticket => not ticket.is_rush) { most <= 0 and best == jobs }
     decreases max(most - rush_jobs(shop, best), 0)
 
     proof one_for_each_ticket(shop, supplies, best, false)
@@ -103,9 +102,6 @@ fn all_waits(shop: Shop) -> List<Job> {
   line = shop.soles.size
   var waits = List<Job>()
   for at, ticket in shop.tickets {
-    invariant waits.size == shop.tickets[..at].count(seen => seen.is_rush == false)
-    invariant every job: Job { waits.has(job) == (is_wait(shop, job) and job.ticket < at) }
-
     if not ticket.is_rush { waits.push(Job { ticket: at, left: line, right: line }) }
   }
 

@@ -34,6 +34,7 @@ pub fn best_plan(
     match larger_plan(limited, options, best.size - 1, [], advise) {
       some(jobs) => best = jobs
       none => {
+        // No plan of this size does with so few substitutes.
         proof over_limit(supplies, limited, allowed, options, best.size)
         needed = allowed + 1
       }

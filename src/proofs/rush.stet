@@ -140,7 +140,6 @@ proof fn without_waits(
   prove demand(real, allowance) == substitutes(real)
   prove every item: Item { demand(real, item) <= demand(found, item) }
   prove is_plan_from(supplies, options, real)
-  prove rush_jobs(shop, real) == rush_jobs(shop, found)
   one_for_each_ticket(shop, limited, found, false)
 }
 
@@ -171,8 +170,10 @@ proof fn too_few_can_wait(
     }
   } by {
     prove every job in other { is_real(shop, job) }
-    prove demand(other, sole_item(shop.soles.size)) == 0
+
+    // It's within the limited supplies too, and leaves all of the made-up line.
     prove demand(other, allowance) == substitutes(other)
+    prove demand(other, sole_item(shop.soles.size)) == 0  // So there's room for the waits.
     if job_count(shop, other, false) + waiting <= ticket_count(shop, false) {
       add_waits(shop, limited, choices, other, waiting, jobs.size + waiting - 1)
     }
@@ -210,8 +211,6 @@ proof fn add_waits(
       }
     } by {
       wait = Job { ticket, left: shop.soles.size, right: shop.soles.size }
-      prove is_wait(shop, wait)
-      prove is_within(limited, jobs + [wait])
       add_waits(shop, limited, choices, jobs + [wait], more - 1, most)
     }
   }
