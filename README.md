@@ -28,7 +28,7 @@ Both are CSV, with a header line. Sizes are in millimeters, with up to three dec
 
 | File | One line for each | Columns |
 |-|-|-|
-| Tickets | pair of shoes | `id`, `left_length`, `left_width`, `right_length`, `right_width`, and `material` or `thickness` or both if you like |
+| Tickets | pair of shoes | `id`, `left_length`, `left_width`, `right_length`, `right_width`, and any of `material`, `thickness` and `rush` if you like |
 | Soles | sole, or box of identical soles | `id`, `length`, `width`, `material`, `thickness`, and `quantity` if you like |
 
 The columns can come in any order, and any others are ignored. An id can't repeat within a file.
@@ -59,6 +59,24 @@ one of these:
 
 It ends like `; could offer crepe 6 mm, rubber 4 mm` if the plan leaves such pairs on the shelf, and
 they fit. An offer promises nothing, so two tickets may show the same one.
+
+### Rush tickets
+
+In the `rush` column, `yes` marks a rush ticket, and `no` or a blank cell an ordinary one. Capitals and
+the spaces around the word don't count. Anything else is a mistake in the file.
+
+    id,left_length,left_width,right_length,right_width,rush
+    T1,250,90,250,90,
+    T2,250,90,250,90,yes
+
+When there aren't enough soles to go around, rush tickets go first, and ordinary ones wait in their
+place, even if that moves other jobs to other soles. No rush ticket ranks above another. In the first
+column of either table, one prints as `T2 (rush)`. A reason names jobs by their ids alone.
+
+**Rush never costs a job or adds a substitute.** Of the plans with the most jobs, and then the fewest
+substitutes, you get one with the most rush tickets. So a rush ticket still waits if serving it would
+turn two ordinary ones away, or if it could only have its second choice while an ordinary one has
+those soles as its first.
 
 ### Quantities
 
@@ -98,6 +116,8 @@ They're stated in src/plan.stet, in terms from src/shop.stet, src/leftover.stet 
 - No valid plan finishes more jobs, with every sole of every line counted. So the order of the
   tickets can't change how many are finished.
 - No valid plan that finishes as many jobs has fewer substitutes.
+- No valid plan with as many jobs and as few substitutes finishes more rush tickets. So no rush ticket
+  waits that could take one ordinary job's place, unless that would add a substitute.
 - Each ticket is either a job or left over, once, and the reason for leaving it over is true. A
   reason that blames other jobs has just those that took a sole from a pair that fits the ticket
   and that it accepts, each once.
@@ -119,6 +139,8 @@ So it is for requests: what a job may get, the fewest substitutes, the earliest 
 and the offers are proved. Reading a request, matching its names to the stock's spellings, and the
 report's wording are only tested.
 
+The rule for rush tickets is proved. Reading the column, and printing `(rush)`, are only tested.
+
 ## What's only tested
 
 - Reading the files, refusing mistakes in them, refusing a repeated id, and telling which spellings
@@ -126,15 +148,18 @@ report's wording are only tested.
   and two stray quotes at every pair of cells.
 - Reading a quantity, refusing a bad one, and leaving out a line that has none.
 - Reading a request, refusing a bad one, and matching its names to the stock's spellings.
+- Reading the `rush` column, refusing a bad cell, and that a column with no `yes` gives the same report
+  as no column.
 - That quantities come to the same as a line for each sole. The proved rules count each line's
   soles, and drawn shops are checked against the rules for single soles (src/audit.tests and
   test/boxed_shop.py).
 - Putting the plan into words. On drawn shops, every printed id, size, material, thickness, substitute,
-  reason and offer is compared with the files by code that calls none of the program's functions
-  (src/audit.tests). test/busy_shop.py checks plans for up to 100 tickets and 300 soles.
+  rush mark, reason and offer is compared with the files by code that calls none of the program's
+  functions (src/audit.tests). test/busy_shop.py checks plans for up to 100 tickets and 300 soles.
 - That the very same plan is printed, whatever order the lines are in.
 - The exit codes, that reading and printing don't crash, and that busy or tight shops finish in good
-  time, as do those with large quantities or with requests (test/choosy_shop.py).
+  time, as do those with large quantities, requests (test/choosy_shop.py) or rush tickets
+  (test/rush_shop.py).
 
 Any index or sum in reading and printing that isn't proved safe is checked at run time. A failed
 check stops the program with 101, as does output from `--help` that can't be written.
@@ -145,7 +170,9 @@ It's an exact branch-and-bound search (src/search.stet). A linear program sugges
 with prices that show that none is larger, and proved code checks both. If they don't settle it,
 the search divides the options in two, by itself if no useful split is suggested. A poor suggestion
 can cost time, memory and stack, but never a job. If the plan has substitutes, the search runs again
-with limits on them, and bisects for the lowest limit that still finishes as many jobs.
+with limits on them, and bisects for the lowest limit that still finishes as many jobs. If a rush
+ticket then waits while an ordinary one is served, it bisects again, for the most ordinary tickets
+that can wait (src/rush.stet).
 
 Most shops with up to 50 tickets and 100 soles take under a second. The hard ones have barely enough
 stock, in several materials. Of 2,000 such shops with 50 tickets, one in a hundred took over 4
@@ -157,6 +184,10 @@ Those shops had no requests. With requests, of 45,000 shops with 40 tickets and 
 soles, the slowest took 0.2 seconds. The extra searches do slow the hard shops: of 200 with 40 tickets
 and 80 lines of one sole that barely fits, 12 took over a second, and the slowest 19 seconds. Eight
 shops with 1,000 tickets and 30 lines took from 2 to 15 seconds.
+
+With ten rush tickets among 40, and 30 lines of up to 10 soles, the slowest of 20,000 shops took 0.2
+seconds. Rush adds searches too: eight shops with 1,000 tickets, 250 of them rush, took up to 31
+seconds, and up to 12 without rush.
 
 Memory grows with the number of matching pairs of lines: 40 tickets and 1,000 lines that all match
 and all fit took 1.5 GB.

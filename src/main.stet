@@ -16,6 +16,10 @@ import ./shop { Margin, Shop }
 // thickness is one size, as in 5, or a range that includes both ends, as in 4 to 6. A blank cell
 // accepts anything.
 //
+// TICKETS may also have a rush column: yes for a rush ticket, and no or blank for an ordinary one.
+// As many rush tickets are finished as can be, without losing a job or adding a substitute (a
+// material other than a customer's first choice).
+//
 // SOLES may also have a quantity column, which says how many single soles (not pairs) each line
 // has: a whole number, 0 or more. Without it, each line is one sole.
 data Options {

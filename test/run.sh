@@ -35,6 +35,7 @@ expect_text out usage
 expect_text out quantity
 expect_text out 'leather|rubber'
 expect_text out '4 to 6'
+expect_text out 'rush column'
 
 # The plan can't be written to a standard output that's only open for reading, or to a full disk.
 expect_exit 3 sh -c '"$PROGRAM" tickets soles --margin 3 1< /dev/null'
