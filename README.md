@@ -105,41 +105,35 @@ column, each line is one sole.
 
 ## What's proved
 
-For any tickets, requests, soles, quantities and margin, the plan that's worked out keeps these rules.
-They're stated in src/plan.stet, in terms from src/shop.stet, src/leftover.stet and src/thrift.stet.
+For any tickets, soles and margin, the plan keeps these rules, which cover quantities, requests and
+rush tickets too. A *valid* plan is any that keeps the first three.
 
 - Both shoes of each job get the full margin, and its two soles match in material and thickness.
 - No job has a material or thickness that its ticket doesn't accept. A job is marked as a substitute
-  just when its material is on the list, but not first.
+  just when its material is on the ticket's list, but not first.
 - No line of stock is promised more often than its quantity, so no sole is promised twice. No ticket
   is served twice.
 - No valid plan finishes more jobs, with every sole of every line counted. So the order of the
   tickets can't change how many are finished.
 - No valid plan that finishes as many jobs has fewer substitutes.
-- No valid plan with as many jobs and as few substitutes finishes more rush tickets. So no rush ticket
-  waits that could take one ordinary job's place, unless that would add a substitute.
-- Each ticket is either a job or left over, once, and the reason for leaving it over is true. A
-  reason that blames other jobs has just those that took a sole from a pair that fits the ticket
-  and that it accepts, each once.
+- No valid plan with as many jobs and as few substitutes finishes more rush tickets. A rush ticket
+  may still wait behind an ordinary one, if serving it would cost a job or add a substitute.
+- Each ticket is either a job or left over, once, and the reason for leaving it over is true.
+- If a reason blames other jobs, it blames each job that took a sole from a pair that the ticket
+  could have had, once, and no other job.
 - Any one offer can be met with a matching pair that fits, without taking a sole from a job. Every
   material and thickness that could be offered is listed, once, by material and then thinnest first.
-- While the other jobs keep their soles, no job could change to an earlier material on its list, or
-  to an accepted pair with less area and no later material.
-- Working out the plan always ends, and can only crash by running out of memory or stack.
+- Among the pairs that the other jobs leave for it, each job has the earliest material on its list,
+  and then the least area. The plan as a whole may not use the least area.
+- Working out the plan always ends, though it may take long. It can only crash by running out of
+  memory or stack.
 
-The proofs begin with the tickets and soles as they were read, and end where the plan is handed to
-the report, which src/main.stet proves is that plan for that shop. They tell lines of stock apart
-by their places in the list, and not by their ids. They don't say how long the search takes, or that
-its advice is any good.
+**Reading the files and printing the report are only tested.** The rules are proved for the tickets
+and soles as they were read. So if a `quantity`, `material`, `thickness` or `rush` column is ignored
+because its heading isn't recognized, the plan takes no account of it, and there's no warning.
 
-So for quantities, all of the planning is proved: the count of jobs, the least area and the reasons.
-Reading the column, and leaving out the lines with quantity 0, are only tested.
-
-So it is for requests: what a job may get, the fewest substitutes, the earliest material, the reasons
-and the offers are proved. Reading a request, matching its names to the stock's spellings, and the
-report's wording are only tested.
-
-The rule for rush tickets is proved. Reading the column, and printing `(rush)`, are only tested.
+The rules are stated in src/plan.stet, in terms from src/shop.stet, src/leftover.stet and
+src/thrift.stet. src/main.stet proves that this plan is the one that's handed to the report.
 
 ## What's only tested
 
