@@ -708,3 +708,39 @@ test "a rush column with no yes gives the same report as no column" (seed: u64) 
       == CommandResult { stdout: printed }
   })
 }
+
+const one_line = "a quote isn't closed on this line, and a cell must stay on one line"
+
+test "ditto marks in three columns don't make one ticket of two" with scenarios {
+  tickets = """
+    id,customer,phone,due,left_length,left_width,right_length,right_width
+    T1,Ann Lee,555-0101,Friday,250,90,250,90
+    T2,",",",290,104,290,104
+    T3,",",",250,90,250,90
+
+    """
+
+  with_tool(() => expect_refused("tickets", tickets, "line 3: {one_line}"))
+}
+
+test "ditto marks in three columns don't make a line of stock vanish" with scenarios {
+  soles = """
+    id,length,width,material,thickness,quantity,supplier,shelf,bought
+    A,260,100,rubber,4,2,Vibram,top,May
+    B,270,100,rubber,4,2,",","
+    C,280,100,rubber,4,2,",","
+
+    """
+
+  with_tool(() => expect_refused("soles", soles, "line 3: {one_line}"))
+}
+
+test "a ditto mark in a row that's a cell short doesn't swallow the next" with scenarios {
+  tickets = "{ticket_header.trim()},notes,rush\nT2,250,90,250,90,\"\nT3,250,90,250,90,\",yes\n"
+  with_tool(() => expect_refused("tickets", tickets, "line 2: {one_line}"))
+}
+
+test "a true note of two lines is refused too" with scenarios {
+  tickets = "{ticket_header.trim()},notes\nT1,250,90,250,90,\"new heel\nand laces\"\n"
+  with_tool(() => expect_refused("tickets", tickets, "line 2: {one_line}"))
+}
