@@ -171,6 +171,8 @@ pub fn boxed_sheet(edit rng: Rng, drawn: Shop) -> Sheet {
   sheet
 }
 
+pub fn typed(cell: Str) -> Text { if cell.contains(",") { "\"{cell}\"" } else { cell } }
+
 // Shuffles the columns, adds one to be ignored, and pads or quotes some of the cells.
 pub fn Sheet.file(self, edit rng: Rng) -> Text {
   var order = List.filled_by(@columns.size + 1, at => at), text = ""

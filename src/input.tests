@@ -151,6 +151,78 @@ test "wherever two stray quotes land, the file is refused or every row is read" 
   expect_no_row_lost(edit rng, soles, file => (read_soles(file) catch _ { return none }).size)
 }
 
+const stray_marks: List<Text> = ["\"", "\"", "\"", "\"new", "2\"", "\"\""]
+
+// The lines of a file with up to four columns of notes. In two lines, which may include the header,
+// most notes are stray marks, and one may be missing.
+fn draw_marked_lines(edit rng: random.Rng, sheet: Sheet) -> List<Text> {
+  var rows = ([sheet.columns] + sheet.rows).map(row => row.map(cell => drawn.typed(cell)))
+  marked = [rng.below(rows.size), rng.below(rows.size)]
+  var column = 0
+  for n in 0..1 + rng.below(4) {
+    if rng.below(3) == 0 { column = rng.below(sheet.columns.size + 1) }
+    for at, edit row in rows {
+      if not marked.has(at) or rng.below(4) == 0 {
+        row.insert(column, "note {n}")
+      } else if rng.below(8) > 0 {
+        row.insert(column, stray_marks[rng.below(stray_marks.size)])
+      }
+    }
+  }
+
+  rows.map(row => row.join(","))
+}
+
+// These give each row that was read as a text, so that one check serves both files.
+fn shown_tickets(file: Str) -> List<Text> { read_tickets(file).map(row => "{row}") }
+fn shown_soles(file: Str) -> List<Text> { read_soles(file).map(row => "{row}") }
+
+fn expect_one_row_a_line(lines: [Text], read: fn(Str) -> List<Text> fails Mistake) {
+  rows = read(lines.join("\n")) catch _ { return }
+  expect rows.size == lines.size - 1
+  for line in lines[1..] {
+    alone = read("{lines[0]}\n{line}") catch _ { panic("a line was only read along with another") }
+    expect alone.size == 1 and rows.has(alone[0])
+  }
+}
+
+test "a file is refused, or each line is one row, just as if it were the only one" (seed: u64) {
+  var rng = random.new(seed)
+  sample = draw_shop(edit rng)
+  tickets = ticket_sheet(edit rng, sample)
+  soles = sole_sheet(edit rng, sample)
+  for _ in 0..20 {
+    expect_one_row_a_line(draw_marked_lines(edit rng, tickets), shown_tickets)
+    expect_one_row_a_line(draw_marked_lines(edit rng, soles), shown_soles)
+  }
+}
+
+// Puts a line break inside the quotes of each cell in turn, in the header and a blank row too.
+fn expect_breaks_refused(sheet: Sheet, line_break: Str, read: fn(Str) -> List<Text> fails Mistake) {
+  var rows = ([sheet.columns] + sheet.rows).map(row => row + ["note"])
+  rows.insert(1, List.filled(rows[0].size, ""))
+  expect (read(all_quoted(rows)) catch _ { panic("it has no mistake") }).size == sheet.rows.size
+  for at, row in rows {
+    for column in 0..row.size {
+      var broken = copy rows
+      broken[at][column] += line_break
+      expect read(all_quoted(broken)) fails Mistake { line, message }
+        and line == at + 1
+        and message.ends_with("a cell must stay on one line")
+    }
+  }
+}
+
+fn all_quoted(rows: [List<Text>]) -> Text { rows.map(row => "\"{row.join("\",\"")}\"\n").join("") }
+
+test "a line break in any cell is refused, on the line where its quote opens" (seed: u64) {
+  var rng = random.new(seed)
+  sample = drawn.draw_rush_shop(edit rng)
+  line_break = each("\n", "\r\n", "\r")
+  expect_breaks_refused(ticket_sheet(edit rng, sample), line_break, shown_tickets)
+  expect_breaks_refused(sole_sheet(edit rng, sample), line_break, shown_soles)
+}
+
 test "a note may have several lines, with commas or numbers in them" {
   note = each("new\nstock", "heel, toe, edge,\nwelt, dye, wax, laces", "sizes\n41, 42, 43")
   expect read_soles(noted_header + "S1,300,110,rubber,4,\"{note}\"") == [sole("S1", 300, 110)]
