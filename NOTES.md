@@ -25,12 +25,14 @@ rule 4, which the ticket doesn't lift, so rule 4 wins there. Should rush outrank
 9. Any one offer can be met without taking a sole from a job.
 10. Of the plans that keep rule 4, none finishes more rush tickets than the one I'm given.
 11. If no ticket is a rush ticket, the report is exactly as it was before there were rush tickets.
+12. If a plan is printed, each line below the header, unless it's blank, was read as exactly one
+    ticket or one line of stock, from its own cells.
 
 ## Other rules
 
 - Materials match whatever their capitals or the spaces around them, and print in lower case. Ids
   lose the spaces around them, but their capitals count.
-- Between the words of a material, any run of spaces, tabs or line breaks counts as one space.
+- Between the words of a material, any run of spaces or tabs counts as one space.
 - Different characters that look alike, such as two kinds of hyphen, make different ids and
   materials. So do the Turkish capitals of i and ı.
 - Invisible characters don't count in an id or a material. Two ids in a file are a repeat if they
@@ -61,9 +63,8 @@ rule 4, which the ticket doesn't lift, so rule 4 wins there. Should rush outrank
 - Offers are in the order of their materials' character codes, so é comes after z.
 - A reason names up to five jobs that took a ticket's soles, and counts them if there are more.
   A job is named or counted once, however many soles it took.
-- A header can't repeat a column's name, even one that's ignored.
-- A quoted cell may have several lines. If it also has a whole row's commas and three or more bare
-  numbers, it's refused as rows that were caught between two stray quotes, such as ditto marks.
-  For this, the whole header counts as one cell.
+- A header can't repeat a column's name, even one that's ignored. Blank headings may repeat.
+- A lone quote anywhere on a line, such as an inch mark, counts as one that isn't closed. So does a
+  quote that's still open at a CR with no LF after it, where many editors start a new line.
 - A row whose cells are all blank is skipped, however many it has, and even if they're quoted.
 - The first mistake in a file stops the run, and no plan is printed.

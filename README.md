@@ -33,6 +33,10 @@ Both are CSV, with a header line. Sizes are in millimeters, with up to three dec
 
 The columns can come in any order, and any others are ignored. An id can't repeat within a file.
 
+**Every row is one line.** A quote that isn't closed on the line where it opens is a mistake, in any
+column, in the header and in a blank row. So a ditto mark (`"`) is refused, and so is a note of several
+lines. Within a line, a quoted cell may hold commas and doubled quotes, as in `"Lee, Ann"`.
+
 ### Requests
 
 A ticket's `material` and `thickness` say what its customer accepts. A blank cell accepts anything.
@@ -140,6 +144,8 @@ src/thrift.stet. src/main.stet proves that this plan is the one that's handed to
 - Reading the files, refusing mistakes in them, refusing a repeated id, and telling which spellings
   are one material. On drawn shops, each of several slips is tried in every column of both files,
   and two stray quotes at every pair of cells.
+- That each line is one row, read from its own cells. Drawn files get ditto marks in up to four
+  columns, short rows, and a line break in each cell.
 - Reading a quantity, refusing a bad one, and leaving out a line that has none.
 - Reading a request, refusing a bad one, and matching its names to the stock's spellings.
 - Reading the `rush` column, refusing a bad cell, and that a column with no `yes` gives the same report

@@ -171,7 +171,9 @@ pub fn boxed_sheet(edit rng: Rng, drawn: Shop) -> Sheet {
   sheet
 }
 
-pub fn typed(cell: Str) -> Text { if cell.contains(",") { "\"{cell}\"" } else { cell } }
+pub fn typed(cell: Str) -> Text {
+  if cell.contains(",") { "\"{cell}\"" } else { cell }
+}
 
 // Shuffles the columns, adds one to be ignored, and pads or quotes some of the cells.
 pub fn Sheet.file(self, edit rng: Rng) -> Text {

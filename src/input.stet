@@ -197,65 +197,59 @@ fn material_spellings(rows: [SoleRow]) -> Map<Text, Text> {
   spellings
 }
 
+data Line { number: Int, text: Str }
+
+fn Line.mistake(self, message: Str) -> Mistake { Mistake { line: @number, message } }
+
 fn read_rows<Row: csv.Csv + Owned>(text: Str, optional_columns: [Str]) -> List<Row> {
-  decode_rows<Row>(text, optional_columns) catch e {
-    fail match e {
-      Mistake(mistake) => mistake
-      csv.ParseError(bad) => Mistake { line: bad.line, message: "{bad.kind.message()}" }
-      csv.RecordError(bad) => Mistake { line: bad.line, message: "{bad.column}: {bad.message}" }
-    }
-  }
-}
-
-fn decode_rows<Row: csv.Csv + Owned>(text: Str, optional_columns: [Str]) -> List<Row> {
-  lines = clear_empty_rows(text)
-  var reader = csv.named_reader(lines, ',')
-
-  // A header may have any number of cells, so a row that it swallows can be spread over several.
-  refuse_swallowed_rows([reader.names.join(",")], reader.line)
-  reader.rename_columns(name => unicode.name_key(name))
+  lines = filled_lines(text)
+  header = lines.first() else Line { number: 1, text: "" }
+  var reader = reader_for(header)
   missing = csv.column_names<Row>()
     .filter(name => not reader.names.has(name) and not optional_columns.has(name))
-  if not missing.is_empty() {
-    fail Mistake { line: reader.line, message: "the header lacks {missing.join(", ")}" }
-  }
+  if not missing.is_empty() { fail header.mistake("the header lacks {missing.join(", ")}") }
 
+  options = csv.RecordOptions { trim_cells: true, allow_missing: optional_columns }
   var rows = List<Row>(), lines_by_id = Map<Text, Int>()
-  while reader.next() {
-    // An empty row is still here if one of its cells has a line break.
-    if reader.row.all(cell => cell.is_blank()) { continue }
-    refuse_swallowed_rows(reader.row, reader.line)
-    rows.push(reader.decode<Row>(csv.RecordOptions {
-      trim_cells: true,
-      allow_missing: optional_columns,
-    }))
+  for line in lines[1..] {
+    read_line(edit reader, line)
+    row = reader.decode<Row>(options) catch bad { fail line.mistake("{bad.column}: {bad.message}") }
 
     // The plan names soles by id, so two that look alike would read like a sole promised twice.
     id = unicode.trim(reader.get("id") else panic("the header was checked"))
-    if lines_by_id.get(appearance(id)) is some(line) {
-      fail Mistake { line: reader.line, message: "the id {id} is already on line {line}" }
+    if lines_by_id.get(appearance(id)) is some(earlier) {
+      fail line.mistake("the id {id} is already on line {earlier}")
     }
 
-    lines_by_id[appearance(id)] = reader.line
+    lines_by_id[appearance(id)] = line.number
+    rows.push(row)
   }
 
   rows
 }
 
-const cell_ends = ascii_set(",\n")
-const fewest_sizes_in_a_row = 3
-
-// Two stray quotes in one column, such as ditto marks, make one cell of all that's between them.
-// That's valid CSV, but unlike a note of several lines it has a whole row's commas and sizes.
-fn refuse_swallowed_rows(cells: [Text], line: Int) {
-  for cell in cells {
-    if not cell.contains("\n") or cell.count(",") < cells.size - 1 { continue }
-    sizes = cell.split_in(cell_ends).count(piece => Mm.read(piece.trim()) is not none)
-    if sizes >= fewest_sizes_in_a_row {
-      fail Mistake { line, message: "a quote here isn't closed until a later row" }
-    }
-  }
+// A reader for the rows below this header, which knows each column by the key of its heading.
+fn reader_for(header: Line) -> csv.LineReader {
+  var headings = csv.line_reader(','), keys = "", reader = csv.named_line_reader(',')
+  read_line(edit headings, header)
+  csv.add_exact_row(edit keys, headings.row.map(heading => unicode.name_key(heading)), ',')
+  read_line(edit reader, Line { ..header, text: keys })
+  reader
 }
+
+// CSV lets a quoted cell run on to later lines. But a file can't show whether that's a note, or
+// rows that were caught between two ditto marks, so here every row is one line.
+fn read_line(edit reader: csv.LineReader, line: Line) {
+  if leaves_quote_open(line.text) {
+    fail line.mistake("a quote isn't closed on this line, and a cell must stay on one line")
+  }
+
+  reader.max_row_bytes = line.text.size + "\r\n".size  // No line is too long.
+  if reader.add_line(line.text) is :invalid(kind) { fail line.mistake("{kind.message()}") }
+}
+
+// Many editors start a new line at a CR that has no LF after it.
+fn leaves_quote_open(line: Str) -> Bool { line.split('\r').any(part => part.count("\"") % 2 == 1) }
 
 // Some spreadsheets quote every cell, even in an empty row.
 fn is_blank_cell(cell: Str) -> Bool {
@@ -263,13 +257,14 @@ fn is_blank_cell(cell: Str) -> Bool {
   seen == "" or seen == "\"\""
 }
 
-// The CSV reader only skips a line with nothing on it, but an empty row may have blank cells.
-fn clear_empty_rows(text: Str) -> Text {
-  var lines = List<Str>(), is_in_quotes = false
-  for line in text.trim_prefix("\u{feff}").split('\n') {
-    lines.push(if is_in_quotes or not line.split(',').all(is_blank_cell) { line } else { "" })
-    if line.count("\"") % 2 == 1 { is_in_quotes = not is_in_quotes }
+// Leaves out the rows whose cells are all blank.
+fn filled_lines(text: Str) -> List<Line> {
+  var lines = List<Line>()
+  for at, line in text.lines() {
+    if leaves_quote_open(line) or not line.split(',').all(is_blank_cell) {
+      lines.push(Line { number: at + 1, text: line })
+    }
   }
 
-  lines.join("\n")
+  lines
 }

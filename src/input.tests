@@ -42,6 +42,7 @@ test "an id can't be used twice" {
 }
 
 const not_a_number = "must be a number with at most 3 decimal places"
+const one_line = "a quote isn't closed on this line, and a cell must stay on one line"
 const wrong_size = "a row has a different number of cells than the header"
 
 table BadRow    | row: Str                     | complaint: Text {
@@ -55,7 +56,7 @@ table BadRow    | row: Str                     | complaint: Text {
   no_material   | "S1,300,110,,4"              | "2: material: can't be blank"
   short         | "S1,300,110,rubber"          | "2: {wrong_size}"
   decimal_comma | "S1,300,110,rubber,4,5"      | "2: {wrong_size}"
-  open_quote    | "S1,300,110,\"rubber,4"      | "2: a quote isn't closed"
+  open_quote    | "S1,300,110,\"rubber,4"      | "2: {one_line}"
 }
 
 test "a bad row is refused, with its line and the reason" {
@@ -103,17 +104,16 @@ test "an empty row is skipped wherever it is, and still counts as a line" {
   expect complaint(text + "S2,0,110,rubber,4\n") == "6: length: must be more than 0"
 }
 
-test "a row of quoted blanks is empty, but a line inside a quoted cell isn't a row" {
+test "a row of quoted blanks is empty, but a blank line doesn't close a quote" {
   expect read_soles(sole_header + `"","",""," ",""`) == []
-  expect read_soles(sole_header + "\"S\n,\n1\",300,110,rubber,4") == [sole("S\n,\n1", 300, 110)]
+  expect complaint(sole_header + "\"S\n,\n1\",300,110,rubber,4") == "2: {one_line}"
 }
 
 const noted_header = "id,length,width,material,thickness,note\n"
-const swallowed = "a quote here isn't closed until a later row"
 
 test "ditto marks don't make a sole vanish" {
   soles = "A,300,110,rubber,4,Vibram\nB,300,110,rubber,4,\"\nC,300,110,rubber,4,\"\n"
-  expect complaint(noted_header + soles) == "3: {swallowed}"
+  expect complaint(noted_header + soles) == "3: {one_line}"
 }
 
 test "an open quote and an inch mark don't make tickets vanish" {
@@ -223,10 +223,19 @@ test "a line break in any cell is refused, on the line where its quote opens" (s
   expect_breaks_refused(sole_sheet(edit rng, sample), line_break, shown_soles)
 }
 
-test "a note may have several lines, with commas or numbers in them" {
+test "a note of several lines is refused, whatever is in it" {
   note = each("new\nstock", "heel, toe, edge,\nwelt, dye, wax, laces", "sizes\n41, 42, 43")
+  expect complaint(noted_header + "S1,300,110,rubber,4,\"{note}\"") == "2: {one_line}"
+  expect complaint("note,{sole_header}\"{note}\",S1,300,110,rubber,4") == "2: {one_line}"
+}
+
+test "a note on one line may have commas, numbers and quotes, and be of any length" {
+  note = each("sizes, tried: 41, 42, 43, 44, 45", "heel 2\"\"", "\"\"", "heel, ".repeat(200_000))
   expect read_soles(noted_header + "S1,300,110,rubber,4,\"{note}\"") == [sole("S1", 300, 110)]
-  expect read_soles("note,{sole_header}\"{note}\",S1,300,110,rubber,4") == [sole("S1", 300, 110)]
+}
+
+test "an open quote doesn't hide an earlier mistake" {
+  expect complaint(sole_header + "S1,0,110,rubber,4\n\"") == "2: length: must be more than 0"
 }
 
 test "a no-break space doesn't make another material" {
@@ -249,13 +258,17 @@ fn all_spaces() -> List<Char> {
 
 fn gaps_of(space: Char) -> List<Text> { ["{space}", " {space}", "{space}\u{200b}{space}"] }
 
-test "however the gap between two words was typed, they're the same material" {
+test "however the gap between two words on a line was typed, they're the same material" {
   gap = each(all_spaces().flat_map(gaps_of))
-  expect read_soles(sole_header + "S1,300,110,\"soft{gap}crepe\",4")
-    == [sole("S1", 300, 110, material: "soft crepe")]
+  text = sole_header + "S1,300,110,\"soft{gap}crepe\",4"
+  if gap.has('\n') or gap.has('\r') {
+    expect complaint(text) == "2: {one_line}"
+  } else {
+    expect read_soles(text) == [sole("S1", 300, 110, material: "soft crepe")]
+  }
 }
 
-// A tab or a line break in an id is printed as a mark, so it doesn't look like a gap.
+// A tab in an id is printed as a mark, so it doesn't look like a gap.
 test "two ids that differ only in the kind or width of a gap are one id used twice" {
   gap = each(all_spaces().filter(space => not space.is_unsafe_to_print()).flat_map(gaps_of))
   expect complaint(sole_header + "S 1,1,1,a,1\nS{gap}1,1,1,a,1\n").ends_with("already on line 2")
@@ -309,12 +322,18 @@ test "an id's place in the order depends on how it looks, and not on its bytes" 
 
 test "a stray quote in the header can't make more columns of the last row" {
   text = "id,length,width,material,thickness,\"note\nS1,300\",110,rubber,4,\n"
-  expect complaint(text) == "1: {swallowed}"
+  expect complaint(text) == "1: {one_line}"
 }
 
-test "a heading may have several lines" {
+test "a heading of several lines is refused" {
   text = "id,length,width,material,thickness,\"bought in\n2026\"\nS1,300,110,rubber,4,yes\n"
-  expect read_soles(text) == [sole("S1", 300, 110)]
+  expect complaint(text) == "1: {one_line}"
+}
+
+test "a blank heading may repeat, but no other" {
+  blank = each("", " ", "\"\"")
+  expect complaint("{blank},{blank},{sole_header}") == "accepted"
+  expect complaint("note, NOTE,{sole_header}") == "1: two columns have the same name"
 }
 
 const counted_header = "id,length,width,material,thickness,quantity\n"
