@@ -744,3 +744,41 @@ test "a true note of two lines is refused too" with scenarios {
   tickets = "{ticket_header.trim()},notes\nT1,250,90,250,90,\"new heel\nand laces\"\n"
   with_tool(() => expect_refused("tickets", tickets, "line 2: {one_line}"))
 }
+
+test "a zero-width space after quantity doesn't drop the column" with scenarios {
+  soles = """
+    id,length,width,material,thickness,quantity\u{200b}
+    A,260,100,rubber,4,0
+    B,260,100,rubber,4,0
+    C,300,110,leather,5,6
+    """
+  expected = """
+    2 of 2 tickets can be finished with a 3 mm margin.
+
+    Job  Left sole      Right sole     Material  Thickness
+    T1   C (300 x 110)  C (300 x 110)  leather   5 mm
+    T2   C (300 x 110)  C (300 x 110)  leather   5 mm
+
+    """
+
+  expect_plan("T1,250,90,250,90\nT2,250,90,250,90\n", soles, expected)
+}
+
+test "invisible characters in the tickets' headings lose no request or rush" with scenarios {
+  tickets = "id\u{200b},left_length,left_width,right_length,right_width,"
+    + "material\u{200e},\u{feff}thickness,ru\u{200b}sh\n"
+    + "T1,250,90,250,90,leather,,\nT2,250,90,250,90,,6,\nT3,250,90,250,90,,,yes\n"
+  expected = """
+    1 of 3 tickets can be finished with a 3 mm margin.
+
+    Job        Left sole      Right sole     Material  Thickness
+    T3 (rush)  R (260 x 100)  R (260 x 100)  rubber    4 mm
+
+    Left over  Why
+    T1         no pair that fits is leather
+    T2         no pair that fits is 6 mm
+
+    """
+
+  expect_report(tickets, counted_header + "R,260,100,rubber,4,2\n", expected)
+}
