@@ -171,6 +171,19 @@ pub fn boxed_sheet(edit rng: Rng, drawn: Shop) -> Sheet {
   sheet
 }
 
+// A zero-width space, a joiner, direction marks, a byte-order mark, a soft hyphen and the like.
+const invisibles: Str = "\u{200b}\u{200d}\u{200e}\u{202c}\u{2060}\u{feff}\u{ad}\u{fe0f}\u{e0020}"
+
+// The same text to look at, with one to three invisible characters anywhere in it.
+pub fn haunted(edit rng: Rng, text: Str) -> Text {
+  var chars = text.char_list()
+  for _ in 0..1 + rng.below(3) {
+    chars.insert(rng.below(chars.size + 1), one_of(edit rng, invisibles.char_list()))
+  }
+
+  chars.map(c => "{c}").join("")
+}
+
 pub fn typed(cell: Str) -> Text {
   if cell.contains(",") { "\"{cell}\"" } else { cell }
 }

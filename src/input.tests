@@ -466,3 +466,36 @@ test "any other word for rush is refused" {
 test "a rush column is ignored for soles" {
   expect read_soles("rush,{sole_header}Friday,S1,300,110,rubber,4") == [sole("S1", 300, 110)]
 }
+
+fn expect_header_goes_by_looks(
+  edit rng: random.Rng,
+  sheet: Sheet,
+  read: fn(Str) -> List<Text> fails Mistake,
+) {
+  file = sheet.file(edit rng)
+  header = file.lines()[0]
+  body = file[header.size..]
+  for _ in 0..10 {
+    expect read(drawn.haunted(edit rng, header) + body) == read(file)
+  }
+
+  for heading in header.split(',') {
+    expect read("{drawn.haunted(edit rng, heading)},{header}") fails Mistake {
+      line: 1,
+      message: "two columns have the same name",
+    }
+  }
+}
+
+test "headers that look the same are read the same, and so are repeats" (seed: u64) {
+  var rng = random.new(seed)
+  sample = drawn.draw_rush_shop(edit rng)
+  expect_header_goes_by_looks(edit rng, ticket_sheet(edit rng, sample), shown_tickets)
+  expect_header_goes_by_looks(edit rng, drawn.boxed_sheet(edit rng, sample), shown_soles)
+}
+
+test "an invisible character doesn't count inside a heading's quotes, or beside them" {
+  heading = each("\"quantity\u{200b}\"", "\"quantity\"\u{200b}", "\u{feff}\"quantity\"")
+  expect read_soles("{sole_header.trim()},{heading}\nS1,300,110,rubber,4,2")
+    == [sole("S1", 300, 110, quantity: 2)]
+}
