@@ -32,6 +32,8 @@ Both are CSV, with a header line. Sizes are in millimeters, with up to three dec
 | Soles | sole, or box of identical soles | `id`, `length`, `width`, `material`, `thickness`, and `quantity` if you like |
 
 The columns can come in any order, and any others are ignored. An id can't repeat within a file.
+Capitals, invisible characters and the spaces around a heading don't count, so two headings that differ
+only in those are a repeat, which is a mistake.
 
 **Every row is one line.** A quote that isn't closed on the line where it opens is a mistake, in any
 column, in the header and in a blank row. So a ditto mark (`"`) is refused, and so is a note of several
@@ -146,6 +148,7 @@ src/thrift.stet. src/main.stet proves that this plan is the one that's handed to
   and two stray quotes at every pair of cells.
 - That each line is one row, read from its own cells. Drawn files get ditto marks in up to four
   columns, short rows, and a line break in each cell.
+- That invisible characters count nowhere in a header.
 - Reading a quantity, refusing a bad one, and leaving out a line that has none.
 - Reading a request, refusing a bad one, and matching its names to the stock's spellings.
 - Reading the `rush` column, refusing a bad cell, and that a column with no `yes` gives the same report

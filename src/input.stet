@@ -10,9 +10,11 @@ pub data Mistake { line: Int, message: Text }
 type Name = Text where not visible(it).is_empty(), "can't be blank"
 
 // Text that's pasted into a spreadsheet often brings along marks that nobody can see.
-fn visible(name: Str) -> Text {
-  unicode.trim(unicode.split_where(name, unicode.is_default_ignorable).join(""))
+fn without_invisibles(text: Str) -> Text {
+  unicode.split_where(text, unicode.is_default_ignorable).join("")
 }
+
+fn visible(name: Str) -> Text { unicode.trim(without_invisibles(name)) }
 
 // Nobody can tell a space from a no-break one, or be sure whether there's one or two.
 fn single_spaced(name: Str) -> Text { unicode.words(name).join(" ") }
@@ -231,7 +233,7 @@ fn read_rows<Row: csv.Csv + Owned>(text: Str, optional_columns: [Str]) -> List<R
 // A reader for the rows below this header, which knows each column by the key of its heading.
 fn reader_for(header: Line) -> csv.LineReader {
   var headings = csv.line_reader(','), keys = "", reader = csv.named_line_reader(',')
-  read_line(edit headings, header)
+  read_line(edit headings, Line { ..header, text: without_invisibles(header.text) })
   csv.add_exact_row(edit keys, headings.row.map(heading => unicode.name_key(heading)), ',')
   read_line(edit reader, Line { ..header, text: keys })
   reader
