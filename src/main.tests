@@ -782,3 +782,43 @@ test "invisible characters in the tickets' headings lose no request or rush" wit
 
   expect_report(tickets, counted_header + "R,260,100,rubber,4,2\n", expected)
 }
+
+test "ignored columns are named as typed, or by position, unless they're blank" with scenarios {
+  tickets = """
+    id, Customer ,left_length,left_width,right_length,right_width,notes,rush?,
+    T1,"Lee, Ann",250,90,250,90,,yes,
+    T2,"\"\"",250,90,250,90, ,,yes
+    """
+  stdout = """
+    2 of 2 tickets can be finished with a 3 mm margin.
+
+    Job  Left sole      Right sole     Material  Thickness
+    T1   R (260 x 100)  R (260 x 100)  rubber    4 mm
+    T2   R (260 x 100)  R (260 x 100)  rubber    4 mm
+
+    """
+  stderr = "solematch: tickets: ignored columns: Customer, rush?, column 9\n"
+
+  with_tool(() => {
+    write_file("tickets", tickets)
+    write_file("soles", counted_header + "R,260,100,rubber,4,4\n")
+    expect run_command("tickets soles --margin 3") == CommandResult { stdout, stderr }
+  })
+}
+
+test "a qty column is named, and still ignored" with scenarios {
+  stdout = """
+    0 of 1 ticket can be finished with a 3 mm margin.
+
+    Left over  Why
+    T1         a sole fits each shoe, but no two of one material and thickness fit both
+
+    """
+  stderr = "solematch: soles: ignored columns: qty\n"
+
+  with_tool(() => {
+    write_file("tickets", ticket_header + "T1,250,90,250,90\n")
+    write_file("soles", "{sole_header.trim()},qty\nR,260,100,rubber,4,6\n")
+    expect run_command("tickets soles --margin 3") == CommandResult { stdout, stderr }
+  })
+}
