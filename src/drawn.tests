@@ -3,7 +3,9 @@ import random { Rng }
 import unicode
 import ./shop { Margin, Measure, Mm, Outline, Request, Shop, Sole, Thicknesses, Ticket }
 
-fn one_of<T: Copy + Owned>(edit rng: Rng, choices: [T]) -> T { choices[rng.below(choices.size)] }
+pub fn one_of<T: Copy + Owned>(edit rng: Rng, choices: [T]) -> T {
+  choices[rng.below(choices.size)]
+}
 
 // Sizes are a few steps apart, so that tickets often compete, and soles often just fit or just
 // miss.

@@ -822,3 +822,57 @@ test "a qty column is named, and still ignored" with scenarios {
     expect run_command("tickets soles --margin 3") == CommandResult { stdout, stderr }
   })
 }
+
+// Each is a heading as it's typed, and as it's named. The blank ones are named by position.
+const odd_headings: List<(Text, Text)> = [
+  ("rush?", "rush?"),
+  (" Materials\t", "Materials"),
+  ("\u{a0}QTY\u{200e}", "QTY"),
+  ("left  length", "left  length"),
+  ("right-width", "right-width"),
+  ("\"paid, \"\"cash\"\"\"", "paid, \"cash\""),
+  ("Gr\u{f6}\u{df}e", "Gr\u{f6}\u{df}e"),
+  ("", ""),
+  (" ", ""),
+  (" \u{200b}", ""),
+]
+
+const blank_cells: List<Text> = ["", " ", "\"\"", "\u{a0}", "\u{200b}"]
+const filled_cells: List<Text> = ["yes", "0", "-", "\",\"", "\"\"\"\""]
+
+// Writes the sheet with some more columns, each of which has something in one row at most. One may
+// be a column of the other file. Returns the line that should be printed about them, if any.
+fn write_with_extras(edit rng: random.Rng, name: Str, sheet: Sheet, foreign: Str) -> Text {
+  var extras = odd_headings + [("{foreign}", "{foreign}")]
+  rng.shuffle(edit extras)
+  var rows = ([sheet.columns] + sheet.rows).map(row => row.map(cell => drawn.typed(cell)))
+  var ignored = List<Text>(), next = 0
+  for (heading, shown) in extras.first_items(rng.below(6)) {
+    column = next + rng.below(rows[0].size + 1 - next)
+    next = column + 1
+    for edit row in rows { row.insert(column, drawn.one_of(edit rng, blank_cells)) }
+    rows[0][column] = heading
+    filled = rng.below(rows.size)
+    if filled == 0 { continue }
+    rows[filled][column] = drawn.one_of(edit rng, filled_cells)
+    ignored.push(if shown == "" { "column {column + 1}" } else { shown })
+  }
+
+  write_file(name, rows.map(row => row.join(",")).join("\n"))
+  if ignored.is_empty() { "" } else { "solematch: {name}: ignored columns: {ignored.join(", ")}\n" }
+}
+
+test "each column with something in it is used or named, and never both" (seed: u64)
+    with scenarios {
+  var rng = random.new(seed)
+  sample = draw_rush_shop(edit rng)
+  tickets = ticket_sheet(edit rng, sample)
+  soles = boxed_sheet(edit rng, sample)
+  with_tool(() => {
+    stderr = write_with_extras(edit rng, "tickets", tickets, foreign: "quantity")
+      + write_with_extras(edit rng, "soles", soles, foreign: "rush")
+    ran = run_command("tickets soles -m {plain(sample.margin)}")
+    expect ran.exit_code == 0 and ran.stderr == stderr
+    audit.check_report(sample, ran.stdout)
+  })
+}
