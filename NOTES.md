@@ -28,6 +28,7 @@ rule 4, which the ticket doesn't lift, so rule 4 wins there. Should rush outrank
     except that invisible characters count in no heading.
 12. If a plan is printed, each line below the header, unless it's blank, was read as exactly one
     ticket or one line of stock, from its own cells.
+13. If a plan is printed, every column with something in it was either used or named as ignored.
 
 ## Other rules
 
@@ -65,6 +66,9 @@ rule 4, which the ticket doesn't lift, so rule 4 wins there. Should rush outrank
 - A reason names up to five jobs that took a ticket's soles, and counts them if there are more.
   A job is named or counted once, however many soles it took.
 - A header can't repeat a column's name, even one that's ignored. Blank headings may repeat.
+- An ignored column is named without its invisible characters, and with its control characters as
+  escapes. A heading or a cell with only spaces or invisible characters is blank. A cell on a line
+  with quantity 0 is enough to get its column named.
 - A lone quote anywhere on a line, such as an inch mark, counts as one that isn't closed. So does a
   quote that's still open at a CR with no LF after it, where many editors start a new line.
 - A row whose cells are all blank is skipped, however many it has, and even if they're quoted.

@@ -31,9 +31,17 @@ Both are CSV, with a header line. Sizes are in millimeters, with up to three dec
 | Tickets | pair of shoes | `id`, `left_length`, `left_width`, `right_length`, `right_width`, and any of `material`, `thickness` and `rush` if you like |
 | Soles | sole, or box of identical soles | `id`, `length`, `width`, `material`, `thickness`, and `quantity` if you like |
 
-The columns can come in any order, and any others are ignored. An id can't repeat within a file.
-Capitals, invisible characters and the spaces around a heading don't count, so two headings that differ
-only in those are a repeat, which is a mistake.
+An id can't repeat within a file. The columns can come in any order. Capitals, invisible characters
+and the spaces around a heading don't count, so two headings that differ only in those are a repeat,
+which is a mistake.
+
+**Any other column is ignored, and named.** Nothing is guessed from a heading that's nearly right.
+Whenever a plan is printed, standard error first gets a line for each file that has such columns:
+
+    solematch: tickets.csv: ignored columns: customer, rush?, column 8
+
+One with a blank heading is named by its position, counting from 1, and one whose cells are all blank
+is left out. The report and the exit code don't change.
 
 **Every row is one line.** A quote that isn't closed on the line where it opens is a mistake, in any
 column, in the header and in a blank row. So a ditto mark (`"`) is refused, and so is a note of several
@@ -98,7 +106,7 @@ column, each line is one sole.
   fraction or a word is a mistake in the file.
 - A line with quantity 0 is not in stock. It's still checked for mistakes, and its id can't repeat.
 - Only the heading `quantity` counts, in capitals or not, and only in the soles file. Others, such
-  as `qty`, are ignored, and each line is then one sole.
+  as `qty`, are ignored and named, and each line is then one sole.
 
 ## Exit codes
 
@@ -136,7 +144,7 @@ rush tickets too. A *valid* plan is any that keeps the first three.
 
 **Reading the files and printing the report are only tested.** The rules are proved for the tickets
 and soles as they were read. So if a `quantity`, `material`, `thickness` or `rush` column is ignored
-because its heading isn't recognized, the plan takes no account of it, and there's no warning.
+because its heading isn't recognized, the plan takes no account of it. Look for it on standard error.
 
 The rules are stated in src/plan.stet, in terms from src/shop.stet, src/leftover.stet and
 src/thrift.stet. src/main.stet proves that this plan is the one that's handed to the report.
@@ -149,6 +157,7 @@ src/thrift.stet. src/main.stet proves that this plan is the one that's handed to
 - That each line is one row, read from its own cells. Drawn files get ditto marks in up to four
   columns, short rows, and a line break in each cell.
 - That invisible characters count nowhere in a header.
+- That every column with something in it is either used or named as ignored.
 - Reading a quantity, refusing a bad one, and leaving out a line that has none.
 - Reading a request, refusing a bad one, and matching its names to the stock's spellings.
 - Reading the `rush` column, refusing a bad cell, and that a column with no `yes` gives the same report

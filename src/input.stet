@@ -7,6 +7,9 @@ import ./shop { Measure, Mm, Outline, Request, Sole, Thicknesses, Ticket }
 
 pub data Mistake { line: Int, message: Text }
 
+// What was read from a file, and the columns that had something in them and weren't read.
+pub data Contents<Row> { rows: List<Row>, ignored_columns: List<Text> }
+
 type Name = Text where not visible(it).is_empty(), "can't be blank"
 
 // Text that's pasted into a spreadsheet often brings along marks that nobody can see.
@@ -134,26 +137,27 @@ Urgency is FromText {
 TicketRow is csv.Csv
 SoleRow is csv.Csv
 
-pub fn read_tickets(text: Str) -> List<Ticket> {
-  tickets = read_rows<TicketRow>(text, optional_columns: ["material", "thickness", "rush"])
-    .map(row => Ticket {
-      id: unicode.trim(row.id),
-      left: Outline { length: row.left_length, width: row.left_width },
-      right: Outline { length: row.right_length, width: row.right_width },
-      request: Request { materials: row.material.names, thickness: row.thickness.range },
-      is_rush: row.rush.is_rush,
-    })
+pub fn read_tickets(text: Str) -> Contents<Ticket> {
+  file = read_rows<TicketRow>(text, optional_columns: ["material", "thickness", "rush"])
+  var tickets = file.rows.map(row => Ticket {
+    id: unicode.trim(row.id),
+    left: Outline { length: row.left_length, width: row.left_width },
+    right: Outline { length: row.right_length, width: row.right_width },
+    request: Request { materials: row.material.names, thickness: row.thickness.range },
+    is_rush: row.rush.is_rush,
+  })
 
-  tickets.sorted_by(ticket => id_order(ticket.id))
+  tickets.sort_by(ticket => id_order(ticket.id))
+  Contents { rows: tickets, ignored_columns: file.ignored_columns }
 }
 
 // Soles that match are side by side, with the smaller ones first, so the search tries those first.
 // A line with none in stock is checked, and then left out.
-pub fn read_soles(text: Str) -> List<Sole> {
-  rows =
-    read_rows<SoleRow>(text, optional_columns: ["quantity"]).filter(row => row.quantity.soles > 0)
+pub fn read_soles(text: Str) -> Contents<Sole> {
+  file = read_rows<SoleRow>(text, optional_columns: ["quantity"])
+  rows = file.rows.filter(row => row.quantity.soles > 0)
   spellings = material_spellings(rows)
-  soles = rows.map(row => Sole {
+  var soles = rows.map(row => Sole {
     id: unicode.trim(row.id),
     outline: Outline { length: row.length, width: row.width },
     material: spellings.get(material_key(row.material)) else panic("each row has one"),
@@ -161,13 +165,15 @@ pub fn read_soles(text: Str) -> List<Sole> {
     quantity: row.quantity.soles,
   })
 
-  soles.sorted_by(
+  soles.sort_by(
     sole => (
       (sole.material[..], sole.thickness),
       (sole.outline.length, sole.outline.width),
       id_order(sole.id),
     )
   )
+
+  Contents { rows: soles, ignored_columns: file.ignored_columns }
 }
 
 // The plan compares materials letter for letter, so a request has to use the stock's spelling.
@@ -203,16 +209,18 @@ data Line { number: Int, text: Str }
 
 fn Line.mistake(self, message: Str) -> Mistake { Mistake { line: @number, message } }
 
-fn read_rows<Row: csv.Csv + Owned>(text: Str, optional_columns: [Str]) -> List<Row> {
+fn read_rows<Row: csv.Csv + Owned>(text: Str, optional_columns: [Str]) -> Contents<Row> {
   lines = filled_lines(text)
   header = lines.first() else Line { number: 1, text: "" }
-  var reader = reader_for(header)
-  missing = csv.column_names<Row>()
-    .filter(name => not reader.names.has(name) and not optional_columns.has(name))
+  headings = read_headings(header)
+  var reader = reader_for(header, headings)
+  columns = csv.column_names<Row>()
+  missing = columns.filter(name => not reader.names.has(name) and not optional_columns.has(name))
   if not missing.is_empty() { fail header.mistake("the header lacks {missing.join(", ")}") }
 
   options = csv.RecordOptions { trim_cells: true, allow_missing: optional_columns }
   var rows = List<Row>(), lines_by_id = Map<Text, Int>()
+  var is_ignored = List.filled(headings.size, false)
   for line in lines[1..] {
     read_line(edit reader, line)
     row = reader.decode<Row>(options) catch bad { fail line.mistake("{bad.column}: {bad.message}") }
@@ -225,16 +233,36 @@ fn read_rows<Row: csv.Csv + Owned>(text: Str, optional_columns: [Str]) -> List<R
 
     lines_by_id[appearance(id)] = line.number
     rows.push(row)
+    for at, cell in reader.row {
+      if is_ignored[at] or columns.has(reader.names[at]) { continue }
+      is_ignored[at] = not visible(cell).is_empty()
+    }
   }
 
-  rows
+  Contents { rows, ignored_columns: name_columns(headings, is_ignored) }
+}
+
+fn name_columns(headings: [Text], is_chosen: [Bool]) -> List<Text> {
+  var names = List<Text>()
+  for at, heading in headings {
+    if is_chosen[at] {
+      names.push(if heading.is_empty() { "column {at + 1}" } else { heading })
+    }
+  }
+
+  names
+}
+
+fn read_headings(header: Line) -> List<Text> {
+  var reader = csv.line_reader(',')
+  read_line(edit reader, Line { ..header, text: without_invisibles(header.text) })
+  reader.row.map(heading => "{unicode.trim(heading)}")
 }
 
 // A reader for the rows below this header, which knows each column by the key of its heading.
-fn reader_for(header: Line) -> csv.LineReader {
-  var headings = csv.line_reader(','), keys = "", reader = csv.named_line_reader(',')
-  read_line(edit headings, Line { ..header, text: without_invisibles(header.text) })
-  csv.add_exact_row(edit keys, headings.row.map(heading => unicode.name_key(heading)), ',')
+fn reader_for(header: Line, headings: [Text]) -> csv.LineReader {
+  var keys = "", reader = csv.named_line_reader(',')
+  csv.add_exact_row(edit keys, headings.map(heading => unicode.name_key(heading)), ',')
   read_line(edit reader, Line { ..header, text: keys })
   reader
 }

@@ -5,13 +5,16 @@ import ./samples { between, outline, sole }
 const ticket_header = "id,left_length,left_width,right_length,right_width\n"
 const sole_header = "id,length,width,material,thickness\n"
 
+fn tickets_in(text: Str) -> List<Ticket> { read_tickets(text).rows }
+fn soles_in(text: Str) -> List<Sole> { read_soles(text).rows }
+
 test "a ticket has a size for each shoe" {
-  expect read_tickets(ticket_header + "T1,270,95,272.5,96.125\n")
+  expect tickets_in(ticket_header + "T1,270,95,272.5,96.125\n")
     == [Ticket { id: "T1", left: outline(270, 95), right: outline(272.5, 96.125) }]
 }
 
 test "tickets come back in the order of their ids" {
-  tickets = read_tickets(ticket_header + "T10,1,1,1,1\nT9,1,1,1,1\nT2,1,1,1,1\n")
+  tickets = tickets_in(ticket_header + "T10,1,1,1,1\nT9,1,1,1,1\nT2,1,1,1,1\n")
   expect tickets.map(ticket => ticket.id).join(" ") == "T2 T9 T10"
 }
 
@@ -19,15 +22,15 @@ test "a spreadsheet's columns, spacing, capitals and empty rows are accepted" {
   text = "\u{feff}Material, ID ,Thickness,Note,Width,Length\r\n"
     + " Rubber , S1 ,4.0,\"old, but fine\",110,300\r\n,,,,,\r\n\r\n"
 
-  expect read_soles(text) == [sole("S1", 300, 110, material: "rubber", thickness: 4)]
+  expect soles_in(text) == [sole("S1", 300, 110, material: "rubber", thickness: 4)]
 }
 
 test "a header alone is an empty list" {
-  expect read_tickets(ticket_header) == [] and read_soles(sole_header) == []
+  expect tickets_in(ticket_header) == [] and soles_in(sole_header) == []
 }
 
 fn complaint(text: Str) -> Text {
-  _ = read_soles(text) catch mistake { return "{mistake.line}: {mistake.message}" }
+  _ = soles_in(text) catch mistake { return "{mistake.line}: {mistake.message}" }
   "accepted"
 }
 
@@ -84,7 +87,7 @@ test "two ids that would look the same in the plan are one id used twice" {
 }
 
 test "an id's capitals and accents count" {
-  soles = read_soles(sole_header + "e,1,1,a,1\nE,1,1,a,1\n\u{e9},1,1,a,1\n")
+  soles = soles_in(sole_header + "e,1,1,a,1\nE,1,1,a,1\n\u{e9},1,1,a,1\n")
   expect soles.map(read => read.id).join(" ") == "E e \u{e9}"
 }
 
@@ -94,18 +97,18 @@ test "a name that can't be seen is blank" {
 }
 
 test "an invisible character doesn't make another material" {
-  expect read_soles(sole_header + "S1,300,110,Rubber \u{200b},4") == [sole("S1", 300, 110)]
+  expect soles_in(sole_header + "S1,300,110,Rubber \u{200b},4") == [sole("S1", 300, 110)]
 }
 
 test "an empty row is skipped wherever it is, and still counts as a line" {
   empty = each("", " \t", ",,", ",,,,", " , ,,,,,,\r") + "\n"
   text = "\u{feff}" + empty + sole_header + empty + "S1,300,110,rubber,4\n" + empty
-  expect read_soles(text) == [sole("S1", 300, 110)]
+  expect soles_in(text) == [sole("S1", 300, 110)]
   expect complaint(text + "S2,0,110,rubber,4\n") == "6: length: must be more than 0"
 }
 
 test "a row of quoted blanks is empty, but a blank line doesn't close a quote" {
-  expect read_soles(sole_header + `"","",""," ",""`) == []
+  expect soles_in(sole_header + `"","",""," ",""`) == []
   expect complaint(sole_header + "\"S\n,\n1\",300,110,rubber,4") == "2: {one_line}"
 }
 
@@ -124,7 +127,7 @@ test "an open quote and an inch mark don't make tickets vanish" {
     T3,270,95,270,95,heel 2"
     """
 
-  expect read_tickets(text) fails Mistake { line: 2, .. }
+  expect tickets_in(text) fails Mistake { line: 2, .. }
 }
 
 // Tries a quote at the start of each cell, with another at the end of each cell from there on.
@@ -147,8 +150,8 @@ test "wherever two stray quotes land, the file is refused or every row is read" 
   sample = draw_shop(edit rng)
   tickets = ticket_sheet(edit rng, sample)
   soles = sole_sheet(edit rng, sample)
-  expect_no_row_lost(edit rng, tickets, file => (read_tickets(file) catch _ { return none }).size)
-  expect_no_row_lost(edit rng, soles, file => (read_soles(file) catch _ { return none }).size)
+  expect_no_row_lost(edit rng, tickets, file => (tickets_in(file) catch _ { return none }).size)
+  expect_no_row_lost(edit rng, soles, file => (soles_in(file) catch _ { return none }).size)
 }
 
 const stray_marks: List<Text> = ["\"", "\"", "\"", "\"new", "2\"", "\"\""]
@@ -174,8 +177,8 @@ fn draw_marked_lines(edit rng: random.Rng, sheet: Sheet) -> List<Text> {
 }
 
 // These give each row that was read as a text, so that one check serves both files.
-fn shown_tickets(file: Str) -> List<Text> { read_tickets(file).map(row => "{row}") }
-fn shown_soles(file: Str) -> List<Text> { read_soles(file).map(row => "{row}") }
+fn shown_tickets(file: Str) -> List<Text> { tickets_in(file).map(row => "{row}") }
+fn shown_soles(file: Str) -> List<Text> { soles_in(file).map(row => "{row}") }
 
 fn expect_one_row_a_line(lines: [Text], read: fn(Str) -> List<Text> fails Mistake) {
   rows = read(lines.join("\n")) catch _ { return }
@@ -231,7 +234,7 @@ test "a note of several lines is refused, whatever is in it" {
 
 test "a note on one line may have commas, numbers and quotes, and be of any length" {
   note = each("sizes, tried: 41, 42, 43, 44, 45", "heel 2\"\"", "\"\"", "heel, ".repeat(200_000))
-  expect read_soles(noted_header + "S1,300,110,rubber,4,\"{note}\"") == [sole("S1", 300, 110)]
+  expect soles_in(noted_header + "S1,300,110,rubber,4,\"{note}\"") == [sole("S1", 300, 110)]
 }
 
 test "an open quote doesn't hide an earlier mistake" {
@@ -239,7 +242,7 @@ test "an open quote doesn't hide an earlier mistake" {
 }
 
 test "a no-break space doesn't make another material" {
-  soles = read_soles(sole_header + "A,300,110,crepe rubber,4\nB,300,110,crepe\u{a0}rubber,4\n")
+  soles = soles_in(sole_header + "A,300,110,crepe rubber,4\nB,300,110,crepe\u{a0}rubber,4\n")
   expect soles[0].matches(soles[1])
 }
 
@@ -264,7 +267,7 @@ test "however the gap between two words on a line was typed, they're the same ma
   if gap.has('\n') or gap.has('\r') {
     expect complaint(text) == "2: {one_line}"
   } else {
-    expect read_soles(text) == [sole("S1", 300, 110, material: "soft crepe")]
+    expect soles_in(text) == [sole("S1", 300, 110, material: "soft crepe")]
   }
 }
 
@@ -275,12 +278,12 @@ test "two ids that differ only in the kind or width of a gap are one id used twi
 }
 
 test "a gap isn't the same as no gap" {
-  soles = read_soles(sole_header + "S1,1,1,a b,1\nS 1,1,1,ab,1\n")
+  soles = soles_in(sole_header + "S1,1,1,a b,1\nS 1,1,1,ab,1\n")
   expect not soles[0].matches(soles[1])
 }
 
 test "a material keeps its letters" {
-  expect read_soles(sole_header + "S1,300,110,Wei\u{df},4")[0].material == "wei\u{df}"
+  expect soles_in(sole_header + "S1,300,110,Wei\u{df},4")[0].material == "wei\u{df}"
 }
 
 // Each has a letter whose capital or whose folded form is out of the ordinary.
@@ -293,9 +296,9 @@ const odd_words: List<Text> = [
 test "a material matches its capitals, and is spelled as a line has it, whichever comes first" {
   word = each(odd_words)
   rows = ["A,1,1,{word},4\n", "B,1,1,{unicode.upper(word)},4\n"]
-  soles = read_soles(sole_header + rows.join(""))
+  soles = soles_in(sole_header + rows.join(""))
   expect soles.map(read => read.material) == [word, word]
-  expect read_soles(sole_header + rows.reversed().join("")) == soles
+  expect soles_in(sole_header + rows.reversed().join("")) == soles
 }
 
 test "a row of quoted blanks above the header, or of a no-break space, is skipped" {
@@ -306,7 +309,7 @@ test "a row of quoted blanks above the header, or of a no-break space, is skippe
 test "a row of any number of blank cells is skipped, above the header or below it" {
   blank = each("", " ", "\u{a0}", "\u{200b}", "\"\"", "\" \u{3000}\"")
   empty = List.filled(each(1, 2, 5, 7), blank).join(",") + each("\n", "\r\n")
-  expect read_soles(empty + sole_header + empty + "S1,300,110,rubber,4\n" + empty)
+  expect soles_in(empty + sole_header + empty + "S1,300,110,rubber,4\n" + empty)
     == [sole("S1", 300, 110)]
 }
 
@@ -314,9 +317,9 @@ test "an id's place in the order depends on how it looks, and not on its bytes" 
   (first, second) =
     each(("T8\u{200b}", "T9"), ("T8", "\u{200b}T9"), ("\u{416}9", "A10"), ("e\u{301}9", "A10"))
 
-  tickets = read_tickets(ticket_header + "{second},1,1,1,1\n{first},1,1,1,1\n")
+  tickets = tickets_in(ticket_header + "{second},1,1,1,1\n{first},1,1,1,1\n")
   expect tickets.map(ticket => ticket.id) == [first, second]
-  soles = read_soles(sole_header + "{second},1,1,a,1\n{first},1,1,a,1\n")
+  soles = soles_in(sole_header + "{second},1,1,a,1\n{first},1,1,a,1\n")
   expect soles.map(read => read.id) == [first, second]
 }
 
@@ -340,13 +343,13 @@ const counted_header = "id,length,width,material,thickness,quantity\n"
 
 test "a quantity is a whole number, however it's written" {
   two = each("2", " 2 ", "2.0", "2.0000", "02", "\"2\"")
-  expect read_soles(counted_header + "S1,300,110,rubber,4,{two}")
+  expect soles_in(counted_header + "S1,300,110,rubber,4,{two}")
     == [sole("S1", 300, 110, quantity: 2)]
 }
 
 test "a quantity isn't refused for being large" {
   huge = each("9223372036854775807", "9223372036854775808", "9".repeat(400) + ".00")
-  expect read_soles(counted_header + "S1,300,110,rubber,4,{huge}")[0].quantity == Int.max_value()
+  expect soles_in(counted_header + "S1,300,110,rubber,4,{huge}")[0].quantity == Int.max_value()
 }
 
 test "a quantity that isn't a whole number, 0 or more, is refused" {
@@ -363,7 +366,7 @@ test "a blank quantity isn't taken for 1 or for 0" {
 
 test "a line with quantity 0 is left out, and doesn't change how a material is spelled" {
   text = counted_header + "A,300,110,wei\u{df},4,0\nB,300,110,weiss,4,1\n"
-  expect read_soles(text) == [sole("B", 300, 110, material: "weiss")]
+  expect soles_in(text) == [sole("B", 300, 110, material: "weiss")]
 }
 
 test "a line with quantity 0 is still checked, and its id still can't repeat" {
@@ -373,19 +376,19 @@ test "a line with quantity 0 is still checked, and its id still can't repeat" {
 }
 
 test "only the heading quantity counts, and only for soles" {
-  expect read_soles("qty,{sole_header}0,S1,300,110,rubber,4") == [sole("S1", 300, 110)]
-  expect read_soles(" QUANTITY ,{sole_header}0,S1,300,110,rubber,4") == []
-  expect read_tickets("quantity,{ticket_header}none,T1,270,95,270,95")
-    == read_tickets(ticket_header + "T1,270,95,270,95")
+  expect soles_in("qty,{sole_header}0,S1,300,110,rubber,4") == [sole("S1", 300, 110)]
+  expect soles_in(" QUANTITY ,{sole_header}0,S1,300,110,rubber,4") == []
+  expect tickets_in("quantity,{ticket_header}none,T1,270,95,270,95")
+    == tickets_in(ticket_header + "T1,270,95,270,95")
 }
 
 fn asking_for(material: Str, thickness: Str) -> List<Ticket> {
-  read_tickets(" Material,THICKNESS ,{ticket_header}{material},{thickness},T1,270,95,270,95")
+  tickets_in(" Material,THICKNESS ,{ticket_header}{material},{thickness},T1,270,95,270,95")
 }
 
 test "a blank cell asks for nothing" {
   blank = each("", " ", "\"\"", "\u{a0}", "\u{200b}")
-  expect asking_for(blank, blank) == read_tickets(ticket_header + "T1,270,95,270,95")
+  expect asking_for(blank, blank) == tickets_in(ticket_header + "T1,270,95,270,95")
 }
 
 test "a list of materials keeps its order, and loses its capitals and spaces" {
@@ -438,14 +441,14 @@ test "any other form of thickness is refused" {
 test "a request matches the stock however either is spelled, and takes the stock's spelling" {
   word = each(odd_words + ["cr\u{ea}pe", "cre\u{302}pe", "\u{130}pek"])
   spellings: List<Text> = [word, unicode.upper(word)]
-  soles = read_soles(sole_header + "S1,300,110,{each(spellings)},4")
+  soles = soles_in(sole_header + "S1,300,110,{each(spellings)},4")
   var tickets = asking_for("Cork|{each(spellings)}", "")
   spell_like_stock(edit tickets, soles)
   expect tickets[0].request.materials == ["cork", soles[0].material]
 }
 
 fn with_rush(cell: Str) -> List<Ticket> {
-  read_tickets(" Rush ,{ticket_header}{cell},T1,270,95,270,95")
+  tickets_in(" Rush ,{ticket_header}{cell},T1,270,95,270,95")
 }
 
 test "yes marks a rush ticket, whatever its capitals and the spaces around it" {
@@ -454,7 +457,7 @@ test "yes marks a rush ticket, whatever its capitals and the spaces around it" {
 
 test "no or a blank is the same as having no rush column" {
   cell = each("no", " NO ", "", " ", "\"\"", "\u{a0}", "\u{200b}")
-  expect with_rush(cell) == read_tickets(ticket_header + "T1,270,95,270,95")
+  expect with_rush(cell) == tickets_in(ticket_header + "T1,270,95,270,95")
   expect not with_rush(cell)[0].is_rush
 }
 
@@ -464,7 +467,7 @@ test "any other word for rush is refused" {
 }
 
 test "a rush column is ignored for soles" {
-  expect read_soles("rush,{sole_header}Friday,S1,300,110,rubber,4") == [sole("S1", 300, 110)]
+  expect soles_in("rush,{sole_header}Friday,S1,300,110,rubber,4") == [sole("S1", 300, 110)]
 }
 
 fn expect_header_goes_by_looks(
@@ -496,6 +499,6 @@ test "headers that look the same are read the same, and so are repeats" (seed: u
 
 test "an invisible character doesn't count inside a heading's quotes, or beside them" {
   heading = each("\"quantity\u{200b}\"", "\"quantity\"\u{200b}", "\u{feff}\"quantity\"")
-  expect read_soles("{sole_header.trim()},{heading}\nS1,300,110,rubber,4,2")
+  expect soles_in("{sole_header.trim()},{heading}\nS1,300,110,rubber,4,2")
     == [sole("S1", 300, 110, quantity: 2)]
 }

@@ -9,7 +9,8 @@ import ./shop { Margin, Shop }
 
 // Matches repair tickets to soles in stock, so as to finish the most jobs.
 //
-// Both files are CSV with a header line, and every size is in millimeters.
+// Both files are CSV with a header line, and every size is in millimeters. Every row is one line.
+// Any other columns than those below are ignored, and named on standard error unless they're blank.
 //
 // TICKETS may also have a material column, a thickness column, or both, which say what a customer
 // accepts. A material is one name, or several with the best first, as in leather|rubber. A
@@ -34,16 +35,26 @@ Options is cli.Cli {
 
 type BadFile { message: Text }
 
-fn load<T: Owned>(file: cli.File, read: fn(Str) -> List<T> fails input.Mistake) -> List<T> {
+fn load<T: Owned>(
+  file: cli.File,
+  read: fn(Str) -> input.Contents<T> fails input.Mistake,
+  edit warnings: List<Text>,
+) -> List<T> {
   text = io.read_text(file.path()) catch e { fail BadFile { message: e.unquoted() } }
-  read(text) catch mistake {
+  contents = read(text) catch mistake {
     fail BadFile { message: "{file.path()}, line {mistake.line}: {mistake.message}" }
   }
+
+  if not contents.ignored_columns.is_empty() {
+    warnings.push("{file.path()}: ignored columns: {contents.ignored_columns.join(", ")}")
+  }
+
+  take contents.rows
 }
 
-fn load_shop(options: Options) -> Shop {
-  var tickets = load(options.tickets, input.read_tickets)
-  soles = load(options.soles, input.read_soles)
+fn load_shop(options: Options, edit warnings: List<Text>) -> Shop {
+  var tickets = load(options.tickets, input.read_tickets, edit warnings)
+  soles = load(options.soles, input.read_soles, edit warnings)
   input.spell_like_stock(edit tickets, soles)
   Shop { tickets, soles, margin: options.margin }
 }
@@ -55,11 +66,15 @@ fn main() -> u8 {
   }
 
   options = cli.read<Options>("solematch") catch e { return cli.report(e) }
-  shop = load_shop(options) catch bad {
+  var warnings = List<Text>()
+  shop = load_shop(options, edit warnings) catch bad {
     return io.report(2, "solematch: {system.unquoted_line(bad.message)}")
   }
 
   text = report.write(shop, plan.make(shop))
+
+  // These come first, since a reader such as `head` may end the program in the middle of the plan.
+  for warning in warnings { Log.line("solematch: {system.unquoted_line(warning)}") }
   io.with_stdout(print => print(text)) catch e {
     return io.report(3, "solematch: the plan was cut short: {e}")
   }

@@ -100,12 +100,21 @@ test "the order of the lines doesn't change what's printed" (pile: Pile, shelf: 
 
 // Writes the shop's files in a new way each time, and returns what's printed for them.
 fn print_plan(edit rng: random.Rng, sample: Shop, is_boxed: Bool = false) -> Text {
-  write_file("tickets", ticket_sheet(edit rng, sample).file(edit rng))
+  tickets = ticket_sheet(edit rng, sample)
+  write_file("tickets", tickets.file(edit rng))
   soles = if is_boxed { boxed_sheet(edit rng, sample) } else { sole_sheet(edit rng, sample) }
   write_file("soles", soles.file(edit rng))
   ran = run_command("tickets soles -m {plain(sample.margin)}")
-  expect ran.exit_code == 0 and ran.stderr == ""
+  expect ran.exit_code == 0 and ran.stderr == note_warnings(tickets, soles)
   ran.stdout
+}
+
+// A sheet's file has a column of notes, which is filled in every row.
+fn note_warnings(tickets: Sheet, soles: Sheet) -> Text {
+  var warnings = ""
+  if not tickets.rows.is_empty() { warnings += "solematch: tickets: ignored columns: note\n" }
+  if not soles.rows.is_empty() { warnings += "solematch: soles: ignored columns: note\n" }
+  warnings
 }
 
 test "every printed word follows from the files, however they're written" (seed: u64)
@@ -703,9 +712,11 @@ test "a rush column with no yes gives the same report as no column" (seed: u64) 
 
   with_tool(() => {
     printed = print_plan(edit rng, sample, is_boxed: true)
+    soles = boxed_sheet(edit rng, sample)
     write_file("tickets", sheet.file(edit rng))
+    write_file("soles", soles.file(edit rng))
     expect run_command("tickets soles -m {plain(sample.margin)}")
-      == CommandResult { stdout: printed }
+      == CommandResult { stdout: printed, stderr: note_warnings(sheet, soles) }
   })
 }
 
@@ -874,5 +885,35 @@ test "each column with something in it is used or named, and never both" (seed: 
     ran = run_command("tickets soles -m {plain(sample.margin)}")
     expect ran.exit_code == 0 and ran.stderr == stderr
     audit.check_report(sample, ran.stdout)
+  })
+}
+
+const noted_tickets = "note,{ticket_header}new heel,T1,250,90,250,90\n"
+
+test "no column is named if a mistake stops the plan" with scenarios {
+  with_tool(() => {
+    write_file("tickets", noted_tickets)
+    expect run_command("tickets lost -m 3") == refusal("lost: no such file or folder")
+  })
+}
+
+test "columns are named even if the plan's reader goes away" with scenarios {
+  with_tool(() => {
+    write_file("tickets", noted_tickets)
+    process = start_command("tickets soles -m 3")
+    process.close_output()
+    expect process.wait_for_exit(1m) == 141
+    expect process.stderr() == "solematch: tickets: ignored columns: note\n"
+  })
+}
+
+test "a long list of columns is named in full, and can't send commands to the terminal"
+    with scenarios {
+  headings = List.filled_by(500, n => "extra {n}")
+  with_tool(() => {
+    row = "x,".repeat(501) + "T1,250,90,250,90\n"
+    write_file("tickets", "{headings.join(",")},\u{1b}[2J,{ticket_header}{row}")
+    expect run_command("tickets soles -m 3").stderr
+      == "solematch: tickets: ignored columns: {headings.join(", ")}, \\x1b[2J\n"
   })
 }
