@@ -917,3 +917,10 @@ test "a long list of columns is named in full, and can't send commands to the te
       == "solematch: tickets: ignored columns: {headings.join(", ")}, \\x1b[2J\n"
   })
 }
+
+const use_rush_column = "id: can't end in (rush), so use the rush column to mark a rush ticket"
+
+test "a ticket's id can't end in (rush)" with scenarios {
+  tickets = ticket_header + "T1,250,90,250,90\nT2 (Rush) ,250,90,250,90\n"
+  with_tool(() => expect_refused("tickets", tickets, "line 3: {use_rush_column}"))
+}
