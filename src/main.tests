@@ -1,5 +1,6 @@
 // These tests run the real main on a simulated machine.
 import random
+import unicode
 import server/scenarios { CommandResult, run_command, start_command, write_file }
 import ./audit
 import ./drawn {
@@ -924,3 +925,28 @@ test "a ticket's id can't end in (rush)" with scenarios {
   tickets = ticket_header + "T1,250,90,250,90\nT2 (Rush) ,250,90,250,90\n"
   with_tool(() => expect_refused("tickets", tickets, "line 3: {use_rush_column}"))
 }
+
+const id_starts: List<Text> = ["", "T2", " T2 ", "T2\u{a0}", "(rush) T2 ", "rush "]
+const id_marks: List<Text> = ["(rush)", "(RUSH)", "(Rush)", "(rush", "rush)", "(brush)", "[rush]"]
+const id_ends: List<Text> = ["", "", " ", "\u{a0}\u{3000}", " B"]
+
+test "a ticket looks like a rush one just when it is, and no other id is refused" (seed: u64)
+    with scenarios {
+  var rng = random.new(seed)
+  seen = [id_starts, id_marks, id_ends].map(choices => drawn.one_of(edit rng, choices)).join("")
+  id = if rng.below(2) == 0 { seen } else { drawn.haunted(edit rng, seen) }
+  (heading, cell) = each(("", ""), (",rush", ",no"), (",rush", ",yes"))
+  with_tool(() => {
+    write_file("tickets", "{ticket_header.trim()}{heading}\n{id},250,90,250,90{cell}\n")
+    ran = run_command("tickets soles -m 3")
+    if looks_rush(seen) {
+      expect ran == refusal("tickets, line 2: {use_rush_column}")
+    } else {
+      expect ran.exit_code == 0
+      job = ran.stdout.lines()[3]
+      expect looks_rush(job.cut_text("  S").0) == (cell == ",yes")
+    }
+  })
+}
+
+fn looks_rush(title: Str) -> Bool { unicode.upper(unicode.trim(title)).ends_with("(RUSH)") }
