@@ -87,6 +87,9 @@ When there aren't enough soles to go around, rush tickets go first, and ordinary
 place, even if that moves other jobs to other soles. No rush ticket ranks above another. In the first
 column of either table, one prints as `T2 (rush)`. A reason names jobs by their ids alone.
 
+So a ticket's id can't end in `(rush)`, with or without a `rush` column. That's a mistake in the file,
+whatever its capitals, its invisible characters or the spaces around the id. A sole's id may.
+
 **Rush never costs a job or adds a substitute.** Of the plans with the most jobs, and then the fewest
 substitutes, you get one with the most rush tickets. So a rush ticket still waits if serving it would
 turn two ordinary ones away, or if it could only have its second choice while an ordinary one has
@@ -162,6 +165,7 @@ src/thrift.stet. src/main.stet proves that this plan is the one that's handed to
 - Reading a request, refusing a bad one, and matching its names to the stock's spellings.
 - Reading the `rush` column, refusing a bad cell, and that a column with no `yes` gives the same report
   as no column.
+- Refusing a ticket's id that ends in `(rush)`, so that only a rush ticket prints like one.
 - That quantities come to the same as a line for each sole. The proved rules count each line's
   soles, and drawn shops are checked against the rules for single soles (src/audit.tests and
   test/boxed_shop.py).

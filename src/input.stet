@@ -12,6 +12,11 @@ pub data Contents<Row> { rows: List<Row>, ignored_columns: List<Text> }
 
 type Name = Text where not visible(it).is_empty(), "can't be blank"
 
+// The report puts this mark after a rush ticket's id, so no id may bring its own.
+type TicketId = Name
+  where not visible(it).lower_ascii().ends_with("(rush)"),
+    "can't end in (rush), so use the rush column to mark a rush ticket"
+
 // Text that's pasted into a spreadsheet often brings along marks that nobody can see.
 fn without_invisibles(text: Str) -> Text {
   unicode.split_where(text, unicode.is_default_ignorable).join("")
@@ -34,7 +39,7 @@ fn id_order(id: Str) -> (Int, Text) {
 }
 
 data TicketRow {
-  id: Name,
+  id: TicketId,
   left_length: Measure,
   left_width: Measure,
   right_length: Measure,

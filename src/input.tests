@@ -502,3 +502,11 @@ test "an invisible character doesn't count inside a heading's quotes, or beside 
   expect soles_in("{sole_header.trim()},{heading}\nS1,300,110,rubber,4,2")
     == [sole("S1", 300, 110, quantity: 2)]
 }
+
+test "a sole's id may end in (rush), and a ticket's still can't be blank" {
+  expect soles_in(sole_header + "S1 (rush),300,110,rubber,4") == [sole("S1 (rush)", 300, 110)]
+  expect tickets_in(ticket_header + "\u{200b},270,95,270,95") fails Mistake {
+    line: 2,
+    message: "id: can't be blank",
+  }
+}
