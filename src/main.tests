@@ -950,3 +950,13 @@ test "a ticket looks like a rush one just when it is, and no other id is refused
 }
 
 fn looks_rush(title: Str) -> Bool { unicode.upper(unicode.trim(title)).ends_with("(RUSH)") }
+
+test "a thousand tickets are counted without a comma" with scenarios {
+  tickets = List.filled_by(1000, n => "T{n},250,90,250,90\n")
+  with_tool(() => {
+    write_file("tickets", ticket_header + tickets.join(""))
+    write_file("soles", counted_header + "R,260,100,rubber,4,2000\n")
+    expect run_command("tickets soles -m 3").stdout.lines()[0]
+      == "1000 of 1000 tickets can be finished with a 3 mm margin."
+  })
+}
