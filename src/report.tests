@@ -14,6 +14,16 @@ test "a few rivals are named, and more are counted" {
   expect one_too_many(6).ends_with("went to one of 6 other jobs\n")
 }
 
+test "every count in a large report is plain digits" {
+  job_count = each(998, 999, 1000, 12_345)
+  report = one_too_many(job_count)
+  expect report.starts_with("{job_count} of {job_count + 1} tickets can")
+  expect report.ends_with("one of {job_count} other jobs\n")
+  for at in 1..report.size - 1 {
+    expect report[at] != ',' or not report[at - 1].is_digit() or not report[at + 1].is_digit()
+  }
+}
+
 test "the shoe that's too large is named, with its size" {
   uneven = shop.Ticket {
     id: "T1",
