@@ -25,7 +25,7 @@ rule 4, which the ticket doesn't lift, so rule 4 wins there. Should rush outrank
 9. Any one offer can be met without taking a sole from a job.
 10. Of the plans that keep rule 4, none finishes more rush tickets than the one I'm given.
 11. If no ticket is a rush ticket, the report is exactly as it was before there were rush tickets,
-    except that invisible characters count in no heading.
+    except that invisible characters count in no heading, and no count has a thousands separator.
 12. If a plan is printed, each line below the header, unless it's blank, was read as exactly one
     ticket or one line of stock, from its own cells.
 13. If a plan is printed, every column with something in it was either used or named as ignored.

@@ -20,7 +20,7 @@ Build it with `stet release -o out/solematch`, and try it on the sample files:
     T6         a sole fits each shoe, but no two of one material and thickness fit both
 
 The margin is the spare edge on every side, so with `--margin 3` a 270 x 95 shoe needs a sole of at
-least 276 x 101.
+least 276 x 101. No count in the report has a thousands separator.
 
 ## The files
 

@@ -7,7 +7,8 @@ import ./shop { Job, Mm, Outline, Request, Shop, Sole, Ticket }
 const most_rivals_named = 5
 
 pub fn write(shop: Shop, planned: Plan) -> Text {
-  var text = "{planned.jobs.size} of {shop.tickets.size.with_noun("ticket", "tickets")} "
+  tickets = if shop.tickets.size == 1 { "ticket" } else { "tickets" }
+  var text = "{planned.jobs.size} of {shop.tickets.size} {tickets} "
     + "can be finished with a {mm(shop.margin)} mm margin.\n"
 
   if not planned.jobs.is_empty() {
