@@ -2,14 +2,7 @@
 
 ## Open questions about the spec
 
-The ticket for rush tickets says to finish as many of them as possible. In some shops that clashes with
-rule 4, which the ticket doesn't lift, so rule 4 wins there. Should rush outrank either half of it?
-
-- **Should a rush ticket be served if that finishes fewer jobs?** Today it isn't. If it needs one sole
-  from each of two ordinary jobs, and they have no others, both are finished and the rush ticket waits.
-- **Should a rush ticket be served if that takes one more substitute?** Today it isn't. With one pair
-  of rubber soles, an ordinary ticket for `rubber` is served, and a rush ticket for `leather|rubber`
-  waits. It also waits if making room for it would add a substitute for somebody else.
+None.
 
 ## Rules that must always hold
 
@@ -23,7 +16,8 @@ rule 4, which the ticket doesn't lift, so rule 4 wins there. Should rush outrank
 7. A mistake in a file is pointed out, and never planned around.
 8. No customer gets a material or thickness that their ticket doesn't accept.
 9. Any one offer can be met without taking a sole from a job.
-10. Of the plans that keep rule 4, none finishes more rush tickets than the one I'm given.
+10. Of the plans that keep rule 4, none finishes more rush tickets than the one I'm given. Rush never
+    costs a job or adds a substitute.
 11. If no ticket is a rush ticket, the report is exactly as it was before there were rush tickets,
     except that invisible characters count in no heading, and no count has a thousands separator.
 12. If a plan is printed, each line below the header, unless it's blank, was read as exactly one
@@ -35,8 +29,7 @@ rule 4, which the ticket doesn't lift, so rule 4 wins there. Should rush outrank
 - Materials match whatever their capitals or the spaces around them, and print in lower case. Ids
   lose the spaces around them, but their capitals count.
 - Between the words of a material, any run of spaces or tabs counts as one space.
-- Different characters that look alike, such as two kinds of hyphen, make different ids and
-  materials. So do the Turkish capitals of i and ı.
+- In a material, the Turkish capitals of i and ı count as other letters.
 - Invisible characters don't count in an id or a material. Two ids in a file are a repeat if they
   differ only in those, in the kind or number of spaces between their words, in how an accent was
   typed, or in which control character they hold.

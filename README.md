@@ -111,6 +111,19 @@ column, each line is one sole.
 - Only the heading `quantity` counts, in capitals or not, and only in the soles file. Others, such
   as `qty`, are ignored and named, and each line is then one sole.
 
+Use `quantity` for identical soles, as it's faster than a line for each. One shop with 80 tickets and
+150 soles took 30 seconds with a line for each sole, and 0.15 with quantities.
+
+### Limits
+
+None of these gets a warning.
+
+- Only `|` separates materials. `leather, rubber` and `leather/rubber` are each one name.
+- `any` is just a name. To accept any material, leave the cell blank.
+- Characters that merely look alike differ, so two kinds of hyphen make two ids or two materials.
+- `""` is a blank cell, and not a ditto mark.
+- A file that was cut short may go unnoticed. A last width of `90` that was cut to `9` is read as 9.
+
 ## Exit codes
 
 | Code | Meaning |
