@@ -275,16 +275,19 @@ fn reader_for(header: Line, headings: [Text]) -> csv.LineReader {
 // CSV lets a quoted cell run on to later lines. But a file can't show whether that's a note, or
 // rows that were caught between two ditto marks, so here every row is one line.
 fn read_line(edit reader: csv.LineReader, line: Line) {
-  if leaves_quote_open(line.text) {
+  claim if succeeds { not reader.is_mid_row() }
+
+  reader.max_row_bytes = line.text.size + "\r\n".size  // No line is too long.
+  outcome = reader.add_line(line.text)
+  if reader.is_mid_row() or has_lone_quote(line.text) {
     fail line.mistake("a quote isn't closed on this line, and a cell must stay on one line")
   }
 
-  reader.max_row_bytes = line.text.size + "\r\n".size  // No line is too long.
-  if reader.add_line(line.text) is :invalid(kind) { fail line.mistake("{kind.message()}") }
+  if outcome is :invalid(kind) { fail line.mistake("{kind.message()}") }
 }
 
-// Many editors start a new line at a CR that has no LF after it.
-fn leaves_quote_open(line: Str) -> Bool { line.split('\r').any(part => part.count("\"") % 2 == 1) }
+// Quotes don't pair up across a CR that has no LF after it, since many editors start a line there.
+fn has_lone_quote(line: Str) -> Bool { line.split('\r').any(part => part.count("\"") % 2 == 1) }
 
 // Some spreadsheets quote every cell, even in an empty row.
 fn is_blank_cell(cell: Str) -> Bool {
@@ -296,7 +299,7 @@ fn is_blank_cell(cell: Str) -> Bool {
 fn filled_lines(text: Str) -> List<Line> {
   var lines = List<Line>()
   for at, line in text.lines() {
-    if leaves_quote_open(line) or not line.split(',').all(is_blank_cell) {
+    if has_lone_quote(line) or not line.split(',').all(is_blank_cell) {
       lines.push(Line { number: at + 1, text: line })
     }
   }

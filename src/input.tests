@@ -237,6 +237,11 @@ test "a note on one line may have commas, numbers and quotes, and be of any leng
   expect soles_in(noted_header + "S1,300,110,rubber,4,\"{note}\"") == [sole("S1", 300, 110)]
 }
 
+test "an inch mark doesn't close a quote that opens after it" {
+  expect complaint(noted_header + "S1,300,110,rubber,4\",\"new\nstock\"") == "2: {one_line}"
+  expect complaint("heel 2\",\"note,{sole_header}") == "1: {one_line}"
+}
+
 test "an open quote doesn't hide an earlier mistake" {
   expect complaint(sole_header + "S1,0,110,rubber,4\n\"") == "2: length: must be more than 0"
 }
