@@ -10,7 +10,7 @@ import ./shop { Margin, Shop }
 // Matches repair tickets to soles in stock, so as to finish the most jobs.
 //
 // Both files are CSV with a header line, and every size is in millimeters. Every row is one line.
-// Any other columns than those below are ignored, and named on standard error unless they're blank.
+// A column that isn't described here is ignored, and named on standard error unless it's blank.
 //
 // TICKETS may also have a material column, a thickness column, or both, which say what a customer
 // accepts. A material is one name, or several with the best first, as in leather|rubber. A
