@@ -1,6 +1,4 @@
-import ./samples { singles, stocked }
-
-fn job(ticket: Size, left: Size, right: Size) -> Job { Job { ticket, left, right } }
+import ./samples { job, singles, stocked }
 
 // Three tickets that all need sole 0, which is item 2.
 const rivals: List<Job> = [job(0, 0, 1), job(1, 0, 2), job(2, 3, 0)]

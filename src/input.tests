@@ -1,12 +1,10 @@
 import random
 import ./drawn { Sheet, draw_shop, sole_sheet, ticket_sheet }
+import ./files {
+  complaint, counted_header, shown_soles, shown_tickets, sole_header, soles_in, ticket_header,
+  tickets_in, unclosed_quote,
+}
 import ./samples { between, outline, sole }
-
-const ticket_header = "id,left_length,left_width,right_length,right_width\n"
-const sole_header = "id,length,width,material,thickness\n"
-
-fn tickets_in(text: Str) -> List<Ticket> { read_tickets(text).rows }
-fn soles_in(text: Str) -> List<Sole> { read_soles(text).rows }
 
 test "a ticket has a size for each shoe" {
   expect tickets_in(ticket_header + "T1,270,95,272.5,96.125\n")
@@ -29,11 +27,6 @@ test "a header alone is an empty list" {
   expect tickets_in(ticket_header) == [] and soles_in(sole_header) == []
 }
 
-fn complaint(text: Str) -> Text {
-  _ = soles_in(text) catch mistake { return "{mistake.line}: {mistake.message}" }
-  "accepted"
-}
-
 test "a missing column is named, even if there are no rows" {
   expect complaint("id,length,width\n") == "1: the header lacks material, thickness"
   expect complaint("") == "1: the header lacks id, length, width, material, thickness"
@@ -45,7 +38,6 @@ test "an id can't be used twice" {
 }
 
 const not_a_number = "must be a number with at most 3 decimal places"
-const one_line = "a quote isn't closed on this line, and a cell must stay on one line"
 const wrong_size = "a row has a different number of cells than the header"
 
 table BadRow    | row: Str                     | complaint: Text {
@@ -59,7 +51,7 @@ table BadRow    | row: Str                     | complaint: Text {
   no_material   | "S1,300,110,,4"              | "2: material: can't be blank"
   short         | "S1,300,110,rubber"          | "2: {wrong_size}"
   decimal_comma | "S1,300,110,rubber,4,5"      | "2: {wrong_size}"
-  open_quote    | "S1,300,110,\"rubber,4"      | "2: {one_line}"
+  open_quote    | "S1,300,110,\"rubber,4"      | "2: {unclosed_quote}"
 }
 
 test "a bad row is refused, with its line and the reason" {
@@ -109,14 +101,14 @@ test "an empty row is skipped wherever it is, and still counts as a line" {
 
 test "a row of quoted blanks is empty, but a blank line doesn't close a quote" {
   expect soles_in(sole_header + `"","",""," ",""`) == []
-  expect complaint(sole_header + "\"S\n,\n1\",300,110,rubber,4") == "2: {one_line}"
+  expect complaint(sole_header + "\"S\n,\n1\",300,110,rubber,4") == "2: {unclosed_quote}"
 }
 
 const noted_header = "id,length,width,material,thickness,note\n"
 
 test "ditto marks don't make a sole vanish" {
   soles = "A,300,110,rubber,4,Vibram\nB,300,110,rubber,4,\"\nC,300,110,rubber,4,\"\n"
-  expect complaint(noted_header + soles) == "3: {one_line}"
+  expect complaint(noted_header + soles) == "3: {unclosed_quote}"
 }
 
 test "an open quote and an inch mark don't make tickets vanish" {
@@ -176,10 +168,6 @@ fn draw_marked_lines(edit rng: random.Rng, sheet: Sheet) -> List<Text> {
   rows.map(row => row.join(","))
 }
 
-// These give each row that was read as a text, so that one check serves both files.
-fn shown_tickets(file: Str) -> List<Text> { tickets_in(file).map(row => "{row}") }
-fn shown_soles(file: Str) -> List<Text> { soles_in(file).map(row => "{row}") }
-
 fn expect_one_row_a_line(lines: [Text], read: fn(Str) -> List<Text> fails Mistake) {
   rows = read(lines.join("\n")) catch _ { return }
   expect rows.size == lines.size - 1
@@ -228,8 +216,8 @@ test "a line break in any cell is refused, on the line where its quote opens" (s
 
 test "a note of several lines is refused, whatever is in it" {
   note = each("new\nstock", "heel, toe, edge,\nwelt, dye, wax, laces", "sizes\n41, 42, 43")
-  expect complaint(noted_header + "S1,300,110,rubber,4,\"{note}\"") == "2: {one_line}"
-  expect complaint("note,{sole_header}\"{note}\",S1,300,110,rubber,4") == "2: {one_line}"
+  expect complaint(noted_header + "S1,300,110,rubber,4,\"{note}\"") == "2: {unclosed_quote}"
+  expect complaint("note,{sole_header}\"{note}\",S1,300,110,rubber,4") == "2: {unclosed_quote}"
 }
 
 test "a note on one line may have commas, numbers and quotes, and be of any length" {
@@ -238,8 +226,8 @@ test "a note on one line may have commas, numbers and quotes, and be of any leng
 }
 
 test "an inch mark doesn't close a quote that opens after it" {
-  expect complaint(noted_header + "S1,300,110,rubber,4\",\"new\nstock\"") == "2: {one_line}"
-  expect complaint("heel 2\",\"note,{sole_header}") == "1: {one_line}"
+  expect complaint(noted_header + "S1,300,110,rubber,4\",\"new\nstock\"") == "2: {unclosed_quote}"
+  expect complaint("heel 2\",\"note,{sole_header}") == "1: {unclosed_quote}"
 }
 
 test "an open quote doesn't hide an earlier mistake" {
@@ -270,7 +258,7 @@ test "however the gap between two words on a line was typed, they're the same ma
   gap = each(all_spaces().flat_map(gaps_of))
   text = sole_header + "S1,300,110,\"soft{gap}crepe\",4"
   if gap.has('\n') or gap.has('\r') {
-    expect complaint(text) == "2: {one_line}"
+    expect complaint(text) == "2: {unclosed_quote}"
   } else {
     expect soles_in(text) == [sole("S1", 300, 110, material: "soft crepe")]
   }
@@ -330,12 +318,12 @@ test "an id's place in the order depends on how it looks, and not on its bytes" 
 
 test "a stray quote in the header can't make more columns of the last row" {
   text = "id,length,width,material,thickness,\"note\nS1,300\",110,rubber,4,\n"
-  expect complaint(text) == "1: {one_line}"
+  expect complaint(text) == "1: {unclosed_quote}"
 }
 
 test "a heading of several lines is refused" {
   text = "id,length,width,material,thickness,\"bought in\n2026\"\nS1,300,110,rubber,4,yes\n"
-  expect complaint(text) == "1: {one_line}"
+  expect complaint(text) == "1: {unclosed_quote}"
 }
 
 test "a blank heading may repeat, but no other" {
@@ -343,8 +331,6 @@ test "a blank heading may repeat, but no other" {
   expect complaint("{blank},{blank},{sole_header}") == "accepted"
   expect complaint("note, NOTE,{sole_header}") == "1: two columns have the same name"
 }
-
-const counted_header = "id,length,width,material,thickness,quantity\n"
 
 test "a quantity is a whole number, however it's written" {
   two = each("2", " 2 ", "2.0", "2.0000", "02", "\"2\"")

@@ -1,6 +1,4 @@
-import ./samples { singles }
-
-fn job(ticket: Size, left: Size, right: Size) -> Job { Job { ticket, left, right } }
+import ./samples { job, singles }
 
 test "a ticket that's torn between two kinds gets one in each half" {
   // Each ticket has a pair of either kind, and the pairs of one kind share a sole.

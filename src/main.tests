@@ -7,12 +7,11 @@ import ./drawn {
   Sheet, boxed_sheet, draw_boxed_shop, draw_choosy_shop, draw_rush_shop, draw_shop, plain,
   sole_sheet, ticket_sheet,
 }
+import ./files { counted_header, sole_header, ticket_header, unclosed_quote }
 import ./samples { Pile, Shelf, small_shop }
 
 const sample_tickets: [u8] = embed "../sample/tickets.csv"
 const sample_soles: [u8] = embed "../sample/soles.csv"
-const ticket_header = "id,left_length,left_width,right_length,right_width\n"
-const sole_header = "id,length,width,material,thickness\n"
 
 fn with_tool(scene: fn()) {
   scenarios.run(main, autostart: false, files: [], () => {
@@ -258,8 +257,6 @@ test "a reader that goes away ends the tool with 141" with scenarios {
     expect process.stderr() == ""
   })
 }
-
-const counted_header = "id,length,width,material,thickness,quantity\n"
 
 fn expect_plan(tickets: Str, soles: Str, expected: Str) {
   expect_report(ticket_header + tickets, soles, expected)
@@ -721,8 +718,6 @@ test "a rush column with no yes gives the same report as no column" (seed: u64) 
   })
 }
 
-const one_line = "a quote isn't closed on this line, and a cell must stay on one line"
-
 test "ditto marks in three columns don't make one ticket of two" with scenarios {
   tickets = """
     id,customer,phone,due,left_length,left_width,right_length,right_width
@@ -732,7 +727,7 @@ test "ditto marks in three columns don't make one ticket of two" with scenarios 
 
     """
 
-  with_tool(() => expect_refused("tickets", tickets, "line 3: {one_line}"))
+  with_tool(() => expect_refused("tickets", tickets, "line 3: {unclosed_quote}"))
 }
 
 test "ditto marks in three columns don't make a line of stock vanish" with scenarios {
@@ -744,17 +739,17 @@ test "ditto marks in three columns don't make a line of stock vanish" with scena
 
     """
 
-  with_tool(() => expect_refused("soles", soles, "line 3: {one_line}"))
+  with_tool(() => expect_refused("soles", soles, "line 3: {unclosed_quote}"))
 }
 
 test "a ditto mark in a row that's a cell short doesn't swallow the next" with scenarios {
   tickets = "{ticket_header.trim()},notes,rush\nT2,250,90,250,90,\"\nT3,250,90,250,90,\",yes\n"
-  with_tool(() => expect_refused("tickets", tickets, "line 2: {one_line}"))
+  with_tool(() => expect_refused("tickets", tickets, "line 2: {unclosed_quote}"))
 }
 
 test "a true note of two lines is refused too" with scenarios {
   tickets = "{ticket_header.trim()},notes\nT1,250,90,250,90,\"new heel\nand laces\"\n"
-  with_tool(() => expect_refused("tickets", tickets, "line 2: {one_line}"))
+  with_tool(() => expect_refused("tickets", tickets, "line 2: {unclosed_quote}"))
 }
 
 test "a zero-width space after quantity doesn't drop the column" with scenarios {

@@ -1,6 +1,4 @@
-import ./samples { singles, stocked }
-
-fn job(ticket: Size, left: Size, right: Size) -> Job { Job { ticket, left, right } }
+import ./samples { job, singles, stocked }
 
 // Each two of these share a sole, so the best that fractions can do is half of each.
 const triangle: List<Job> = [job(0, 0, 1), job(1, 1, 2), job(2, 2, 0)]

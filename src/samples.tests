@@ -1,6 +1,6 @@
 // Short ways for tests to describe a shop.
 import ./packing { allowance, sole_item }
-import ./shop { Measure, Mm, Outline, Quantity, Request, Shop, Sole, Thicknesses, Ticket }
+import ./shop { Job, Measure, Mm, Outline, Quantity, Request, Shop, Sole, Thicknesses, Ticket }
 
 pub fn outline(length: Measure, width: Measure) -> Outline { Outline { length, width } }
 
@@ -28,6 +28,8 @@ pub fn sole(
 ) -> Sole {
   Sole { id, outline: outline(length, width), material, thickness, quantity }
 }
+
+pub fn job(ticket: Size, left: Size, right: Size) -> Job { Job { ticket, left, right } }
 
 // Generated shops use few sizes, so that tickets often compete and soles often just fit.
 pub type Step = Int where 0 <= it <= 3

@@ -1,0 +1,22 @@
+// What the tests of the two files have in common: headers, messages, and short ways to read a file.
+import ./input { read_soles, read_tickets }
+import ./shop { Sole, Ticket }
+
+pub const ticket_header = "id,left_length,left_width,right_length,right_width\n"
+pub const sole_header = "id,length,width,material,thickness\n"
+pub const counted_header = "id,length,width,material,thickness,quantity\n"
+
+pub const unclosed_quote = "a quote isn't closed on this line, and a cell must stay on one line"
+
+pub fn tickets_in(text: Str) -> List<Ticket> { read_tickets(text).rows }
+pub fn soles_in(text: Str) -> List<Sole> { read_soles(text).rows }
+
+// These give each row that was read as a text, so that one check serves both files.
+pub fn shown_tickets(file: Str) -> List<Text> { tickets_in(file).map(row => "{row}") }
+pub fn shown_soles(file: Str) -> List<Text> { soles_in(file).map(row => "{row}") }
+
+// Returns the line and the message of the mistake in a file of soles, or else "accepted".
+pub fn complaint(text: Str) -> Text {
+  _ = soles_in(text) catch mistake { return "{mistake.line}: {mistake.message}" }
+  "accepted"
+}
