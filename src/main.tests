@@ -3,23 +3,15 @@ import random
 import unicode
 import server/scenarios { CommandResult, run_command, start_command, write_file }
 import ./audit
+import ./command {
+  expect_refused, expect_report, note_warnings, print_plan, refusal, sample_soles, with_tool,
+}
 import ./drawn {
   Sheet, boxed_sheet, draw_boxed_shop, draw_choosy_shop, draw_rush_shop, draw_shop, plain,
   sole_sheet, ticket_sheet,
 }
 import ./files { counted_header, sole_header, ticket_header, unclosed_quote }
 import ./samples { Pile, Shelf, small_shop }
-
-const sample_tickets: [u8] = embed "../sample/tickets.csv"
-const sample_soles: [u8] = embed "../sample/soles.csv"
-
-fn with_tool(scene: fn()) {
-  scenarios.run(main, autostart: false, files: [], () => {
-    write_file("tickets", sample_tickets)
-    write_file("soles", sample_soles)
-    scene()
-  })
-}
 
 test "the sample's plan" with scenarios {
   expected = """
@@ -48,10 +40,6 @@ test "no tickets make an empty plan" with scenarios {
     expect run_command("tickets soles -m 0")
       == CommandResult { stdout: "0 of 0 tickets can be finished with a 0 mm margin.\n" }
   })
-}
-
-fn refusal(message: Str) -> CommandResult {
-  CommandResult { exit_code: 2, stderr: "solematch: {message}\n" }
 }
 
 test "a bad file is named, and no plan is printed" with scenarios {
@@ -96,25 +84,6 @@ test "the order of the lines doesn't change what's printed" (pile: Pile, shelf: 
     write_file("soles", sole_header + soles.join(""))
     expect run_command("tickets soles -m 1") == first
   })
-}
-
-// Writes the shop's files in a new way each time, and returns what's printed for them.
-fn print_plan(edit rng: random.Rng, sample: Shop, is_boxed: Bool = false) -> Text {
-  tickets = ticket_sheet(edit rng, sample)
-  write_file("tickets", tickets.file(edit rng))
-  soles = if is_boxed { boxed_sheet(edit rng, sample) } else { sole_sheet(edit rng, sample) }
-  write_file("soles", soles.file(edit rng))
-  ran = run_command("tickets soles -m {plain(sample.margin)}")
-  expect ran.exit_code == 0 and ran.stderr == note_warnings(tickets, soles)
-  ran.stdout
-}
-
-// A sheet's file has a column of notes, which is filled in every row.
-fn note_warnings(tickets: Sheet, soles: Sheet) -> Text {
-  var warnings = ""
-  if not tickets.rows.is_empty() { warnings += "solematch: tickets: ignored columns: note\n" }
-  if not soles.rows.is_empty() { warnings += "solematch: soles: ignored columns: note\n" }
-  warnings
 }
 
 test "every printed word follows from the files, however they're written" (seed: u64)
@@ -229,13 +198,6 @@ fn expect_slips_refused(edit rng: random.Rng, name: Str, sheet: Sheet) {
   expect_refused(name, repeated.file(edit rng), complaint)
 }
 
-fn expect_refused(name: Str, file: Str, complaint: Str) {
-  write_file(name, file)
-  ran = run_command("tickets soles -m 3")
-  expect ran.exit_code == 2 and ran.stdout == ""
-  expect ran.stderr.starts_with("solematch: {name}, {complaint}")
-}
-
 test "a slip in any cell of either file is pointed out, and no plan is printed" (seed: u64)
     with scenarios {
   var rng = random.new(seed)
@@ -258,18 +220,6 @@ test "a reader that goes away ends the tool with 141" with scenarios {
   })
 }
 
-fn expect_plan(tickets: Str, soles: Str, expected: Str) {
-  expect_report(ticket_header + tickets, soles, expected)
-}
-
-fn expect_report(tickets: Str, soles: Str, expected: Str) {
-  with_tool(() => {
-    write_file("tickets", tickets)
-    write_file("soles", soles)
-    expect run_command("tickets soles --margin 3") == CommandResult { stdout: expected }
-  })
-}
-
 test "a line with quantity 0 is never promised, and one with 6 does three jobs" with scenarios {
   tickets = "T1,250,90,250,90\nT2,250,90,250,90\nT3,280,100,280,100\n"
   soles = counted_header + "A,260,100,rubber,4,0\nB,260,100,rubber,4,0\nC,300,110,leather,5,6\n"
@@ -283,7 +233,7 @@ test "a line with quantity 0 is never promised, and one with 6 does three jobs" 
 
     """
 
-  expect_plan(tickets, soles, expected)
+  expect_report(ticket_header + tickets, soles, expected)
 }
 
 test "a line's soles go to different jobs, and one job may take two" with scenarios {
@@ -298,7 +248,7 @@ test "a line's soles go to different jobs, and one job may take two" with scenar
 
     """
 
-  expect_plan(tickets, soles, expected)
+  expect_report(ticket_header + tickets, soles, expected)
 }
 
 test "no reason counts a sole that isn't in stock, or makes a pair of one sole" with scenarios {
@@ -314,7 +264,7 @@ test "no reason counts a sole that isn't in stock, or makes a pair of one sole" 
 
     """
 
-  expect_plan(tickets, soles, expected)
+  expect_report(ticket_header + tickets, soles, expected)
 }
 
 test "a job is named once in a reason, whichever lines it took from" with scenarios {
@@ -340,7 +290,7 @@ test "a job is named once in a reason, whichever lines it took from" with scenar
 
     """
 
-  expect_plan(tickets, soles, expected)
+  expect_report(ticket_header + tickets, soles, expected)
 }
 
 test "a quantity may come first, be a million, or end in .0" with scenarios {
@@ -360,7 +310,7 @@ test "a quantity may come first, be a million, or end in .0" with scenarios {
 
     """
 
-  expect_plan(tickets, soles, expected)
+  expect_report(ticket_header + tickets, soles, expected)
 }
 
 test "a blank, fractional or negative quantity is pointed out" with scenarios {
@@ -768,7 +718,7 @@ test "a zero-width space after quantity doesn't drop the column" with scenarios 
 
     """
 
-  expect_plan("T1,250,90,250,90\nT2,250,90,250,90\n", soles, expected)
+  expect_report(ticket_header + "T1,250,90,250,90\nT2,250,90,250,90\n", soles, expected)
 }
 
 test "invisible characters in the tickets' headings lose no request or rush" with scenarios {
@@ -796,7 +746,7 @@ test "ignored columns are named as typed, or by position, unless they're blank" 
     T1,"Lee, Ann",250,90,250,90,,yes,
     T2,"\"\"",250,90,250,90, ,,yes
     """
-  stdout = """
+  expected = """
     2 of 2 tickets can be finished with a 3 mm margin.
 
     Job  Left sole      Right sole     Material  Thickness
@@ -804,30 +754,24 @@ test "ignored columns are named as typed, or by position, unless they're blank" 
     T2   R (260 x 100)  R (260 x 100)  rubber    4 mm
 
     """
-  stderr = "solematch: tickets: ignored columns: Customer, rush?, column 9\n"
+  warnings = "solematch: tickets: ignored columns: Customer, rush?, column 9\n"
 
-  with_tool(() => {
-    write_file("tickets", tickets)
-    write_file("soles", counted_header + "R,260,100,rubber,4,4\n")
-    expect run_command("tickets soles --margin 3") == CommandResult { stdout, stderr }
-  })
+  expect_report(tickets, counted_header + "R,260,100,rubber,4,4\n", expected, warnings)
 }
 
 test "a qty column is named, and still ignored" with scenarios {
-  stdout = """
+  tickets = ticket_header + "T1,250,90,250,90\n"
+  soles = "{sole_header.trim()},qty\nR,260,100,rubber,4,6\n"
+  expected = """
     0 of 1 ticket can be finished with a 3 mm margin.
 
     Left over  Why
     T1         a sole fits each shoe, but no two of one material and thickness fit both
 
     """
-  stderr = "solematch: soles: ignored columns: qty\n"
+  warnings = "solematch: soles: ignored columns: qty\n"
 
-  with_tool(() => {
-    write_file("tickets", ticket_header + "T1,250,90,250,90\n")
-    write_file("soles", "{sole_header.trim()},qty\nR,260,100,rubber,4,6\n")
-    expect run_command("tickets soles --margin 3") == CommandResult { stdout, stderr }
-  })
+  expect_report(tickets, soles, expected, warnings)
 }
 
 // Each is a heading as it's typed, and as it's named. The blank ones are named by position.
