@@ -1,6 +1,7 @@
 // Ways for tests to run the real main, on a simulated machine.
 import random { Rng }
 import server/scenarios { CommandResult, run_command, write_file }
+import ./audit
 import ./drawn { Sheet, boxed_sheet, plain, sole_sheet, ticket_sheet }
 import ./main
 import ./shop { Shop }
@@ -34,6 +35,32 @@ pub fn expect_report(
 
 pub fn refusal(message: Str) -> CommandResult {
   CommandResult { exit_code: 2, stderr: "solematch: {message}\n" }
+}
+
+// Draws a shop, audits its report, and expects the same one when its files are written another way.
+pub fn audit_drawn_shop(seed: u64, draw: fn(edit Rng) -> Shop, is_boxed: Bool = false) {
+  var rng = random.new(seed)
+  sample = draw(edit rng)
+  with_tool(() => {
+    printed = print_plan(edit rng, sample, is_boxed)
+    audit.check_report(sample, printed)
+    expect print_plan(edit rng, sample, is_boxed) == printed
+  })
+}
+
+// Audits the reports for this many drawn shops, and returns them all, end to end.
+pub fn audited_reports(count: Size, draw: fn(edit Rng) -> Shop, is_boxed: Bool = false) -> Text {
+  var rng = random.new(1), reports = ""
+  with_tool(
+    () => for _ in 0..count {
+      sample = draw(edit rng)
+      printed = print_plan(edit rng, sample, is_boxed)
+      audit.check_report(sample, printed)
+      reports += printed
+    }
+  )
+
+  reports
 }
 
 // The rest are for use inside `with_tool`.

@@ -4,7 +4,8 @@ import unicode
 import server/scenarios { CommandResult, run_command, start_command, write_file }
 import ./audit
 import ./command {
-  expect_refused, expect_report, note_warnings, print_plan, refusal, sample_soles, with_tool,
+  audit_drawn_shop, audited_reports, expect_refused, expect_report, note_warnings, print_plan,
+  refusal, sample_soles, with_tool,
 }
 import ./drawn {
   Sheet, boxed_sheet, draw_boxed_shop, draw_choosy_shop, draw_rush_shop, draw_shop, plain,
@@ -88,40 +89,19 @@ test "the order of the lines doesn't change what's printed" (pile: Pile, shelf: 
 
 test "every printed word follows from the files, however they're written" (seed: u64)
     with scenarios {
-  var rng = random.new(seed)
-  sample = draw_shop(edit rng)
-  with_tool(() => {
-    printed = print_plan(edit rng, sample)
-    audit.check_report(sample, printed)
-    expect print_plan(edit rng, sample) == printed
-  })
+  audit_drawn_shop(seed, draw_shop)
 }
 
 test "drawn shops get every kind of reason, and each is right" with scenarios {
-  var rng = random.new(1), all_printed = ""
-  with_tool(
-    () => for _ in 0..100 {
-      sample = draw_shop(edit rng)
-      printed = print_plan(edit rng, sample)
-      audit.check_report(sample, printed)
-      all_printed += printed
-    }
-  )
-
+  reports = audited_reports(100, draw_shop)
   for words in ["either shoe", "left shoe", "right shoe", "no two of", " or T", ", T", "4.001 mm"] {
-    expect all_printed.contains(words)
+    expect reports.contains(words)
   }
 }
 
 test "with quantities, every printed word is as if each sole had a line" (seed: u64)
     with scenarios {
-  var rng = random.new(seed)
-  sample = draw_boxed_shop(edit rng)
-  with_tool(() => {
-    printed = print_plan(edit rng, sample, is_boxed: true)
-    audit.check_report(sample, printed)
-    expect print_plan(edit rng, sample, is_boxed: true) == printed
-  })
+  audit_drawn_shop(seed, draw_boxed_shop, is_boxed: true)
 }
 
 test "a quantity of 1 on every line gives the same plan as no column" (seed: u64) with scenarios {
@@ -134,30 +114,15 @@ test "a quantity of 1 on every line gives the same plan as no column" (seed: u64
 
 test "with requests, every printed word follows from the files, in any order" (seed: u64)
     with scenarios {
-  var rng = random.new(seed)
-  sample = draw_choosy_shop(edit rng)
-  with_tool(() => {
-    printed = print_plan(edit rng, sample, is_boxed: true)
-    audit.check_report(sample, printed)
-    expect print_plan(edit rng, sample, is_boxed: true) == printed
-  })
+  audit_drawn_shop(seed, draw_choosy_shop, is_boxed: true)
 }
 
 test "drawn requests get substitutes, reasons and offers, and each is right" with scenarios {
-  var rng = random.new(1), all_printed = ""
-  with_tool(
-    () => for _ in 0..200 {
-      sample = draw_choosy_shop(edit rng)
-      printed = print_plan(edit rng, sample, is_boxed: true)
-      audit.check_report(sample, printed)
-      all_printed += printed
-    }
-  )
-
+  reports = audited_reports(200, draw_choosy_shop, is_boxed: true)
   for words in [
     "instead of", "no pair that", " to 10 mm", "as asked", "fits has", "offer", "mm, ",
   ] {
-    expect all_printed.contains(words)
+    expect reports.contains(words)
   }
 }
 
@@ -640,13 +605,7 @@ test "of two tickets that need a substitute, the rush one gets it" with scenario
 
 test "with rush tickets, every printed word follows from the files, in any order" (seed: u64)
     with scenarios {
-  var rng = random.new(seed)
-  sample = draw_rush_shop(edit rng)
-  with_tool(() => {
-    printed = print_plan(edit rng, sample, is_boxed: true)
-    audit.check_report(sample, printed)
-    expect print_plan(edit rng, sample, is_boxed: true) == printed
-  })
+  audit_drawn_shop(seed, draw_rush_shop, is_boxed: true)
 }
 
 test "a rush column with no yes gives the same report as no column" (seed: u64) with scenarios {
