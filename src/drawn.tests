@@ -99,35 +99,35 @@ fn spell_name(edit rng: Rng, name: Str) -> Text {
 
 pub data Sheet { columns: List<Text>, rows: List<List<Text>> }
 
-// The rush column is only there if some ticket is rush.
-pub fn ticket_sheet(edit rng: Rng, drawn: Shop) -> Sheet {
-  var sheet = request_sheet(edit rng, drawn)
-  if not drawn.tickets.any(ticket => ticket.is_rush) { return sheet }
-
-  sheet.columns.push("rush")
-  for edit row in sheet.rows {
-    is_rush = drawn.tickets.any(ticket => ticket.id == row[0] and ticket.is_rush)
-    word = if is_rush { "yes" } else if rng.below(2) == 0 { "no" } else { "" }
-    row.push(spell_name(edit rng, word))
-  }
-
+fn shuffled_sheet(edit rng: Rng, take columns: List<Text>, take rows: List<List<Text>>) -> Sheet {
+  var sheet = Sheet { columns, rows }
+  rng.shuffle(edit sheet.rows)
   sheet
 }
 
-// The columns for requests are only there if some ticket has one.
-fn request_sheet(edit rng: Rng, drawn: Shop) -> Sheet {
-  var sheet = size_sheet(edit rng, drawn)
-  if drawn.tickets.all(ticket => ticket.request == Request {}) { return sheet }
+// The columns for requests, and the one for rush, are only there if some ticket needs them.
+pub fn ticket_sheet(edit rng: Rng, drawn: Shop) -> Sheet {
+  has_requests = drawn.tickets.any(ticket => ticket.request != Request {})
+  has_rush = drawn.tickets.any(ticket => ticket.is_rush)
+  var columns: List<Text> = ["id", "left_length", "left_width", "right_length", "right_width"]
+  if has_requests { columns += ["material", "thickness"] }
+  if has_rush { columns.push("rush") }
 
-  sheet.columns += ["material", "thickness"]
-  for edit row in sheet.rows {
-    ticket = drawn.tickets.first_where(line => line.id == row[0]) else panic("each row is a line's")
-    names = ticket.request.materials.map(name => spell_name(edit rng, name))
-    row.push(names.join(if rng.below(2) == 0 { "|" } else { " | " }))
-    row.push(ticket.request.thickness.map(range => spell_range(edit rng, range)) else "")
-  }
+  rows = drawn.tickets.map(ticket => {
+    sizes = [ticket.left.length, ticket.left.width, ticket.right.length, ticket.right.width]
+    var row = [ticket.id] + sizes.map(size => spell_size(edit rng, size))
+    if has_requests { row += request_cells(edit rng, ticket.request) }
+    if has_rush { row.push(rush_cell(edit rng, ticket.is_rush)) }
+    row
+  })
 
-  sheet
+  shuffled_sheet(edit rng, columns, rows)
+}
+
+fn request_cells(edit rng: Rng, request: Request) -> List<Text> {
+  names = request.materials.map(name => spell_name(edit rng, name))
+  material = names.join(if rng.below(2) == 0 { "|" } else { " | " })
+  [material, request.thickness.map(range => spell_range(edit rng, range)) else ""]
 }
 
 fn spell_range(edit rng: Rng, range: Thicknesses) -> Text {
@@ -136,41 +136,32 @@ fn spell_range(edit rng: Rng, range: Thicknesses) -> Text {
   "{least} to {spell_size(edit rng, range.most)}"
 }
 
-fn size_sheet(edit rng: Rng, drawn: Shop) -> Sheet {
-  var rows = drawn.tickets.map(ticket => {
-    sizes = [ticket.left.length, ticket.left.width, ticket.right.length, ticket.right.width]
-    [ticket.id] + sizes.map(size => spell_size(edit rng, size))
-  })
+fn rush_cell(edit rng: Rng, is_rush: Bool) -> Text {
+  word = if is_rush { "yes" } else if rng.below(2) == 0 { "no" } else { "" }
+  spell_name(edit rng, word)
+}
 
-  rng.shuffle(edit rows)
-  Sheet { columns: ["id", "left_length", "left_width", "right_length", "right_width"], rows }
+const sole_columns: List<Text> = ["id", "material", "length", "width", "thickness"]
+
+fn sole_cells(edit rng: Rng, sole: Sole) -> List<Text> {
+  sizes = [sole.outline.length, sole.outline.width, sole.thickness]
+  [sole.id, spell_name(edit rng, sole.material)] + sizes.map(size => spell_size(edit rng, size))
 }
 
 pub fn sole_sheet(edit rng: Rng, drawn: Shop) -> Sheet {
-  var rows = drawn.soles.map(sole => {
-    sizes = [sole.outline.length, sole.outline.width, sole.thickness]
-    [sole.id, spell_name(edit rng, sole.material)] + sizes.map(size => spell_size(edit rng, size))
-  })
-
-  rng.shuffle(edit rows)
-  Sheet { columns: ["id", "material", "length", "width", "thickness"], rows }
+  rows = drawn.soles.map(sole => sole_cells(edit rng, sole))
+  shuffled_sheet(edit rng, sole_columns, rows)
 }
 
 // Has a quantity column, and a few more lines that would fit any shoe but are sold out.
 pub fn boxed_sheet(edit rng: Rng, drawn: Shop) -> Sheet {
-  var sheet = sole_sheet(edit rng, drawn)
-  sheet.columns.push("quantity")
-  for edit row in sheet.rows {
-    sole = drawn.soles.first_where(line => line.id == row[0]) else panic("each row is a line's")
-    row.push("{sole.quantity}" + one_of(edit rng, ["", ".0"]))
-  }
+  var rows = drawn.soles.map(sole => {
+    quantity = "{sole.quantity}" + one_of(edit rng, ["", ".0"])
+    sole_cells(edit rng, sole) + [quantity]
+  })
 
-  for n in 0..rng.below(3) {
-    sold_out: List<Text> = ["X{n}", "rubber", "400", "200", "4", "0"]
-    sheet.rows.insert(rng.below(sheet.rows.size + 1), sold_out)
-  }
-
-  sheet
+  for n in 0..rng.below(3) { rows.push(["X{n}", "rubber", "400", "200", "4", "0"]) }
+  shuffled_sheet(edit rng, sole_columns + ["quantity"], rows)
 }
 
 // A zero-width space, a joiner, direction marks, a byte-order mark, a soft hyphen and the like.
