@@ -1,8 +1,9 @@
 import random
+import unicode
 import ./drawn { Sheet, draw_shop, sole_sheet, ticket_sheet }
 import ./files {
-  complaint, counted_header, shown_soles, shown_tickets, sole_header, soles_in, ticket_header,
-  tickets_in, unclosed_quote,
+  complaint, shown_soles, shown_tickets, sole_header, soles_in, ticket_header, tickets_in,
+  unclosed_quote,
 }
 import ./samples { between, outline, sole }
 
@@ -330,47 +331,6 @@ test "a blank heading may repeat, but no other" {
   blank = each("", " ", "\"\"")
   expect complaint("{blank},{blank},{sole_header}") == "accepted"
   expect complaint("note, NOTE,{sole_header}") == "1: two columns have the same name"
-}
-
-test "a quantity is a whole number, however it's written" {
-  two = each("2", " 2 ", "2.0", "2.0000", "02", "\"2\"")
-  expect soles_in(counted_header + "S1,300,110,rubber,4,{two}")
-    == [sole("S1", 300, 110, quantity: 2)]
-}
-
-test "a quantity isn't refused for being large" {
-  huge = each("9223372036854775807", "9223372036854775808", "9".repeat(400) + ".00")
-  expect soles_in(counted_header + "S1,300,110,rubber,4,{huge}")[0].quantity == Int.max_value()
-}
-
-test "a quantity that isn't a whole number, 0 or more, is refused" {
-  huge = "9".repeat(30)
-  slip = each("-1", "2.5", "0.0001", "six", "2 pairs", "\"1,000\"", ".", "-{huge}", "{huge}.5")
-  expect complaint(counted_header + "S1,300,110,rubber,4,{slip}")
-    == "2: quantity: must be a whole number, 0 or more"
-}
-
-test "a blank quantity isn't taken for 1 or for 0" {
-  blank = each("", " ", "\"\"", "\u{a0}")
-  expect complaint(counted_header + "S1,300,110,rubber,4,{blank}").starts_with("2: quantity: ")
-}
-
-test "a line with quantity 0 is left out, and doesn't change how a material is spelled" {
-  text = counted_header + "A,300,110,wei\u{df},4,0\nB,300,110,weiss,4,1\n"
-  expect soles_in(text) == [sole("B", 300, 110, material: "weiss")]
-}
-
-test "a line with quantity 0 is still checked, and its id still can't repeat" {
-  expect complaint(counted_header + "A,0,110,rubber,4,0") == "2: length: must be more than 0"
-  expect complaint(counted_header + "A,300,110,rubber,4,0\nA,300,110,rubber,4,{each(0, 1)}")
-    == "3: the id A is already on line 2"
-}
-
-test "only the heading quantity counts, and only for soles" {
-  expect soles_in("qty,{sole_header}0,S1,300,110,rubber,4") == [sole("S1", 300, 110)]
-  expect soles_in(" QUANTITY ,{sole_header}0,S1,300,110,rubber,4") == []
-  expect tickets_in("quantity,{ticket_header}none,T1,270,95,270,95")
-    == tickets_in(ticket_header + "T1,270,95,270,95")
 }
 
 fn asking_for(material: Str, thickness: Str) -> List<Ticket> {

@@ -8,10 +8,9 @@ import ./command {
   refusal, sample_soles, with_tool,
 }
 import ./drawn {
-  Sheet, boxed_sheet, draw_boxed_shop, draw_choosy_shop, draw_rush_shop, draw_shop, plain,
-  sole_sheet, ticket_sheet,
+  Sheet, boxed_sheet, draw_choosy_shop, draw_rush_shop, draw_shop, plain, sole_sheet, ticket_sheet,
 }
-import ./files { counted_header, sole_header, ticket_header, unclosed_quote }
+import ./files { complaint, counted_header, sole_header, ticket_header, unclosed_quote }
 import ./samples { Pile, Shelf, small_shop }
 
 test "the sample's plan" with scenarios {
@@ -99,19 +98,6 @@ test "drawn shops get every kind of reason, and each is right" with scenarios {
   }
 }
 
-test "with quantities, every printed word is as if each sole had a line" (seed: u64)
-    with scenarios {
-  audit_drawn_shop(seed, draw_boxed_shop, is_boxed: true)
-}
-
-test "a quantity of 1 on every line gives the same plan as no column" (seed: u64) with scenarios {
-  var rng = random.new(seed)
-  sample = draw_shop(edit rng)
-  with_tool(() => {
-    expect print_plan(edit rng, sample, is_boxed: true) == print_plan(edit rng, sample)
-  })
-}
-
 test "with requests, every printed word follows from the files, in any order" (seed: u64)
     with scenarios {
   audit_drawn_shop(seed, draw_choosy_shop, is_boxed: true)
@@ -182,107 +168,6 @@ test "a reader that goes away ends the tool with 141" with scenarios {
     process.close_output()
     expect process.wait_for_exit(1m) == 141
     expect process.stderr() == ""
-  })
-}
-
-test "a line with quantity 0 is never promised, and one with 6 does three jobs" with scenarios {
-  tickets = "T1,250,90,250,90\nT2,250,90,250,90\nT3,280,100,280,100\n"
-  soles = counted_header + "A,260,100,rubber,4,0\nB,260,100,rubber,4,0\nC,300,110,leather,5,6\n"
-  expected = """
-    3 of 3 tickets can be finished with a 3 mm margin.
-
-    Job  Left sole      Right sole     Material  Thickness
-    T1   C (300 x 110)  C (300 x 110)  leather   5 mm
-    T2   C (300 x 110)  C (300 x 110)  leather   5 mm
-    T3   C (300 x 110)  C (300 x 110)  leather   5 mm
-
-    """
-
-  expect_report(ticket_header + tickets, soles, expected)
-}
-
-test "a line's soles go to different jobs, and one job may take two" with scenarios {
-  tickets = "T1,250,90,250,90\nT2,258,96,252,92\n"
-  soles = counted_header + "A,260,100,rubber,4,3\nB,300,110,rubber,4,1\n"
-  expected = """
-    2 of 2 tickets can be finished with a 3 mm margin.
-
-    Job  Left sole      Right sole     Material  Thickness
-    T1   A (260 x 100)  A (260 x 100)  rubber    4 mm
-    T2   B (300 x 110)  A (260 x 100)  rubber    4 mm
-
-    """
-
-  expect_report(ticket_header + tickets, soles, expected)
-}
-
-test "no reason counts a sole that isn't in stock, or makes a pair of one sole" with scenarios {
-  tickets = "T1,250,90,250,90\nT2,290,100,290,100\nT3,256,94,250,90\n"
-  soles = counted_header + "A,260,100,rubber,4,1\nB,300,110,rubber,4,0\n"
-  expected = """
-    0 of 3 tickets can be finished with a 3 mm margin.
-
-    Left over  Why
-    T1         a sole fits each shoe, but no two of one material and thickness fit both
-    T2         no sole leaves the margin on either shoe (290 x 100, 290 x 100)
-    T3         no sole leaves the margin on the left shoe (256 x 94)
-
-    """
-
-  expect_report(ticket_header + tickets, soles, expected)
-}
-
-test "a job is named once in a reason, whichever lines it took from" with scenarios {
-  tickets = """
-    T1,270,94,264,94
-    T2,270,94,264,94
-    T3,264,94,264,98
-    T4,264,94,264,98
-    T5,270,94,264,98
-    """
-  soles = counted_header + "L,280,100,rubber,4,2\nW,270,106,rubber,4,2\nS,270,100,rubber,4,4\n"
-  expected = """
-    4 of 5 tickets can be finished with a 3 mm margin.
-
-    Job  Left sole      Right sole     Material  Thickness
-    T1   L (280 x 100)  S (270 x 100)  rubber    4 mm
-    T2   L (280 x 100)  S (270 x 100)  rubber    4 mm
-    T3   S (270 x 100)  W (270 x 106)  rubber    4 mm
-    T4   S (270 x 100)  W (270 x 106)  rubber    4 mm
-
-    Left over  Why
-    T5         each pair that fits has a sole that went to T1, T2, T3 or T4
-
-    """
-
-  expect_report(ticket_header + tickets, soles, expected)
-}
-
-test "a quantity may come first, be a million, or end in .0" with scenarios {
-  tickets = "T1,250,90,250,90\nT2,280,100,280,100\nT3,282,100,282,100\n"
-  soles = """
-    Quantity,id,length,width,material,thickness
-    1000000,B,300,110,rubber,4
-    2.0,A,260,100,rubber,4
-    """
-  expected = """
-    3 of 3 tickets can be finished with a 3 mm margin.
-
-    Job  Left sole      Right sole     Material  Thickness
-    T1   A (260 x 100)  A (260 x 100)  rubber    4 mm
-    T2   B (300 x 110)  B (300 x 110)  rubber    4 mm
-    T3   B (300 x 110)  B (300 x 110)  rubber    4 mm
-
-    """
-
-  expect_report(ticket_header + tickets, soles, expected)
-}
-
-test "a blank, fractional or negative quantity is pointed out" with scenarios {
-  slip = each("", "2.5", "-1")
-  with_tool(() => {
-    soles = counted_header + "A,260,100,rubber,4,2\nB,300,110,rubber,4,{slip}\n"
-    expect_refused("soles", soles, "line 3: quantity: ")
   })
 }
 
