@@ -20,3 +20,21 @@ pub fn complaint(text: Str) -> Text {
   _ = soles_in(text) catch mistake { return "{mistake.line}: {mistake.message}" }
   "accepted"
 }
+
+// Each has a letter whose capital or whose folded form is out of the ordinary.
+pub const odd_words: List<Text> = [
+  "wei\u{df}",
+  "\u{3c6}\u{3b5}\u{3bb}\u{3bb}\u{3cc}\u{3c2}",
+  "\u{fb01}bre",
+]
+
+// Every character that's a space of any kind. Unicode has none after U+3000.
+pub fn all_spaces() -> List<Char> {
+  List
+    .filled_by(0x3001, code => u32(code))
+    .filter_map(code => Char.of(code))
+    .filter(c => c.is_space())
+}
+
+// Ways to type a gap between two words, with this kind of space.
+pub fn gaps_of(space: Char) -> List<Text> { ["{space}", " {space}", "{space}\u{200b}{space}"] }

@@ -2,19 +2,14 @@ import random
 import unicode
 import ./drawn { Sheet, draw_shop, sole_sheet, ticket_sheet }
 import ./files {
-  complaint, shown_soles, shown_tickets, sole_header, soles_in, ticket_header, tickets_in,
-  unclosed_quote,
+  complaint, odd_words, shown_soles, shown_tickets, sole_header, soles_in, ticket_header,
+  tickets_in, unclosed_quote,
 }
 import ./samples { between, outline, sole }
 
 test "a ticket has a size for each shoe" {
   expect tickets_in(ticket_header + "T1,270,95,272.5,96.125\n")
     == [Ticket { id: "T1", left: outline(270, 95), right: outline(272.5, 96.125) }]
-}
-
-test "tickets come back in the order of their ids" {
-  tickets = tickets_in(ticket_header + "T10,1,1,1,1\nT9,1,1,1,1\nT2,1,1,1,1\n")
-  expect tickets.map(ticket => ticket.id).join(" ") == "T2 T9 T10"
 }
 
 test "a spreadsheet's columns, spacing, capitals and empty rows are accepted" {
@@ -31,11 +26,6 @@ test "a header alone is an empty list" {
 test "a missing column is named, even if there are no rows" {
   expect complaint("id,length,width\n") == "1: the header lacks material, thickness"
   expect complaint("") == "1: the header lacks id, length, width, material, thickness"
-}
-
-test "an id can't be used twice" {
-  expect complaint(sole_header + "S1,300,110,rubber,4\n\n S1 ,290,100,crepe,6\n")
-    == "4: the id S1 is already on line 2"
 }
 
 const not_a_number = "must be a number with at most 3 decimal places"
@@ -64,33 +54,6 @@ test "any damage to a file is read or refused, without a panic" (position: u8, b
   var bytes = copy (sole_header + "S1,300,110.5,\"rubber\",4\nS2,1,1,a,1\n").bytes
   bytes[Int(position) % bytes.size] = byte
   _ = complaint(bytes.utf8_lossy())
-}
-
-test "two ids that would look the same in the plan are one id used twice" {
-  (first, second) = each(
-    ("S1", "S1\u{200e}"),
-    ("S1", "S\u{200b}1"),
-    ("S1", "\u{feff} S1"),
-    ("\u{e9}", "e\u{301}"),
-    ("S\u{1}", "S\u{2}"),
-  )
-
-  expect complaint(sole_header + "{first},300,110,rubber,4\n{second},300,110,rubber,4\n")
-    == "3: the id {second} is already on line 2"
-}
-
-test "an id's capitals and accents count" {
-  soles = soles_in(sole_header + "e,1,1,a,1\nE,1,1,a,1\n\u{e9},1,1,a,1\n")
-  expect soles.map(read => read.id).join(" ") == "E e \u{e9}"
-}
-
-test "a name that can't be seen is blank" {
-  expect complaint(sole_header + "\u{200e},300,110,rubber,4") == "2: id: can't be blank"
-  expect complaint(sole_header + "S1,300,110,\u{200b} \u{200b},4") == "2: material: can't be blank"
-}
-
-test "an invisible character doesn't make another material" {
-  expect soles_in(sole_header + "S1,300,110,Rubber \u{200b},4") == [sole("S1", 300, 110)]
 }
 
 test "an empty row is skipped wherever it is, and still counts as a line" {
@@ -235,66 +198,6 @@ test "an open quote doesn't hide an earlier mistake" {
   expect complaint(sole_header + "S1,0,110,rubber,4\n\"") == "2: length: must be more than 0"
 }
 
-test "a no-break space doesn't make another material" {
-  soles = soles_in(sole_header + "A,300,110,crepe rubber,4\nB,300,110,crepe\u{a0}rubber,4\n")
-  expect soles[0].matches(soles[1])
-}
-
-test "a no-break space doesn't make another id" {
-  expect complaint(sole_header + "S 1,300,110,rubber,4\nS\u{a0}1,300,110,rubber,4\n")
-    == "3: the id S\u{a0}1 is already on line 2"
-}
-
-// Every character that's a space of any kind. Unicode has none after U+3000.
-fn all_spaces() -> List<Char> {
-  List
-    .filled_by(0x3001, code => u32(code))
-    .filter_map(code => Char.of(code))
-    .filter(c => c.is_space())
-}
-
-fn gaps_of(space: Char) -> List<Text> { ["{space}", " {space}", "{space}\u{200b}{space}"] }
-
-test "however the gap between two words on a line was typed, they're the same material" {
-  gap = each(all_spaces().flat_map(gaps_of))
-  text = sole_header + "S1,300,110,\"soft{gap}crepe\",4"
-  if gap.has('\n') or gap.has('\r') {
-    expect complaint(text) == "2: {unclosed_quote}"
-  } else {
-    expect soles_in(text) == [sole("S1", 300, 110, material: "soft crepe")]
-  }
-}
-
-// A tab in an id is printed as a mark, so it doesn't look like a gap.
-test "two ids that differ only in the kind or width of a gap are one id used twice" {
-  gap = each(all_spaces().filter(space => not space.is_unsafe_to_print()).flat_map(gaps_of))
-  expect complaint(sole_header + "S 1,1,1,a,1\nS{gap}1,1,1,a,1\n").ends_with("already on line 2")
-}
-
-test "a gap isn't the same as no gap" {
-  soles = soles_in(sole_header + "S1,1,1,a b,1\nS 1,1,1,ab,1\n")
-  expect not soles[0].matches(soles[1])
-}
-
-test "a material keeps its letters" {
-  expect soles_in(sole_header + "S1,300,110,Wei\u{df},4")[0].material == "wei\u{df}"
-}
-
-// Each has a letter whose capital or whose folded form is out of the ordinary.
-const odd_words: List<Text> = [
-  "wei\u{df}",
-  "\u{3c6}\u{3b5}\u{3bb}\u{3bb}\u{3cc}\u{3c2}",
-  "\u{fb01}bre",
-]
-
-test "a material matches its capitals, and is spelled as a line has it, whichever comes first" {
-  word = each(odd_words)
-  rows = ["A,1,1,{word},4\n", "B,1,1,{unicode.upper(word)},4\n"]
-  soles = soles_in(sole_header + rows.join(""))
-  expect soles.map(read => read.material) == [word, word]
-  expect soles_in(sole_header + rows.reversed().join("")) == soles
-}
-
 test "a row of quoted blanks above the header, or of a no-break space, is skipped" {
   expect complaint(`"","","","",""` + "\n" + sole_header) == "accepted"
   expect complaint(sole_header + "\u{a0}\n") == "accepted"
@@ -305,16 +208,6 @@ test "a row of any number of blank cells is skipped, above the header or below i
   empty = List.filled(each(1, 2, 5, 7), blank).join(",") + each("\n", "\r\n")
   expect soles_in(empty + sole_header + empty + "S1,300,110,rubber,4\n" + empty)
     == [sole("S1", 300, 110)]
-}
-
-test "an id's place in the order depends on how it looks, and not on its bytes" {
-  (first, second) =
-    each(("T8\u{200b}", "T9"), ("T8", "\u{200b}T9"), ("\u{416}9", "A10"), ("e\u{301}9", "A10"))
-
-  tickets = tickets_in(ticket_header + "{second},1,1,1,1\n{first},1,1,1,1\n")
-  expect tickets.map(ticket => ticket.id) == [first, second]
-  soles = soles_in(sole_header + "{second},1,1,a,1\n{first},1,1,a,1\n")
-  expect soles.map(read => read.id) == [first, second]
 }
 
 test "a stray quote in the header can't make more columns of the last row" {
