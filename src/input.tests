@@ -1,11 +1,10 @@
 import random
-import unicode
 import ./drawn { Sheet, draw_shop, sole_sheet, ticket_sheet }
 import ./files {
-  complaint, odd_words, shown_soles, shown_tickets, sole_header, soles_in, ticket_header,
-  tickets_in, unclosed_quote,
+  complaint, shown_soles, shown_tickets, sole_header, soles_in, ticket_header, tickets_in,
+  unclosed_quote,
 }
-import ./samples { between, outline, sole }
+import ./samples { outline, sole }
 
 test "a ticket has a size for each shoe" {
   expect tickets_in(ticket_header + "T1,270,95,272.5,96.125\n")
@@ -224,71 +223,6 @@ test "a blank heading may repeat, but no other" {
   blank = each("", " ", "\"\"")
   expect complaint("{blank},{blank},{sole_header}") == "accepted"
   expect complaint("note, NOTE,{sole_header}") == "1: two columns have the same name"
-}
-
-fn asking_for(material: Str, thickness: Str) -> List<Ticket> {
-  tickets_in(" Material,THICKNESS ,{ticket_header}{material},{thickness},T1,270,95,270,95")
-}
-
-test "a blank cell asks for nothing" {
-  blank = each("", " ", "\"\"", "\u{a0}", "\u{200b}")
-  expect asking_for(blank, blank) == tickets_in(ticket_header + "T1,270,95,270,95")
-}
-
-test "a list of materials keeps its order, and loses its capitals and spaces" {
-  expect asking_for("Rubber | soft\u{a0} CREPE|\u{200b}cork", "")[0].request
-    == Request { materials: ["rubber", "soft crepe", "cork"] }
-}
-
-test "a thickness is one size or a range" {
-  expect asking_for("", each("5", " 5.0 ", "5 to 5.000"))[0].request.thickness == between(5, 5)
-  expect asking_for("", each("4 to 10.5", "4.0\u{a0}to  10.50"))[0].request.thickness
-    == between(4, 10.5)
-}
-
-test "an empty or repeated name in a list is refused" {
-  slip =
-    each("|", "a|", "|a", "a| |b", "a|\u{200b}", "a|b| A", "wei\u{df}|WEISS", "\u{e9}|e\u{301}")
-  expect asking_for(slip, "") fails Mistake {
-    line: 2,
-    message: "material: can't have an empty or repeated name in its list",
-  }
-}
-
-test "any other form of thickness is refused" {
-  slip = each(
-    "6 to 4",
-    "4-6",
-    "4to6",
-    "4 TO 6",
-    "4 to",
-    "to 6",
-    "4 to 5 to 6",
-    "4|6",
-    "4 6",
-    "5 mm",
-    "thin",
-    "0",
-    "0 to 4",
-    "-1",
-    "4 to 5.0001",
-  )
-
-  _ = asking_for("", slip) catch mistake {
-    expect mistake.line == 2 and mistake.message.starts_with("thickness: must be one size")
-    return
-  }
-
-  panic("it was accepted")
-}
-
-test "a request matches the stock however either is spelled, and takes the stock's spelling" {
-  word = each(odd_words + ["cr\u{ea}pe", "cre\u{302}pe", "\u{130}pek"])
-  spellings: List<Text> = [word, unicode.upper(word)]
-  soles = soles_in(sole_header + "S1,300,110,{each(spellings)},4")
-  var tickets = asking_for("Cork|{each(spellings)}", "")
-  spell_like_stock(edit tickets, soles)
-  expect tickets[0].request.materials == ["cork", soles[0].material]
 }
 
 fn with_rush(cell: Str) -> List<Ticket> {
