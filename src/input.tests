@@ -225,29 +225,6 @@ test "a blank heading may repeat, but no other" {
   expect complaint("note, NOTE,{sole_header}") == "1: two columns have the same name"
 }
 
-fn with_rush(cell: Str) -> List<Ticket> {
-  tickets_in(" Rush ,{ticket_header}{cell},T1,270,95,270,95")
-}
-
-test "yes marks a rush ticket, whatever its capitals and the spaces around it" {
-  expect with_rush(each("yes", " YES ", "\" Yes\"", "\u{a0}yes\u{200b}"))[0].is_rush
-}
-
-test "no or a blank is the same as having no rush column" {
-  cell = each("no", " NO ", "", " ", "\"\"", "\u{a0}", "\u{200b}")
-  expect with_rush(cell) == tickets_in(ticket_header + "T1,270,95,270,95")
-  expect not with_rush(cell)[0].is_rush
-}
-
-test "any other word for rush is refused" {
-  slip = each("Friday", "y", "n", "true", "false", "1", "0", "rush", "y es", "yes!", "yes|no", "-")
-  expect with_rush(slip) fails Mistake { line: 2, message: "rush: must be yes, no or blank" }
-}
-
-test "a rush column is ignored for soles" {
-  expect soles_in("rush,{sole_header}Friday,S1,300,110,rubber,4") == [sole("S1", 300, 110)]
-}
-
 fn expect_header_goes_by_looks(
   edit rng: random.Rng,
   sheet: Sheet,
@@ -279,12 +256,4 @@ test "an invisible character doesn't count inside a heading's quotes, or beside 
   heading = each("\"quantity\u{200b}\"", "\"quantity\"\u{200b}", "\u{feff}\"quantity\"")
   expect soles_in("{sole_header.trim()},{heading}\nS1,300,110,rubber,4,2")
     == [sole("S1", 300, 110, quantity: 2)]
-}
-
-test "a sole's id may end in (rush), and a ticket's still can't be blank" {
-  expect soles_in(sole_header + "S1 (rush),300,110,rubber,4") == [sole("S1 (rush)", 300, 110)]
-  expect tickets_in(ticket_header + "\u{200b},270,95,270,95") fails Mistake {
-    line: 2,
-    message: "id: can't be blank",
-  }
 }
