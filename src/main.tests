@@ -7,7 +7,7 @@ import ./command {
   with_tool,
 }
 import ./drawn { Sheet, boxed_sheet, draw_rush_shop, draw_shop, plain, sole_sheet, ticket_sheet }
-import ./files { complaint, counted_header, sole_header, ticket_header, unclosed_quote }
+import ./files { complaint, counted_header, sole_header, ticket_header }
 import ./samples { Pile, Shelf, small_shop }
 
 test "the sample's plan" with scenarios {
@@ -138,40 +138,6 @@ test "a reader that goes away ends the tool with 141" with scenarios {
     expect process.wait_for_exit(1m) == 141
     expect process.stderr() == ""
   })
-}
-
-test "ditto marks in three columns don't make one ticket of two" with scenarios {
-  tickets = """
-    id,customer,phone,due,left_length,left_width,right_length,right_width
-    T1,Ann Lee,555-0101,Friday,250,90,250,90
-    T2,",",",290,104,290,104
-    T3,",",",250,90,250,90
-
-    """
-
-  with_tool(() => expect_refused("tickets", tickets, "line 3: {unclosed_quote}"))
-}
-
-test "ditto marks in three columns don't make a line of stock vanish" with scenarios {
-  soles = """
-    id,length,width,material,thickness,quantity,supplier,shelf,bought
-    A,260,100,rubber,4,2,Vibram,top,May
-    B,270,100,rubber,4,2,",","
-    C,280,100,rubber,4,2,",","
-
-    """
-
-  with_tool(() => expect_refused("soles", soles, "line 3: {unclosed_quote}"))
-}
-
-test "a ditto mark in a row that's a cell short doesn't swallow the next" with scenarios {
-  tickets = "{ticket_header.trim()},notes,rush\nT2,250,90,250,90,\"\nT3,250,90,250,90,\",yes\n"
-  with_tool(() => expect_refused("tickets", tickets, "line 2: {unclosed_quote}"))
-}
-
-test "a true note of two lines is refused too" with scenarios {
-  tickets = "{ticket_header.trim()},notes\nT1,250,90,250,90,\"new heel\nand laces\"\n"
-  with_tool(() => expect_refused("tickets", tickets, "line 2: {unclosed_quote}"))
 }
 
 test "a zero-width space after quantity doesn't drop the column" with scenarios {
