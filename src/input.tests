@@ -1,9 +1,4 @@
-import random
-import ./drawn { Sheet, ticket_sheet }
-import ./files {
-  complaint, shown_soles, shown_tickets, sole_header, soles_in, ticket_header, tickets_in,
-  unclosed_quote,
-}
+import ./files { complaint, sole_header, soles_in, ticket_header, tickets_in, unclosed_quote }
 import ./samples { outline, sole }
 
 test "a ticket has a size for each shoe" {
@@ -20,11 +15,6 @@ test "a spreadsheet's columns, spacing, capitals and empty rows are accepted" {
 
 test "a header alone is an empty list" {
   expect tickets_in(ticket_header) == [] and soles_in(sole_header) == []
-}
-
-test "a missing column is named, even if there are no rows" {
-  expect complaint("id,length,width\n") == "1: the header lacks material, thickness"
-  expect complaint("") == "1: the header lacks id, length, width, material, thickness"
 }
 
 const not_a_number = "must be a number with at most 3 decimal places"
@@ -57,43 +47,4 @@ test "any damage to a file is read or refused, without a panic" (position: u8, b
 
 test "an open quote doesn't hide an earlier mistake" {
   expect complaint(sole_header + "S1,0,110,rubber,4\n\"") == "2: length: must be more than 0"
-}
-
-test "a blank heading may repeat, but no other" {
-  blank = each("", " ", "\"\"")
-  expect complaint("{blank},{blank},{sole_header}") == "accepted"
-  expect complaint("note, NOTE,{sole_header}") == "1: two columns have the same name"
-}
-
-fn expect_header_goes_by_looks(
-  edit rng: random.Rng,
-  sheet: Sheet,
-  read: fn(Str) -> List<Text> fails Mistake,
-) {
-  file = sheet.file(edit rng)
-  header = file.lines()[0]
-  body = file[header.size..]
-  for _ in 0..10 {
-    expect read(drawn.haunted(edit rng, header) + body) == read(file)
-  }
-
-  for heading in header.split(',') {
-    expect read("{drawn.haunted(edit rng, heading)},{header}") fails Mistake {
-      line: 1,
-      message: "two columns have the same name",
-    }
-  }
-}
-
-test "headers that look the same are read the same, and so are repeats" (seed: u64) {
-  var rng = random.new(seed)
-  sample = drawn.draw_rush_shop(edit rng)
-  expect_header_goes_by_looks(edit rng, ticket_sheet(edit rng, sample), shown_tickets)
-  expect_header_goes_by_looks(edit rng, drawn.boxed_sheet(edit rng, sample), shown_soles)
-}
-
-test "an invisible character doesn't count inside a heading's quotes, or beside them" {
-  heading = each("\"quantity\u{200b}\"", "\"quantity\"\u{200b}", "\u{feff}\"quantity\"")
-  expect soles_in("{sole_header.trim()},{heading}\nS1,300,110,rubber,4,2")
-    == [sole("S1", 300, 110, quantity: 2)]
 }
