@@ -1,12 +1,12 @@
-// These tests run the real main on a simulated machine.
+// Tests of the command as a whole. The tests of each subject, such as quantities, are in rules/.
 import random
 import server/scenarios { CommandResult, run_command, start_command, write_file }
-import ./command {
-  audit_drawn_shop, audited_reports, expect_refused, refusal, sample_soles, with_tool,
-}
-import ./drawn { Sheet, draw_shop, sole_sheet, ticket_sheet }
-import ./files { complaint, counted_header, sole_header, ticket_header }
+import ./command { audit_drawn_shop, audited_reports, with_tool }
+import ./drawn { draw_shop }
+import ./files { counted_header, sole_header, ticket_header }
 import ./samples { Pile, Shelf, small_shop }
+
+// ## Plans
 
 test "the sample's plan" with scenarios {
   expected = """
@@ -37,23 +37,13 @@ test "no tickets make an empty plan" with scenarios {
   })
 }
 
-test "a bad file is named, and no plan is printed" with scenarios {
+test "a thousand tickets are counted without a comma" with scenarios {
+  tickets = List.filled_by(1000, n => "T{n},250,90,250,90\n")
   with_tool(() => {
-    write_file("bad", sole_header + "S1,300,110,rubber,0\n")
-    expect run_command("tickets bad -m 3") == refusal("bad, line 2: thickness: must be more than 0")
-    write_file("latin", concat([sole_header, "S1,300,110,cr", [0xea], "pe,4\n"]))
-    expect run_command("tickets latin -m 3") == refusal("latin: it isn't UTF-8 text")
-    expect run_command("tickets lost -m 3") == refusal("lost: no such file or folder")
-    expect run_command("soles tickets -m 3") == refusal(
-      "soles, line 1: the header lacks left_length, left_width, right_length, right_width"
-    )
-  })
-}
-
-test "the margin has to be given, as a number that isn't negative" with scenarios {
-  with_tool(() => {
-    ran = run_command("tickets soles" + each("", " -m -1", " -m wide"))
-    expect ran.exit_code == 2 and ran.stdout == "" and ran.stderr.contains("-m")
+    write_file("tickets", ticket_header + tickets.join(""))
+    write_file("soles", counted_header + "R,260,100,rubber,4,2000\n")
+    expect run_command("tickets soles -m 3").stdout.lines()[0]
+      == "1000 of 1000 tickets can be finished with a 3 mm margin."
   })
 }
 
@@ -81,6 +71,8 @@ test "the order of the lines doesn't change what's printed" (pile: Pile, shelf: 
   })
 }
 
+// ## Drawn shops
+
 test "every printed word follows from the files, however they're written" (seed: u64)
     with scenarios {
   audit_drawn_shop(seed, draw_shop)
@@ -93,39 +85,12 @@ test "drawn shops get every kind of reason, and each is right" with scenarios {
   }
 }
 
-const size_slips: List<Text> = ["", "0", "-270", "27O", "270,5", "270 mm", "270.0001"]
+// ## The command line and exit codes
 
-// Puts each slip in each column of one row in turn, and then gives that row an earlier one's id.
-fn expect_slips_refused(edit rng: random.Rng, name: Str, sheet: Sheet) {
-  if sheet.rows.is_empty() { return }
-  row = rng.below(sheet.rows.size)
-  for at, column in sheet.columns {
-    for slip in if column == "id" or column == "material" { size_slips[..1] } else { size_slips } {
-      var spoiled = copy sheet
-      spoiled.rows[row][at] = slip
-      expect_refused(name, spoiled.file(edit rng), "line {row + 2}: {column}: ")
-    }
-  }
-
-  if row == 0 { return }
-  earlier = rng.below(row)
-  id = sheet.rows[earlier][0]
-  var repeated = copy sheet
-  repeated.rows[row][0] = id
-  complaint = "line {row + 2}: the id {id} is already on line {earlier + 2}"
-  expect_refused(name, repeated.file(edit rng), complaint)
-}
-
-test "a slip in any cell of either file is pointed out, and no plan is printed" (seed: u64)
-    with scenarios {
-  var rng = random.new(seed)
-  sample = draw_shop(edit rng)
-  tickets = ticket_sheet(edit rng, sample)
-  soles = sole_sheet(edit rng, sample)
+test "the margin has to be given, as a number that isn't negative" with scenarios {
   with_tool(() => {
-    expect_slips_refused(edit rng, "soles", soles)
-    write_file("soles", sample_soles)
-    expect_slips_refused(edit rng, "tickets", tickets)
+    ran = run_command("tickets soles" + each("", " -m -1", " -m wide"))
+    expect ran.exit_code == 2 and ran.stdout == "" and ran.stderr.contains("-m")
   })
 }
 
@@ -135,15 +100,5 @@ test "a reader that goes away ends the tool with 141" with scenarios {
     process.close_output()
     expect process.wait_for_exit(1m) == 141
     expect process.stderr() == ""
-  })
-}
-
-test "a thousand tickets are counted without a comma" with scenarios {
-  tickets = List.filled_by(1000, n => "T{n},250,90,250,90\n")
-  with_tool(() => {
-    write_file("tickets", ticket_header + tickets.join(""))
-    write_file("soles", counted_header + "R,260,100,rubber,4,2000\n")
-    expect run_command("tickets soles -m 3").stdout.lines()[0]
-      == "1000 of 1000 tickets can be finished with a 3 mm margin."
   })
 }
