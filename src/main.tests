@@ -1,7 +1,7 @@
 // Tests of the command as a whole. The tests of each subject, such as quantities, are in rules/.
 import random
 import server/scenarios { CommandResult, run_command, start_command, write_file }
-import ./command { audit_drawn_shop, audited_reports, with_tool }
+import ./command { audit_drawn_shop, audited_reports, expect_report, with_tool }
 import ./drawn { draw_shop }
 import ./files { counted_header, sole_header, ticket_header }
 import ./samples { Pile, Shelf, small_shop }
@@ -29,12 +29,48 @@ test "the sample's plan" with scenarios {
   })
 }
 
+test "each shoe gets its own sole, which may just fit, and is never turned sideways"
+    with scenarios {
+  tickets = """
+    id,left_length,left_width,right_length,right_width
+    T10,270,95,260,95
+    T11,245,88,300,112
+    T9,245,88,245.5,88
+    """
+  soles = """
+    id,length,width,material,thickness
+    A,275,100,Soft  Crepe,4.0
+    B,265,100,soft crepe,4
+    C,250,93,leather,5
+    D,250.5,93,leather,5
+    E,120,310,leather,5
+    """
+  expected = """
+    2 of 3 tickets can be finished with a 2.5 mm margin.
+
+    Job  Left sole      Right sole      Material    Thickness
+    T9   C (250 x 93)   D (250.5 x 93)  leather     5 mm
+    T10  A (275 x 100)  B (265 x 100)   soft crepe  4 mm
+
+    Left over  Why
+    T11        no sole leaves the margin on the right shoe (300 x 112)
+
+    """
+
+  expect_report(tickets, soles, expected, margin: "2.5")
+}
+
 test "no tickets make an empty plan" with scenarios {
   with_tool(() => {
     write_file("tickets", ticket_header)
     expect run_command("tickets soles -m 0")
       == CommandResult { stdout: "0 of 0 tickets can be finished with a 0 mm margin.\n" }
   })
+}
+
+test "two files with only their headers make an empty plan" with scenarios {
+  expected = "0 of 0 tickets can be finished with a 0 mm margin.\n"
+  expect_report(ticket_header, sole_header, expected, margin: "0")
 }
 
 test "a thousand tickets are counted without a comma" with scenarios {

@@ -1,5 +1,7 @@
 // A row whose cells are all blank is skipped.
-import ../files { complaint, sole_header, soles_in, unclosed_quote }
+import server/scenarios
+import ../command { expect_report }
+import ../files { complaint, counted_header, ticket_header, sole_header, soles_in, unclosed_quote }
 import ../samples { sole }
 
 test "an empty row is skipped wherever it is, and still counts as a line" {
@@ -24,4 +26,21 @@ test "a row of any number of blank cells is skipped, above the header or below i
   empty = List.filled(each(1, 2, 5, 7), blank).join(",") + each("\n", "\r\n")
   expect soles_in(empty + sole_header + empty + "S1,300,110,rubber,4\n" + empty)
     == [sole("S1", 300, 110)]
+}
+
+test "a spreadsheet's blank rows and blank columns are passed over in both files" with scenarios {
+  tickets = "\u{feff},,,\r\n{ticket_header.trim()},customer,,\r\n"
+    + "\"\",\"\",\"\"\r\nT1,250,90,250,90,\"Lee, Ann\",,\r\n"
+  soles = "{counted_header.trim()},shelf\nR,260,100,rubber,4,2,\n\nX,256,96,rubber,4,0,top\n"
+  expected = """
+    1 of 1 ticket can be finished with a 3 mm margin.
+
+    Job  Left sole      Right sole     Material  Thickness
+    T1   R (260 x 100)  R (260 x 100)  rubber    4 mm
+
+    """
+  warnings =
+    "solematch: tickets: ignored columns: customer\n" + "solematch: soles: ignored columns: shelf\n"
+
+  expect_report(tickets, soles, expected, warnings)
 }

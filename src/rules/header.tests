@@ -1,7 +1,7 @@
 // A column is known by how its heading looks, and no heading may repeat.
 import random
 import server/scenarios
-import ../command { expect_report }
+import ../command { expect_refused, expect_report, with_tool }
 import ../drawn { Sheet, boxed_sheet, draw_rush_shop, haunted, ticket_sheet }
 import ../files {
   complaint, counted_header, shown_soles, shown_tickets, sole_header, soles_in, ticket_header,
@@ -60,6 +60,11 @@ test "invisible characters in the tickets' headings lose no request or rush" wit
     """
 
   expect_report(tickets, counted_header + "R,260,100,rubber,4,2\n", expected)
+}
+
+test "an invisible character doesn't let a heading repeat" with scenarios {
+  tickets = "{ticket_header.trim()},rush,RU\u{200b}SH\nT1,250,90,250,90,yes,no\n"
+  with_tool(() => expect_refused("tickets", tickets, "line 1: two columns have the same name"))
 }
 
 test "an invisible character doesn't count inside a heading's quotes, or beside them" {

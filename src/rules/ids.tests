@@ -1,5 +1,9 @@
 // An id goes by how it looks, since that's all that the plan shows.
-import ../files { all_spaces, complaint, gaps_of, sole_header, soles_in, ticket_header, tickets_in }
+import server/scenarios { write_file }
+import ../command { expect_refused, with_tool }
+import ../files {
+  counted_header, all_spaces, complaint, gaps_of, sole_header, soles_in, ticket_header, tickets_in,
+}
 
 // ## Repeats
 
@@ -19,6 +23,14 @@ test "two ids that would look the same in the plan are one id used twice" {
 
   expect complaint(sole_header + "{first},300,110,rubber,4\n{second},300,110,rubber,4\n")
     == "3: the id {second} is already on line 2"
+}
+
+test "an id that looks like that of a sold-out line is a repeat" with scenarios {
+  soles = counted_header + "S1,260,100,rubber,4,0\n\nS\u{200b}1,300,110,rubber,4,2\n"
+  with_tool(() => {
+    write_file("tickets", "{ticket_header.trim()},customer\nT1,250,90,250,90,Ann\n")
+    expect_refused("soles", soles, "line 4: the id S\u{200b}1 is already on line 2")
+  })
 }
 
 test "a no-break space doesn't make another id" {

@@ -138,6 +138,91 @@ test "of two tickets that need a substitute, the rush one gets it" with scenario
   expect_report(tickets, soles, expected)
 }
 
+test "six rush tickets go before an ordinary one, and its reason counts them" with scenarios {
+  tickets = """
+    id,left_length,left_width,right_length,right_width,rush
+    T1,250,90,250,90,
+    T2,250,90,250,90,yes
+    T3,250,90,250,90,yes
+    T4,250,90,250,90,yes
+    T5,250,90,250,90,yes
+    T6,250,90,250,90,yes
+    T7,250,90,250,90,yes
+    """
+  soles = """
+    id,length,width,material,thickness,quantity
+    R,260,100,rubber,4,13
+    """
+  expected = """
+    6 of 7 tickets can be finished with a 3 mm margin.
+
+    Job        Left sole      Right sole     Material  Thickness
+    T2 (rush)  R (260 x 100)  R (260 x 100)  rubber    4 mm
+    T3 (rush)  R (260 x 100)  R (260 x 100)  rubber    4 mm
+    T4 (rush)  R (260 x 100)  R (260 x 100)  rubber    4 mm
+    T5 (rush)  R (260 x 100)  R (260 x 100)  rubber    4 mm
+    T6 (rush)  R (260 x 100)  R (260 x 100)  rubber    4 mm
+    T7 (rush)  R (260 x 100)  R (260 x 100)  rubber    4 mm
+
+    Left over  Why
+    T1         each pair that fits has a sole that went to one of 6 other jobs
+
+    """
+
+  expect_report(tickets, soles, expected)
+}
+
+test "a rush ticket waits so that two ordinary jobs are finished" with scenarios {
+  tickets = """
+    id,left_length,left_width,right_length,right_width,rush
+    T1,280,100,280,100,yes
+    T2,280,100,250,90,
+    T3,250,90,280,100,
+    """
+  soles = """
+    id,length,width,material,thickness,quantity
+    L,300,110,rubber,4,2
+    R,260,100,rubber,4,2
+    """
+  expected = """
+    2 of 3 tickets can be finished with a 3 mm margin.
+
+    Job  Left sole      Right sole     Material  Thickness
+    T2   L (300 x 110)  R (260 x 100)  rubber    4 mm
+    T3   R (260 x 100)  L (300 x 110)  rubber    4 mm
+
+    Left over  Why
+    T1 (rush)  each pair that fits has a sole that went to T2 or T3
+
+    """
+
+  expect_report(tickets, soles, expected)
+}
+
+test "a rush ticket waits if it could only have its second choice" with scenarios {
+  tickets = """
+    id,left_length,left_width,right_length,right_width,material,rush
+    T1,250,90,250,90,leather|rubber,yes
+    T2,250,90,250,90,rubber,
+    """
+  soles = """
+    id,length,width,material,thickness,quantity
+    R,260,100,rubber,4,2
+    """
+  expected = """
+    1 of 2 tickets can be finished with a 3 mm margin.
+
+    Job  Left sole      Right sole     Material  Thickness
+    T2   R (260 x 100)  R (260 x 100)  rubber    4 mm
+
+    Left over  Why
+    T1 (rush)  each pair that fits as asked has a sole that went to T2
+
+    """
+
+  expect_report(tickets, soles, expected)
+}
+
 test "with rush tickets, every printed word follows from the files, in any order" (seed: u64)
     with scenarios {
   audit_drawn_shop(seed, draw_rush_shop, is_boxed: true)
