@@ -1,8 +1,11 @@
 // Reads the two CSV files. Both lists come back in an order of their own, so that the order of a
 // file's lines can't change the plan.
 import csv
-import printf
 import unicode
+import ./names {
+  appearance, id_order, is_blank, material_key, material_spelling, single_spaced, visible,
+  without_invisibles,
+}
 import ./shop { Measure, Mm, Outline, Request, Sole, Thicknesses, Ticket }
 
 pub data Mistake { line: Int, message: Text }
@@ -10,33 +13,12 @@ pub data Mistake { line: Int, message: Text }
 // What was read from a file, and the columns that had something in them and weren't read.
 pub data Contents<Row> { rows: List<Row>, ignored_columns: List<Text> }
 
-type Name = Text where not visible(it).is_empty(), "can't be blank"
+type Name = Text where not is_blank(it), "can't be blank"
 
 // The report puts this mark after a rush ticket's id, so no id may bring its own.
 type TicketId = Name
   where not visible(it).lower_ascii().ends_with("(rush)"),
     "can't end in (rush), so use the rush column to mark a rush ticket"
-
-// Text that's pasted into a spreadsheet often brings along marks that nobody can see.
-fn without_invisibles(text: Str) -> Text {
-  unicode.split_where(text, unicode.is_default_ignorable).join("")
-}
-
-fn visible(name: Str) -> Text { unicode.trim(without_invisibles(name)) }
-
-// Nobody can tell a space from a no-break one, or be sure whether there's one or two.
-fn single_spaced(name: Str) -> Text { unicode.words(name).join(" ") }
-
-// Two ids look the same in the plan if this is the same for both.
-fn appearance(id: Str) -> Text {
-  unicode.nfc(single_spaced(printf.replace_control_chars(visible(id))))
-}
-
-// Shorter ids come first, which puts T9 before T10.
-fn id_order(id: Str) -> (Int, Text) {
-  seen = appearance(id)
-  (seen.char_count(), seen)
-}
 
 data TicketRow {
   id: TicketId,
@@ -93,7 +75,7 @@ AskedMaterials is FromText {
   misfit = "can't have an empty or repeated name in its list"
 
   fn read(text: Str) -> AskedMaterials? {
-    if visible(text).is_empty() { return AskedMaterials { names: [] } }
+    if is_blank(text) { return AskedMaterials { names: [] } }
     names = text.split('|').map(material_spelling)
     keys = Set.of(names.map(name => material_key(name)))
     if keys.has("") or keys.size < names.size { none } else { AskedMaterials { names } }
@@ -110,8 +92,8 @@ AskedThickness is FromText {
   misfit = "must be one size, such as 5, or a range from thin to thick, such as 4 to 6"
 
   fn read(text: Str) -> AskedThickness? {
+    if is_blank(text) { return AskedThickness { range: none } }
     typed = single_spaced(visible(text))
-    if typed.is_empty() { return AskedThickness { range: none } }
     (first, last) = typed.cut_text(" to ")
     least = try Measure.of(try Mm.read(first))
     most = try Measure.of(try Mm.read(last else first))
@@ -191,12 +173,6 @@ pub fn spell_like_stock(edit tickets: [Ticket], soles: [Sole]) {
   }
 }
 
-fn material_key(typed: Str) -> Text { unicode.name_key(single_spaced(visible(typed))) }
-
-fn material_spelling(typed: Str) -> Text {
-  unicode.nfc(unicode.lower(single_spaced(visible(typed))))
-}
-
 // Materials match by their keys, but a key isn't fit to print, as it has "ss" for "ß". So each key
 // gets one of the spellings that were typed. The greatest doesn't depend on the order of the lines.
 fn material_spellings(rows: [SoleRow]) -> Map<Text, Text> {
@@ -240,7 +216,7 @@ fn read_rows<Row: csv.Csv + Owned>(text: Str, optional_columns: [Str]) -> Conten
     rows.push(row)
     for at, cell in reader.row {
       if is_ignored[at] or columns.has(reader.names[at]) { continue }
-      is_ignored[at] = not visible(cell).is_empty()
+      is_ignored[at] = not is_blank(cell)
     }
   }
 
@@ -251,7 +227,7 @@ fn name_columns(headings: [Text], is_chosen: [Bool]) -> List<Text> {
   var names = List<Text>()
   for at, heading in headings {
     if is_chosen[at] {
-      names.push(if heading.is_empty() { "column {at + 1}" } else { heading })
+      names.push(if is_blank(heading) { "column {at + 1}" } else { heading })
     }
   }
 
@@ -290,16 +266,17 @@ fn read_line(edit reader: csv.LineReader, line: Line) {
 fn has_lone_quote(line: Str) -> Bool { line.split('\r').any(part => part.count("\"") % 2 == 1) }
 
 // Some spreadsheets quote every cell, even in an empty row.
-fn is_blank_cell(cell: Str) -> Bool {
-  seen = unicode.words(visible(cell)).join("")
-  seen == "" or seen == "\"\""
+fn is_quoted_blank(typed: Str) -> Bool {
+  seen = visible(typed)
+  seen.strip_prefix("\"")?.strip_suffix("\"") is some(inside) and is_blank(inside)
 }
 
 // Leaves out the rows whose cells are all blank.
 fn filled_lines(text: Str) -> List<Line> {
   var lines = List<Line>()
   for at, line in text.lines() {
-    if has_lone_quote(line) or not line.split(',').all(is_blank_cell) {
+    if has_lone_quote(line)
+        or not line.split(',').all(cell => is_blank(cell) or is_quoted_blank(cell)) {
       lines.push(Line { number: at + 1, text: line })
     }
   }
