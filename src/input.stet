@@ -2,23 +2,16 @@
 // file's lines can't change the plan.
 import csv
 import unicode
+import ./cells { AskedMaterials, AskedThickness, Count, Name, TicketId, Urgency }
 import ./names {
-  appearance, id_order, is_blank, material_key, material_spelling, single_spaced, visible,
-  without_invisibles,
+  appearance, id_order, is_blank, material_key, material_spelling, visible, without_invisibles,
 }
-import ./shop { Measure, Mm, Outline, Request, Sole, Thicknesses, Ticket }
+import ./shop { Measure, Outline, Request, Sole, Ticket }
 
 pub data Mistake { line: Int, message: Text }
 
 // What was read from a file, and the columns that had something in them and weren't read.
 pub data Contents<Row> { rows: List<Row>, ignored_columns: List<Text> }
-
-type Name = Text where not is_blank(it), "can't be blank"
-
-// The report puts this mark after a rush ticket's id, so no id may bring its own.
-type TicketId = Name
-  where not visible(it).lower_ascii().ends_with("(rush)"),
-    "can't end in (rush), so use the rush column to mark a rush ticket"
 
 data TicketRow {
   id: TicketId,
@@ -38,87 +31,6 @@ data SoleRow {
   material: Name,
   thickness: Measure,
   quantity: Count = Count { soles: 1 },
-}
-
-type Whole = Decimal(0)
-data Count { soles: Int }
-
-Count is Shown {
-  fn text(self) -> Text { "{@soles}" }
-}
-
-Count is FromText {
-  misfit = "must be a whole number, 0 or more"
-
-  fn read(text: Str) -> Count? {
-    if Whole.read(text) is some(whole) {
-      return if whole >= 0 { Count { soles: whole.units } } else { none }
-    }
-
-    // No plan could use up the largest Int, so that will do for any larger number.
-    (digits, places) = text.cut('.')
-    is_huge = digits.size > 0
-      and digits.bytes.all(c => c.is_digit())
-      and (places else "").bytes.all(c => c == '0')
-
-    if is_huge { Count { soles: Int.max_value() } } else { none }
-  }
-}
-
-data AskedMaterials { names: List<Text> }
-
-AskedMaterials is Shown {
-  fn text(self) -> Text { @names.join("|") }
-}
-
-AskedMaterials is FromText {
-  misfit = "can't have an empty or repeated name in its list"
-
-  fn read(text: Str) -> AskedMaterials? {
-    if is_blank(text) { return AskedMaterials { names: [] } }
-    names = text.split('|').map(material_spelling)
-    keys = Set.of(names.map(name => material_key(name)))
-    if keys.has("") or keys.size < names.size { none } else { AskedMaterials { names } }
-  }
-}
-
-data AskedThickness { range: Thicknesses? }
-
-AskedThickness is Shown {
-  fn text(self) -> Text { @range.map(range => "{range.least} to {range.most}") else "" }
-}
-
-AskedThickness is FromText {
-  misfit = "must be one size, such as 5, or a range from thin to thick, such as 4 to 6"
-
-  fn read(text: Str) -> AskedThickness? {
-    if is_blank(text) { return AskedThickness { range: none } }
-    typed = single_spaced(visible(text))
-    (first, last) = typed.cut_text(" to ")
-    least = try Measure.of(try Mm.read(first))
-    most = try Measure.of(try Mm.read(last else first))
-    if least <= most { AskedThickness { range: Thicknesses { least, most } } } else { none }
-  }
-}
-
-data Urgency { is_rush: Bool }
-
-Urgency is Shown {
-  fn text(self) -> Text {
-    if @is_rush { "yes" } else { "no" }
-  }
-}
-
-Urgency is FromText {
-  misfit = "must be yes, no or blank"
-
-  fn read(text: Str) -> Urgency? {
-    match visible(text).lower_ascii() {
-      "yes" => Urgency { is_rush: true }
-      "no" | "" => Urgency { is_rush: false }
-      else => none
-    }
-  }
 }
 
 TicketRow is csv.Csv
