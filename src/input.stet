@@ -3,12 +3,11 @@
 import csv
 import unicode
 import ./cells { AskedMaterials, AskedThickness, Count, Name, TicketId, Urgency }
+import ./lines { Line, Mistake, filled_lines, read_line }
 import ./names {
-  appearance, id_order, is_blank, material_key, material_spelling, visible, without_invisibles,
+  appearance, id_order, is_blank, material_key, material_spelling, without_invisibles,
 }
 import ./shop { Measure, Outline, Request, Sole, Ticket }
-
-pub data Mistake { line: Int, message: Text }
 
 // What was read from a file, and the columns that had something in them and weren't read.
 pub data Contents<Row> { rows: List<Row>, ignored_columns: List<Text> }
@@ -98,10 +97,6 @@ fn material_spellings(rows: [SoleRow]) -> Map<Text, Text> {
   spellings
 }
 
-data Line { number: Int, text: Str }
-
-fn Line.mistake(self, message: Str) -> Mistake { Mistake { line: @number, message } }
-
 fn read_rows<Row: csv.Csv + Owned>(text: Str, optional_columns: [Str]) -> Contents<Row> {
   lines = filled_lines(text)
   header = lines.first() else Line { number: 1, text: "" }
@@ -158,40 +153,4 @@ fn reader_for(header: Line, headings: [Text]) -> csv.LineReader {
   csv.add_exact_row(edit keys, headings.map(heading => unicode.name_key(heading)), ',')
   read_line(edit reader, Line { ..header, text: keys })
   reader
-}
-
-// CSV lets a quoted cell run on to later lines. But a file can't show whether that's a note, or
-// rows that were caught between two ditto marks, so here every row is one line.
-fn read_line(edit reader: csv.LineReader, line: Line) {
-  claim if succeeds { not reader.is_mid_row() }
-
-  reader.max_row_bytes = line.text.size + "\r\n".size  // No line is too long.
-  outcome = reader.add_line(line.text)
-  if reader.is_mid_row() or has_lone_quote(line.text) {
-    fail line.mistake("a quote isn't closed on this line, and a cell must stay on one line")
-  }
-
-  if outcome is :invalid(kind) { fail line.mistake("{kind.message()}") }
-}
-
-// Quotes don't pair up across a CR that has no LF after it, since many editors start a line there.
-fn has_lone_quote(line: Str) -> Bool { line.split('\r').any(part => part.count("\"") % 2 == 1) }
-
-// Some spreadsheets quote every cell, even in an empty row.
-fn is_quoted_blank(typed: Str) -> Bool {
-  seen = visible(typed)
-  seen.strip_prefix("\"")?.strip_suffix("\"") is some(inside) and is_blank(inside)
-}
-
-// Leaves out the rows whose cells are all blank.
-fn filled_lines(text: Str) -> List<Line> {
-  var lines = List<Line>()
-  for at, line in text.lines() {
-    if has_lone_quote(line)
-        or not line.split(',').all(cell => is_blank(cell) or is_quoted_blank(cell)) {
-      lines.push(Line { number: at + 1, text: line })
-    }
-  }
-
-  lines
 }

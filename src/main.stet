@@ -3,6 +3,7 @@ import cli
 import io
 import system
 import ./input
+import ./lines { Mistake }
 import ./plan
 import ./report
 import ./shop { Margin, Shop }
@@ -37,7 +38,7 @@ type BadFile { message: Text }
 
 fn load<T: Owned>(
   file: cli.File,
-  read: fn(Str) -> input.Contents<T> fails input.Mistake,
+  read: fn(Str) -> input.Contents<T> fails Mistake,
   edit warnings: List<Text>,
 ) -> List<T> {
   text = io.read_text(file.path()) catch e { fail BadFile { message: e.unquoted() } }

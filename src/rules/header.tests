@@ -6,7 +6,7 @@ import ../drawn { Sheet, boxed_sheet, draw_rush_shop, haunted, ticket_sheet }
 import ../files {
   complaint, counted_header, shown_soles, shown_tickets, sole_header, soles_in, ticket_header,
 }
-import ../input { Mistake }
+import ../lines { Mistake }
 import ../samples { sole }
 
 // ## Missing and repeated headings

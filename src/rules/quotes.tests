@@ -7,7 +7,7 @@ import ../files {
   complaint, shown_soles, shown_tickets, sole_header, soles_in, ticket_header, tickets_in,
   unclosed_quote,
 }
-import ../input { Mistake }
+import ../lines { Mistake }
 import ../samples { sole }
 
 // ## Notes

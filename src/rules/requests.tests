@@ -4,7 +4,8 @@ import server/scenarios
 import ../command { audit_drawn_shop, audited_reports, expect_refused, expect_report, with_tool }
 import ../drawn { draw_choosy_shop }
 import ../files { counted_header, odd_words, sole_header, soles_in, ticket_header, tickets_in }
-import ../input { Mistake, spell_like_stock }
+import ../input { spell_like_stock }
+import ../lines { Mistake }
 import ../samples { between }
 import ../shop { Request, Ticket }
 

@@ -10,7 +10,7 @@ import ../drawn {
   boxed_sheet, draw_choosy_shop, draw_rush_shop, haunted, one_of, plain, ticket_sheet,
 }
 import ../files { counted_header, sole_header, soles_in, ticket_header, tickets_in }
-import ../input { Mistake }
+import ../lines { Mistake }
 import ../samples { sole }
 import ../shop { Ticket }
 
