@@ -1,17 +1,13 @@
-// Reads the two CSV files. Both lists come back in an order of their own, so that the order of a
-// file's lines can't change the plan.
+// Builds the tickets and the stock from their files. Both lists come back in an order of their own,
+// so that the order of a file's lines can't change the plan.
 import csv
 import unicode
 import ./cells { AskedMaterials, AskedThickness, Count, Name, TicketId, Urgency }
-import ./lines { Line, Mistake, filled_lines, read_line }
-import ./names {
-  appearance, id_order, is_blank, material_key, material_spelling, without_invisibles,
-}
+import ./names { id_order, material_key, material_spelling }
+import ./rows { Contents, read_rows }
 import ./shop { Measure, Outline, Request, Sole, Ticket }
 
-// What was read from a file, and the columns that had something in them and weren't read.
-pub data Contents<Row> { rows: List<Row>, ignored_columns: List<Text> }
-
+// Each field is a column, and those with defaults are the ones that a file may leave out.
 data TicketRow {
   id: TicketId,
   left_length: Measure,
@@ -36,7 +32,7 @@ TicketRow is csv.Csv
 SoleRow is csv.Csv
 
 pub fn read_tickets(text: Str) -> Contents<Ticket> {
-  file = read_rows<TicketRow>(text, optional_columns: ["material", "thickness", "rush"])
+  file = read_rows<TicketRow>(text)
   var tickets = file.rows.map(row => Ticket {
     id: unicode.trim(row.id),
     left: Outline { length: row.left_length, width: row.left_width },
@@ -52,7 +48,7 @@ pub fn read_tickets(text: Str) -> Contents<Ticket> {
 // Soles that match are side by side, with the smaller ones first, so the search tries those first.
 // A line with none in stock is checked, and then left out.
 pub fn read_soles(text: Str) -> Contents<Sole> {
-  file = read_rows<SoleRow>(text, optional_columns: ["quantity"])
+  file = read_rows<SoleRow>(text)
   rows = file.rows.filter(row => row.quantity.soles > 0)
   spellings = material_spellings(rows)
   var soles = rows.map(row => Sole {
@@ -95,62 +91,4 @@ fn material_spellings(rows: [SoleRow]) -> Map<Text, Text> {
   }
 
   spellings
-}
-
-fn read_rows<Row: csv.Csv + Owned>(text: Str, optional_columns: [Str]) -> Contents<Row> {
-  lines = filled_lines(text)
-  header = lines.first() else Line { number: 1, text: "" }
-  headings = read_headings(header)
-  var reader = reader_for(header, headings)
-  columns = csv.column_names<Row>()
-  missing = columns.filter(name => not reader.names.has(name) and not optional_columns.has(name))
-  if not missing.is_empty() { fail header.mistake("the header lacks {missing.join(", ")}") }
-
-  options = csv.RecordOptions { trim_cells: true, allow_missing: optional_columns }
-  var rows = List<Row>(), lines_by_id = Map<Text, Int>()
-  var is_ignored = List.filled(headings.size, false)
-  for line in lines[1..] {
-    read_line(edit reader, line)
-    row = reader.decode<Row>(options) catch bad { fail line.mistake("{bad.column}: {bad.message}") }
-
-    // The plan names soles by id, so two that look alike would read like a sole promised twice.
-    id = unicode.trim(reader.get("id") else panic("the header was checked"))
-    if lines_by_id.get(appearance(id)) is some(earlier) {
-      fail line.mistake("the id {id} is already on line {earlier}")
-    }
-
-    lines_by_id[appearance(id)] = line.number
-    rows.push(row)
-    for at, cell in reader.row {
-      if is_ignored[at] or columns.has(reader.names[at]) { continue }
-      is_ignored[at] = not is_blank(cell)
-    }
-  }
-
-  Contents { rows, ignored_columns: name_columns(headings, is_ignored) }
-}
-
-fn name_columns(headings: [Text], is_chosen: [Bool]) -> List<Text> {
-  var names = List<Text>()
-  for at, heading in headings {
-    if is_chosen[at] {
-      names.push(if is_blank(heading) { "column {at + 1}" } else { heading })
-    }
-  }
-
-  names
-}
-
-fn read_headings(header: Line) -> List<Text> {
-  var reader = csv.line_reader(',')
-  read_line(edit reader, Line { ..header, text: without_invisibles(header.text) })
-  reader.row.map(heading => "{unicode.trim(heading)}")
-}
-
-// A reader for the rows below this header, which knows each column by the key of its heading.
-fn reader_for(header: Line, headings: [Text]) -> csv.LineReader {
-  var keys = "", reader = csv.named_line_reader(',')
-  csv.add_exact_row(edit keys, headings.map(heading => unicode.name_key(heading)), ',')
-  read_line(edit reader, Line { ..header, text: keys })
-  reader
 }

@@ -6,6 +6,7 @@ import ./input
 import ./lines { Mistake }
 import ./plan
 import ./report
+import ./rows { Contents }
 import ./shop { Margin, Shop }
 
 // Matches repair tickets to soles in stock, so as to finish the most jobs.
@@ -38,7 +39,7 @@ type BadFile { message: Text }
 
 fn load<T: Owned>(
   file: cli.File,
-  read: fn(Str) -> input.Contents<T> fails Mistake,
+  read: fn(Str) -> Contents<T> fails Mistake,
   edit warnings: List<Text>,
 ) -> List<T> {
   text = io.read_text(file.path()) catch e { fail BadFile { message: e.unquoted() } }
