@@ -3,7 +3,7 @@
 //
 // A split within a kind achieves little, since either half can switch to a sole that's nearly the
 // same, and then has the same problem to solve again.
-import ./packing { Split, ticket_item }
+import ./packing { Split, lines_for_items, ticket_item }
 import ./relaxation { Relaxation, Share }
 import ./shop { Job }
 
@@ -35,7 +35,7 @@ pub fn find(relaxed: Relaxation) -> Split? {
 // Returns the first sole of each kind.
 fn kind_starts(relaxed: Relaxation) -> List<Size> {
   var starts = List<Size>()
-  for sole in 0..relaxed.item_count / 2 {
+  for sole in 0..lines_for_items(relaxed.item_count) {
     if relaxed.options.all(job => (job.left < sole) == (job.right < sole)) { starts.push(sole) }
   }
 

@@ -3,13 +3,42 @@
 // A plan is a choice of options that takes no more of an item than there is.
 import ./shop { Job }
 
-// After the allowance, tickets and soles take turns, so that one list can describe them all.
+// ## The numbering of items
+
+// After the allowance, tickets and lines of stock take turns, so that one list can describe them
+// all. Only this section does arithmetic on an item.
 pub type Item = Int where it >= 0
 
 pub const allowance: Item = 0
 
 pub fn ticket_item(ticket: Size) -> Item { 2 * ticket + 1 }
 pub fn sole_item(line: Size) -> Item { 2 * line + 2 }
+
+// The position of the ticket or the line that an item stands for, unless it's the allowance.
+pub spec fn position_of(item: Item) -> Int { (item - 1) / 2 }
+
+// How many items there are with this many tickets and as many lines, and the other way around.
+pub fn items_for_lines(lines: Int) -> Int { 2 * lines + 1 }
+pub fn lines_for_items(items: Size) -> Size { items / 2 }
+
+// True if a list of this size has a place for each of the job's items.
+pub spec fn has_places(job: Job, count: Int) -> Bool {
+  ticket_item(job.ticket) < count and sole_item(job.left) < count and sole_item(job.right) < count
+}
+
+// Returns the size of a list that has a place for each item of the options.
+pub fn item_count(options: [Job]) -> Int {
+  claim result > allowance and every job in options { has_places(job, result) }
+
+  var lines = 0
+  for job in options {
+    lines = max(lines, max(job.ticket, max(job.left, job.right)) + 1)
+  }
+
+  items_for_lines(lines)
+}
+
+// ## What a job takes
 
 // This and `takes` leave out the allowance, which the search never splits on.
 pub fn items_of(job: Job) -> [Item; 3] {
@@ -62,22 +91,7 @@ pub fn takes_only_singles(supplies: [Size], job: Job) -> Bool {
   not job.is_substitute and items_of(job).all(item => is_single(supplies, item))
 }
 
-// True if a list of this size has a place for each of the job's items.
-pub spec fn has_places(job: Job, count: Int) -> Bool {
-  ticket_item(job.ticket) < count and sole_item(job.left) < count and sole_item(job.right) < count
-}
-
-// Returns the size of a list that has a place for each item of the options.
-pub fn item_count(options: [Job]) -> Int {
-  claim result > allowance and every job in options { has_places(job, result) }
-
-  var count = allowance + 1
-  for job in options {
-    count = max(count, 2 * max(job.ticket, max(job.left, job.right)) + 3)
-  }
-
-  count
-}
+// ## Plans
 
 pub spec fn demand(jobs: [Job], item: Item) -> Int { jobs.sum(job => need(job, item)) }
 
@@ -130,6 +144,8 @@ pub fn first_fit(supplies: [Size], options: [Job], wanted: [Job]) -> List<Job> {
 
   jobs
 }
+
+// ## Dividing the options
 
 // Divides a search in two. The options that take the item are early if they come before the pivot,
 // and late if they don't. A plan takes a single item at most once, so it can do without one kind.

@@ -4,8 +4,8 @@ part proofs/plan
 import ./advice
 import ./leftover { Leftover }
 import ./packing {
-  Item, allowance, allows_at_most, demand, is_plan_from, is_within, need, sole_item, supply_of,
-  ticket_item,
+  Item, allowance, allows_at_most, demand, is_plan_from, is_within, items_for_lines, need,
+  position_of, sole_item, supply_of, ticket_item,
 }
 import ./rush
 import ./search
@@ -113,15 +113,14 @@ fn best_jobs(shop: Shop) -> List<Job> {
 fn all_supplies(shop: Shop) -> List<Size> {
   claim are_supplies_of(shop, result)
 
-  List.filled_by(2 * max(shop.tickets.size, shop.soles.size) + 1, item => {
-    if item == allowance {
-      shop.tickets.size
-    } else if item % 2 == 0 and shop.soles.get(item / 2 - 1) is some(sole) {
-      min(sole.quantity, 2 * shop.tickets.size)
-    } else {
-      1
-    }
-  })
+  // Items that stand for no ticket or line get 1 too. No job takes them.
+  var supplies = List.filled(items_for_lines(max(shop.tickets.size, shop.soles.size)), Size(1))
+  supplies[allowance] = shop.tickets.size
+  for line, sole in shop.soles {
+    supplies[sole_item(line)] = min(sole.quantity, 2 * shop.tickets.size)
+  }
+
+  supplies
 }
 
 fn all_options(shop: Shop) -> List<Job> {

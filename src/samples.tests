@@ -1,5 +1,5 @@
 // Short ways for tests to describe a shop.
-import ./packing { allowance, sole_item }
+import ./packing { allowance, items_for_lines, lines_for_items, sole_item }
 import ./shop { Job, Measure, Mm, Outline, Quantity, Request, Shop, Sole, Thicknesses, Ticket }
 
 pub fn outline(length: Measure, width: Measure) -> Outline { Outline { length, width } }
@@ -66,12 +66,15 @@ pub fn small_shop(pile: Pile, shelf: Shelf) -> Shop {
 }
 
 // Supplies for the search, with one of each item that a test's options take.
-pub const singles: List<Size> = List.filled(33, 1)
+pub const singles: List<Size> = List.filled(items_for_lines(16), 1)
 
 // Supplies for the search, with one of each ticket and these quantities of the soles.
 pub fn stocked(quantities: [Size], substitutes: Size = 0) -> List<Size> {
   var supplies = copy singles
   supplies[allowance] = substitutes
-  for line in 0..singles.size / 2 { supplies[sole_item(line)] = quantities.get(line) else 0 }
+  for line in 0..lines_for_items(singles.size) {
+    supplies[sole_item(line)] = quantities.get(line) else 0
+  }
+
   supplies
 }

@@ -20,7 +20,7 @@ proof fn valid_is_within(shop: Shop, supplies: [Size], jobs: [Job]) {
 
   pigeonhole_in_range(jobs, job => job.ticket, 0, shop.tickets.size)
   prove every item: Item { demand(jobs, item) <= supply_of(supplies, item) } by {
-    at = (item - 1) / 2
+    at = position_of(item)
     if item != allowance and at < max(shop.tickets.size, shop.soles.size) { demand_for(jobs, at) }
   }
 }
