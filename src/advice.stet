@@ -2,7 +2,7 @@
 import ./ceiling { Group, PricedGroup, Prices }
 import ./kind_split
 import ./odd_group
-import ./packing { Split, is_single, items_of, rank, takes, takes_only_singles }
+import ./packing { Split, is_single, ticket_and_soles, rank, takes, takes_only_singles }
 import ./relaxation { Relaxation, Share }
 import ./shop { Job }
 
@@ -109,7 +109,7 @@ fn whole_price(price: F64) -> u32 {
 // search have to give up as much of this solution as they can.
 fn split_shares(supplies: [Size], shares: [Share]) -> Split? {
   for at, share in shares {
-    for item in items_of(share.job) {
+    for item in ticket_and_soles(share.job) {
       if not is_single(supplies, item) { continue }
       if shares[..at].first_where(other => takes(other.job, item)) is some(other) {
         return between(item, share.job, other.job)

@@ -7,9 +7,7 @@
 // Prices on items can't show that five soles make only two pairs, so groups can have prices too.
 part proofs/ceiling
 
-import ./packing {
-  allowance, allows_at_most, demand, is_plan_from, is_within, items_of, need, supply_of,
-}
+import ./packing { allows_at_most, demand, is_plan_from, is_within, for_each_item, need, supply_of }
 import ./shop { Job }
 
 // Some tickets and soles, with a mark of 1 for each member and 0 for any other item. A job that
@@ -34,9 +32,9 @@ pub data Prices { items: List<u32>, groups: List<PricedGroup> = [] }
 fn amount_at(amounts: [u32], item: Int) -> Int { Int(amounts.get(item) else 0) }
 
 fn amount_for(amounts: [u32], job: Job) -> Int {
-  [ticket, left, right] = items_of(job)
-  extra = if job.is_substitute { amount_at(amounts, allowance) } else { 0 }
-  amount_at(amounts, ticket) + amount_at(amounts, left) + amount_at(amounts, right) + extra
+  var total = 0
+  for_each_item(job, item => { total += amount_at(amounts, item) })
+  total
 }
 
 fn Prices.cost(self, job: Job) -> i128 {

@@ -1,4 +1,4 @@
-import ./packing { Item, sole_item, ticket_item }
+import ./packing { Item, allowance, sole_item, ticket_item }
 import ./samples { job, singles, stocked }
 
 // A list with this amount for each of the items, and 0 for those before them.

@@ -4,7 +4,7 @@
 // none. An item counts as many times as its supply. With a bit for whether each item is a member,
 // those are linear equations modulo 2.
 import ./ceiling { Group }
-import ./packing { Item, allowance, items_of }
+import ./packing { Item, allowance, ticket_and_soles }
 import ./relaxation { Relaxation, Share }
 
 const least_overdraft = 0.05
@@ -15,7 +15,7 @@ pub fn find(relaxed: Relaxation) -> Group? {
   shares = relaxed.shares()
   var unused = relaxed.supplies.map(supply => F64(supply))
   for share in shares {
-    for item in items_of(share.job) { unused[item] -= share.amount }
+    for item in ticket_and_soles(share.job) { unused[item] -= share.amount }
   }
 
   var candidates = Candidates(relaxed.supplies)
@@ -23,19 +23,19 @@ pub fn find(relaxed: Relaxation) -> Group? {
     if amount > 1e-3 { candidates.prefer_even([item]) }
   }
 
-  for share in shares { candidates.prefer_even(items_of(share.job)) }
+  for share in shares { candidates.prefer_even(ticket_and_soles(share.job)) }
 
   // The relaxation would dodge a group by switching to an option that's as good, or by leaving out
   // an item that's free. So choose one that closes those ways out too.
   for job in relaxed.options {
-    if relaxed.gain(job) > -1e-6 { candidates.prefer_even(items_of(job)) }
+    if relaxed.gain(job) > -1e-6 { candidates.prefer_even(ticket_and_soles(job)) }
   }
 
   for item in 0..relaxed.item_count {
     if relaxed.prices[item] < 1e-6 { candidates.prefer_even([item]) }
   }
 
-  for job in relaxed.options { candidates.prefer_even(items_of(job)) }
+  for job in relaxed.options { candidates.prefer_even(ticket_and_soles(job)) }
 
   group = try candidates.odd_one()
   if overdraft(group, relaxed.supplies, shares) > least_overdraft { group } else { none }

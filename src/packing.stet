@@ -40,8 +40,15 @@ pub fn item_count(options: [Job]) -> Int {
 
 // ## What a job takes
 
-// This and `takes` leave out the allowance, which the search never splits on.
-pub fn items_of(job: Job) -> [Item; 3] {
+// Visits each item that the job takes, and twice if both of its soles come from one line. Code that
+// charges a job for what it takes should go through this, and needn't know about the allowance.
+pub fn for_each_item(job: Job, visit: fn(Item)) {
+  for item in ticket_and_soles(job) { visit(item) }
+  if job.is_substitute { visit(allowance) }
+}
+
+// This and `takes` are for clashes, splits and groups, which are never about the allowance.
+pub fn ticket_and_soles(job: Job) -> [Item; 3] {
   [ticket_item(job.ticket), sole_item(job.left), sole_item(job.right)]
 }
 
@@ -60,12 +67,12 @@ pub fn need(job: Job, item: Item) -> Int {
     + Int(item == allowance and job.is_substitute)
 }
 
+// The search asks this of every option at every step, so it's written out for speed. Going through
+// `for_each_item` added up to 5% to the work of a whole run.
 pub fn has_room(supplies: [Size], job: Job) -> Bool {
-  claim result
-    == (items_of(job).all(item => need(job, item) <= supply_of(supplies, item))
-      and need(job, allowance) <= supply_of(supplies, allowance))
+  claim result == every item: Item { need(job, item) <= supply_of(supplies, item) }
 
-  [ticket, left, right] = items_of(job)
+  [ticket, left, right] = ticket_and_soles(job)
   supply_of(supplies, ticket) > 0
     and supply_of(supplies, left) > 0
     and supply_of(supplies, right) > Int(left == right)
@@ -80,15 +87,22 @@ pub fn use_up(edit supplies: [Size], job: Job) {
     supply_of(supplies, item) == supply_of(old supplies, item) - need(job, item)
   }
 
-  for item in items_of(job) { supplies[item] -= 1 }
-  if job.is_substitute { supplies[allowance] -= 1 }
+  for_each_item(job, item => { supplies[item] -= 1 })
+}
+
+// Adds up the weights of the items that the job takes. This is the relaxation's innermost loop, so
+// it's written out too. Going through `for_each_item` added about 1% to a hard shop's work.
+pub fn weigh_items(weights: [F64], job: Job) -> F64 {
+  [ticket, left, right] = ticket_and_soles(job)
+  total = weights[ticket] + weights[left] + weights[right]
+  if job.is_substitute { total + weights[allowance] } else { total }
 }
 
 // True if no two jobs can both take the item.
 pub fn is_single(supplies: [Size], item: Item) -> Bool { supply_of(supplies, item) <= 1 }
 
 pub fn takes_only_singles(supplies: [Size], job: Job) -> Bool {
-  not job.is_substitute and items_of(job).all(item => is_single(supplies, item))
+  not job.is_substitute and ticket_and_soles(job).all(item => is_single(supplies, item))
 }
 
 // ## Plans
@@ -111,7 +125,7 @@ pub spec fn allows_at_most(supplies: [Size], options: [Job], count: Int) -> Bool
 }
 
 pub fn clash(supplies: [Size], a: Job, b: Job) -> Bool {
-  items_of(a).any(item => takes(b, item) and is_single(supplies, item))
+  ticket_and_soles(a).any(item => takes(b, item) and is_single(supplies, item))
 }
 
 // False if the option can't be in a plan that has this job.

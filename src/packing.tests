@@ -15,8 +15,25 @@ test "first fit skips a job that clashes, or that isn't an option" {
 test "two jobs clash exactly when they have an item in common" {
   a = Job { ticket: each(0..2), left: each(0..3), right: each(0..3) }
   b = Job { ticket: 0, left: 0, right: 1 }
-  expect clash(singles, a, b) == items_of(a).any(item => takes(b, item))
-  expect items_of(a).all(item => item < item_count([a]))
+  expect clash(singles, a, b) == ticket_and_soles(a).any(item => takes(b, item))
+  expect ticket_and_soles(a).all(item => item < item_count([a]))
+}
+
+test "a job is charged the same whether its items are visited, weighed or counted" {
+  job = Job {
+    ticket: each(0..2),
+    left: each(0..2),
+    right: each(0..2),
+    is_substitute: each(false, true),
+  }
+
+  var visited = List<Item>()
+  for_each_item(job, item => visited.push(item))
+  for item in 0..item_count([job]) {
+    weights = List.filled_by(item_count([job]), other => if other == item { 1.0 } else { 0.0 })
+    expect visited.count(other => other == item) == need(job, item)
+    expect weigh_items(weights, job) == F64(need(job, item))
+  }
 }
 
 test "a split shares out the options that take its item, and keeps the rest in both halves" {

@@ -7,8 +7,8 @@
 import random
 import ./ceiling { Group }
 import ./packing {
-  Item, allowance, has_places, has_room, item_count, items_of, supply_of, takes_only_singles,
-  ticket_item, use_up,
+  Item, allowance, has_places, has_room, item_count, for_each_item, supply_of, takes_only_singles,
+  ticket_item, use_up, weigh_items,
 }
 import ./shop { Job }
 
@@ -237,8 +237,7 @@ fn Relaxation.rates(self, column: Column) -> List<F64> {
   match column {
     :option(job) => {
       var rates = List.filled(@basis.size, 0.0)
-      for item in items_of(job) { add_scaled(edit rates, 1.0, @inverse[item]) }
-      if job.is_substitute { add_scaled(edit rates, 1.0, @inverse[allowance]) }
+      for_each_item(job, item => add_scaled(edit rates, 1.0, @inverse[item]))
       for at, group in @groups {
         if group.pairs_used_by(job) > 0 { add_scaled(edit rates, 1.0, @inverse[@item_count + at]) }
       }
@@ -302,12 +301,6 @@ fn Relaxation.weigh(self, weights: [F64], job: Job) -> F64 {
   }
 
   total
-}
-
-fn weigh_items(weights: [F64], job: Job) -> F64 {
-  [ticket, left, right] = items_of(job)
-  total = weights[ticket] + weights[left] + weights[right]
-  if job.is_substitute { total + weights[allowance] } else { total }
 }
 
 fn add_scaled(edit sums: [F64], factor: F64, terms: [F64]) {
