@@ -1,7 +1,7 @@
 // Checks a printed plan against the shop, as a careful cobbler would. It calls none of the
 // program's functions. Only the choice of jobs is taken from the print, and all else must follow.
 import ./drawn { plain }
-import ./model { choice, job_counts, leaves_margin, pair_fits }
+import ./model { choice, is_allowed_job, leaves_margin, pair_fits }
 import ./shop { Job, Outline, Request, Shop, Sole, Ticket }
 
 type Row = List<Text>
@@ -49,7 +49,7 @@ fn check_jobs(shop: Shop, jobs: [Job]) {
   rush_count = jobs.count(job => shop.tickets[job.ticket].is_rush)
   expect (jobs.size, jobs.count(job => place(shop, job) > 1), rush_count) == model.best_counts(shop)
   for job in jobs {
-    expect job_counts(shop, job.ticket, job.left, job.right)
+    expect is_allowed_job(shop, job.ticket, job.left, job.right)
     expect jobs.count(other => other.ticket == job.ticket or overlap(job, other)) == 1
     for pair in pairs_for(shop, job.ticket) {
       is_free = jobs.all(other => other == job or not overlap(pair, other))
@@ -64,7 +64,7 @@ fn place(shop: Shop, job: Job) -> Int {
 }
 
 fn pairs_for(shop: Shop, ticket: Size) -> List<Job> {
-  fitting_pairs(shop, ticket).filter(pair => job_counts(shop, ticket, pair.left, pair.right))
+  fitting_pairs(shop, ticket).filter(pair => is_allowed_job(shop, ticket, pair.left, pair.right))
 }
 
 fn fitting_pairs(shop: Shop, ticket: Size) -> List<Job> {

@@ -1,7 +1,7 @@
 // Says why a ticket isn't in the plan, and what its customer could have instead.
 import ./shop {
-  Job, Measure, Outline, Shop, has_margin, is_fitting_pair, is_valid_job, leaves_soles_for, offers,
-  serves_none_twice, share_a_line,
+  Job, Measure, Outline, Shop, has_margin, is_fitting_pair, is_valid_job, leaves_soles_for,
+  lists_pair, serves_none_twice, share_a_line,
 }
 
 pub data Leftover { ticket: Size, reason: Reason, could_offer: List<Offer> = [] }
@@ -119,7 +119,7 @@ fn rivals_for(shop: Shop, jobs: [Job], ticket: Size, options: [Job]) -> List<Job
   proved require serves_none_twice(jobs), take_every_pair(shop, jobs, ticket)
   proved require every job in options { job.ticket == ticket and is_valid_job(shop, job) }
   proved require every job: Job {
-    if job.ticket == ticket and is_valid_job(shop, job) { offers(options, job) }
+    if job.ticket == ticket and is_valid_job(shop, job) { lists_pair(options, job) }
   }
 
   claim are_the_rivals(shop, jobs, result, ticket) and take_every_pair(shop, result, ticket)
@@ -131,7 +131,7 @@ fn offers_for(shop: Shop, jobs: [Job], ticket: Size, pairs: [Job]) -> List<Offer
   proved require take_every_pair(shop, jobs, ticket)
   proved require every job in pairs { job.ticket == ticket and is_fitting_pair(shop, job) }
   proved require every job: Job {
-    if job.ticket == ticket and is_fitting_pair(shop, job) { offers(pairs, job) }
+    if job.ticket == ticket and is_fitting_pair(shop, job) { lists_pair(pairs, job) }
   }
 
   claim every offer: Offer { result.has(offer) == can_meet(shop, jobs, ticket, offer) }
@@ -143,7 +143,7 @@ fn offers_for(shop: Shop, jobs: [Job], ticket: Size, pairs: [Job]) -> List<Offer
     if pair.ticket == ticket
         and is_fitting_pair(shop, pair)
         and leaves_soles_for(shop, jobs, pair) {
-      offers(spare, pair)
+      lists_pair(spare, pair)
     }
   } by {
     prove leaves_soles_for(shop, jobs, Job { ..pair, left: pair.right, right: pair.left })

@@ -14,7 +14,8 @@ pub fn pair_fits(shop: Shop, ticket: Int, left: Int, right: Int) -> Bool {
     and leaves_margin(shop, shop.soles[right].outline, shop.tickets[ticket].right)
 }
 
-pub fn job_counts(shop: Shop, ticket: Int, left: Int, right: Int) -> Bool {
+// True if the pair fits, and the ticket accepts both of its soles.
+pub fn is_allowed_job(shop: Shop, ticket: Int, left: Int, right: Int) -> Bool {
   pair_fits(shop, ticket, left, right)
     and choice(shop, ticket, left) is not none
     and choice(shop, ticket, right) is not none
@@ -44,7 +45,7 @@ pub fn best_counts(shop: Shop) -> (Int, Int, Int) {
     before = copy best_by_set
     for left in 0..shop.soles.size {
       for right in 0..shop.soles.size {
-        if not job_counts(shop, ticket, left, right) { continue }
+        if not is_allowed_job(shop, ticket, left, right) { continue }
         pair = (u64(1) << left) | (u64(1) << right)
         extra = Int(choice(shop, ticket, right) != 1)
         for used, earlier in before {

@@ -10,7 +10,7 @@ import ./packing {
 import ./rush
 import ./search
 import ./shop {
-  Job, Shop, is_rush_job, is_valid_job, is_valid_plan, leaves_soles_for, offers, promised,
+  Job, Shop, is_rush_job, is_valid_job, is_valid_plan, leaves_soles_for, lists_pair, promised,
   rush_jobs, serves_none_twice, substitutes,
 }
 import ./thrift
@@ -126,7 +126,7 @@ fn all_supplies(shop: Shop) -> List<Size> {
 fn all_options(shop: Shop) -> List<Job> {
   claim every job in result { is_valid_job(shop, job) }
   claim every job: Job {
-    if is_valid_job(shop, job) { offers(result, job) }
+    if is_valid_job(shop, job) { lists_pair(result, job) }
   }
 
   var options = List<Job>()

@@ -28,7 +28,7 @@ test "a plan finishes as many jobs as trying everything does" (pile: Pile, shelf
   sample = small_shop(pile, shelf)
   jobs = best_jobs(sample)
   expect jobs.size == model.most_jobs(sample)
-  expect jobs.all(job => model.job_counts(sample, job.ticket, job.left, job.right))
+  expect jobs.all(job => model.is_allowed_job(sample, job.ticket, job.left, job.right))
   expect Set.of(jobs.map(job => job.ticket)).size == jobs.size
   expect Set.of(jobs.map(job => job.left) + jobs.map(job => job.right)).size == 2 * jobs.size
 }

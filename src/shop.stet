@@ -163,7 +163,7 @@ pub fn Shop.has_soles_for(self, jobs: [Job], wanted: Job) -> Bool {
 }
 
 // True if the options have this job, whichever way around its two soles go.
-pub spec fn offers(options: [Job], job: Job) -> Bool {
+pub spec fn lists_pair(options: [Job], job: Job) -> Bool {
   options.has(job) or options.has(Job { ..job, left: job.right, right: job.left })
 }
 
@@ -175,7 +175,8 @@ fn Shop.marked(self, job: Job) -> Job {
   Job { ..job, is_substitute: @tickets[job.ticket].request.place_of(@soles[job.left].material) > 0 }
 }
 
-fn Shop.can_do(self, job: Job) -> Bool {
+// True if the job's two soles match and fit. Its ticket may still refuse them.
+fn Shop.pair_fits(self, job: Job) -> Bool {
   require job.ticket < @tickets.size, job.left < @soles.size, job.right < @soles.size
   claim result == is_fitting_pair(self, @marked(job))
 
@@ -190,7 +191,7 @@ pub fn Shop.options_for(self, ticket: Size) -> List<Job> {
   require ticket < @tickets.size
   claim every job in result { job.ticket == ticket and is_valid_job(self, job) }
   claim every job: Job {
-    if job.ticket == ticket and is_valid_job(self, job) { offers(result, job) }
+    if job.ticket == ticket and is_valid_job(self, job) { lists_pair(result, job) }
   }
 
   var options = @fitting_pairs(ticket)
@@ -203,7 +204,7 @@ pub fn Shop.fitting_pairs(self, ticket: Size) -> List<Job> {
   require ticket < @tickets.size
   claim every job in result { job.ticket == ticket and is_fitting_pair(self, job) }
   claim every job: Job {
-    if job.ticket == ticket and is_fitting_pair(self, job) { offers(result, job) }
+    if job.ticket == ticket and is_fitting_pair(self, job) { lists_pair(result, job) }
   }
 
   var options = List<Job>()
@@ -212,14 +213,16 @@ pub fn Shop.fitting_pairs(self, ticket: Size) -> List<Job> {
       invariant every job: Job {
         is_done = max(job.left, job.right) < second
           or (max(job.left, job.right) == second and min(job.left, job.right) < first)
-        if job.ticket == ticket and is_fitting_pair(self, job) and is_done { offers(options, job) }
+        if job.ticket == ticket and is_fitting_pair(self, job) and is_done {
+          lists_pair(options, job)
+        }
       }
 
       straight = Job { ticket, left: first, right: second }
       crossed = Job { ticket, left: second, right: first }
-      if @can_do(straight) {
+      if @pair_fits(straight) {
         options.push(@marked(straight))
-      } else if @can_do(crossed) {
+      } else if @pair_fits(crossed) {
         options.push(@marked(crossed))
       }
     }

@@ -1,8 +1,8 @@
 // Breaks ties between plans, so that no customer gets a later choice while an earlier one is on the
 // shelf, and a large sole isn't cut down while a smaller one would do.
 import ./shop {
-  Job, Outline, Shop, is_valid_job, is_valid_plan, leaves_soles_for, offers, promised, rush_jobs,
-  substitutes,
+  Job, Outline, Shop, is_valid_job, is_valid_plan, leaves_soles_for, lists_pair, promised,
+  rush_jobs, substitutes,
 }
 
 // True if no job could change to a better pair, while the other jobs keep their soles.
@@ -108,7 +108,7 @@ fn best_trade(shop: Shop, jobs: [Job], at: Size) -> Job? {
   prove every other: Job {
     is_free = leaves_soles_for(shop, others, other)
     if other.ticket == jobs[at].ticket and is_valid_job(shop, other) and is_free {
-      offers(trades, other) or not is_better(shop, other, jobs[at])
+      lists_pair(trades, other) or not is_better(shop, other, jobs[at])
     }
   } by {
     turned = Job { ..other, left: other.right, right: other.left }

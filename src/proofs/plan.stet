@@ -47,7 +47,7 @@ proof fn either_way_around(
   require search.needs_substitutes(supplies, options, best.size, substitutes(best))
   require rush.allows_rush(shop, supplies, options, best, rush_jobs(shop, best))
   require is_within(supplies, jobs), jobs.size <= 1 << 48
-  require every job in jobs { offers(options, job) }
+  require every job in jobs { lists_pair(options, job) }
   claim not beats(shop, jobs, best)
 
   listed = jobs.map(job => if options.has(job) {
