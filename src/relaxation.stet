@@ -12,9 +12,15 @@ import ./packing {
 }
 import ./shop { Job }
 
-// Anything smaller than this is rounding error. Thousands of pivots can leave a price wrong by
-// about 1e-8, and if that passed for a gain, columns of equal worth would take turns for ever.
-const tolerance = 1e-7
+// Each of these constants is chosen for its own reason. Some are equal, but none have to be.
+
+// A price or a gain that's smaller than this is rounding error. Thousands of pivots can leave a
+// price wrong by about 1e-8, and if that passed for a gain, columns of equal worth would take turns
+// for ever.
+const price_tolerance = 1e-7
+
+// A pivot divides by its rate, so a smaller one than this would blow up the rounding errors.
+const least_pivot_rate = 1e-7
 
 // A pivot takes the best of about this many columns, since looking at them all costs more.
 const columns_per_look = 2000
@@ -27,12 +33,15 @@ const most_pivots_per_row = 200
 // Forcing a job in can crowd out two others, so not doing one that's binding has to cost that much.
 const binding_worth = -2.0
 
+// Overdrawing a group has to cost more than a job is worth, so that the pivots drive it out.
+const excess_worth = -2.0
+
 pub data Share { job: Job, amount: F64 }
 
 type Column =
   | option(Job)
   | spare(row: Size)  // The part of a row that no job uses.
-  | excess(row: Size)  // How far a new group is overdrawn. It costs more than any job is worth.
+  | excess(row: Size)  // How far a new group is overdrawn.
   | dropped  // An option that's been ruled out. It's worth nothing, so it loses nothing to stay.
 
 pub type Relaxation {
@@ -198,10 +207,10 @@ fn Relaxation.promising_column(edit self) -> Column? {
   var found = List<(F64, Column)>()
   for row, price in @prices {
     gain = @worth(:spare(row)) - price
-    if gain > tolerance { found.push((gain, :spare(row))) }
+    if gain > price_tolerance { found.push((gain, :spare(row))) }
   }
 
-  var bar = tolerance
+  var bar = price_tolerance
   for looked_at in 0..@options.size {
     invariant found.all(entry => @may_enter(entry.1))
 
@@ -256,7 +265,7 @@ fn Relaxation.pivot(edit self, entering: Column) {
   rates = @rates(entering)
   var leaving: Size? = none, step = F64.infinity()
   for at, rate in rates {
-    if rate > 1e-7 and @amounts[at] / rate < step {
+    if rate > least_pivot_rate and @amounts[at] / rate < step {
       leaving = at
       step = @amounts[at] / rate
     }
@@ -289,7 +298,7 @@ fn Relaxation.worth(self, column: Column) -> F64 {
     :option(_) => 1.0
     :spare(row) if @binding.has(row) => binding_worth
     :spare(_) | :dropped => 0.0
-    :excess(_) => -2.0
+    :excess(_) => excess_worth
   }
 }
 
@@ -297,7 +306,7 @@ fn Relaxation.worth(self, column: Column) -> F64 {
 fn Relaxation.weigh(self, weights: [F64], job: Job) -> F64 {
   var total = weigh_items(weights, job)
   for at, weight in weights[@item_count..] {
-    if weight.abs() > tolerance and @groups[at].pairs_used_by(job) > 0 { total += weight }
+    if weight.abs() > price_tolerance and @groups[at].pairs_used_by(job) > 0 { total += weight }
   }
 
   total
