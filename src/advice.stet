@@ -2,7 +2,7 @@
 import ./ceiling { Group, PricedGroup, Prices }
 import ./kind_split
 import ./odd_group
-import ./packing { Split, is_single, ticket_and_soles, rank, takes, takes_only_singles }
+import ./packing { Split, is_single, rank, takes, takes_only_singles, ticket_and_soles }
 import ./relaxation { Relaxation, Share }
 import ./shop { Job }
 

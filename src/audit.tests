@@ -2,7 +2,7 @@
 // program's functions. Only the choice of jobs is taken from the print, and all else must follow.
 import ./drawn { plain }
 import ./model { choice, is_allowed_job, leaves_margin, pair_fits }
-import ./shop { Job, Outline, Request, Shop, Sole, Ticket }
+import ./shop { Job, Outline, Request, Shop, StockLine, Ticket }
 
 type Row = List<Text>
 
@@ -35,7 +35,7 @@ fn job_in(shop: Shop, row: Row, edit taken: List<Size>) -> Job? {
 
 // Finds a sole with the cell's id that's still on the shelf.
 fn take_sole(shop: Shop, cell: Str, edit taken: List<Size>) -> Size? {
-  for at, sole in shop.soles {
+  for at, sole in shop.stock {
     if sole.id == cell.cut(' ').0 and not taken.has(at) {
       taken.push(at)
       return at
@@ -69,8 +69,8 @@ fn pairs_for(shop: Shop, ticket: Size) -> List<Job> {
 
 fn fitting_pairs(shop: Shop, ticket: Size) -> List<Job> {
   var pairs = List<Job>()
-  for left in 0..shop.soles.size {
-    for right in 0..shop.soles.size {
+  for left in 0..shop.stock.size {
+    for right in 0..shop.stock.size {
       if pair_fits(shop, ticket, left, right) { pairs.push(Job { ticket, left, right }) }
     }
   }
@@ -81,7 +81,7 @@ fn fitting_pairs(shop: Shop, ticket: Size) -> List<Job> {
 fn overlap(a: Job, b: Job) -> Bool { [a.left, a.right].any(sole => [b.left, b.right].has(sole)) }
 
 fn area(shop: Shop, job: Job) -> Int {
-  outlines = [shop.soles[job.left].outline, shop.soles[job.right].outline]
+  outlines = [shop.stock[job.left].outline, shop.stock[job.right].outline]
   outlines.sum(outline => outline.length.units * outline.width.units)
 }
 
@@ -89,8 +89,8 @@ fn expected_rows(shop: Shop, jobs: [Job]) -> List<Row> {
   var done = List<Row>(), left_over = List<Row>()
   for at, ticket in shop.tickets {
     if jobs.first_where(job => job.ticket == at) is some(job) {
-      left = shop.soles[job.left]
-      right = shop.soles[job.right]
+      left = shop.stock[job.left]
+      right = shop.stock[job.right]
       thickness = "{plain(right.thickness)} mm"
       var material = copy right.material
       if place(shop, job) > 1 { material += " (instead of {ticket.request.materials[0]})" }
@@ -117,8 +117,8 @@ fn add_table(edit rows: List<Row>, heading: Row, body: [Row]) {
 
 fn reason(shop: Shop, jobs: [Job], at: Size) -> Text {
   ticket = shop.tickets[at]
-  left_fits = shop.soles.any(sole => leaves_margin(shop, sole.outline, ticket.left))
-  right_fits = shop.soles.any(sole => leaves_margin(shop, sole.outline, ticket.right))
+  left_fits = shop.stock.any(sole => leaves_margin(shop, sole.outline, ticket.left))
+  right_fits = shop.stock.any(sole => leaves_margin(shop, sole.outline, ticket.right))
   if not left_fits and not right_fits {
     return "no sole leaves the margin on either shoe ({size(ticket.left)}, {size(ticket.right)})"
   }
@@ -168,7 +168,7 @@ fn request_words(request: Request) -> Text {
 
 fn offers(shop: Shop, jobs: [Job], at: Size) -> Text {
   spare = fitting_pairs(shop, at).filter(pair => jobs.all(job => not overlap(job, pair)))
-  soles = spare.map(pair => shop.soles[pair.right])
+  soles = spare.map(pair => shop.stock[pair.right])
   var kinds = List<Text>()
   for sole in soles.sorted_by(sole => (sole.material[..], sole.thickness)) {
     kinds.push_unique("{sole.material} {plain(sole.thickness)} mm")
@@ -181,5 +181,5 @@ fn first_cell(ticket: Ticket) -> Text {
   ticket.id + if ticket.is_rush { " (rush)" } else { "" }
 }
 
-fn label(sole: Sole) -> Text { "{sole.id} ({size(sole.outline)})" }
+fn label(sole: StockLine) -> Text { "{sole.id} ({size(sole.outline)})" }
 fn size(outline: Outline) -> Text { "{plain(outline.length)} x {plain(outline.width)}" }

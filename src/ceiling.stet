@@ -7,7 +7,7 @@
 // Prices on items can't show that five soles make only two pairs, so groups can have prices too.
 part proofs/ceiling
 
-import ./packing { allows_at_most, demand, is_plan_from, is_within, for_each_item, need, supply_of }
+import ./packing { allows_at_most, demand, for_each_item, is_plan_from, is_within, need, supply_of }
 import ./shop { Job }
 
 // Some tickets and soles, with a mark of 1 for each member and 0 for any other item. A job that

@@ -1,4 +1,4 @@
-import ./packing { Item, allowance, sole_item, ticket_item }
+import ./packing { Item, allowance, line_item, ticket_item }
 import ./samples { job, singles, stocked }
 
 // A list with this amount for each of the items, and 0 for those before them.
@@ -8,7 +8,7 @@ fn on(items: [Item], amount: u32 = 1) -> List<u32> {
 }
 
 fn tickets(count: Size) -> List<Item> { List.filled_by(count, ticket_item) }
-fn lines(from: Size, to: Size) -> List<Item> { List.filled_by(to, sole_item)[from..] }
+fn lines(from: Size, to: Size) -> List<Item> { List.filled_by(to, line_item)[from..] }
 
 // Three tickets that all need sole 0.
 const rivals: List<Job> = [job(0, 0, 1), job(1, 0, 2), job(2, 3, 0)]
@@ -18,7 +18,7 @@ test "a price on each ticket allows a job for each" {
 }
 
 test "a price on a sole that every option needs allows one job" {
-  expect Prices { items: on([sole_item(0)], 7) }.ceiling(singles, rivals) == 1
+  expect Prices { items: on([line_item(0)], 7) }.ceiling(singles, rivals) == 1
 }
 
 test "prices that leave an option free show nothing" {
@@ -38,7 +38,7 @@ test "groups show that two sets of three soles allow two jobs, and not three" {
 }
 
 test "a sole's price counts once for each of it that there is" {
-  expect Prices { items: on([sole_item(0)], 7) }.ceiling(stocked([2, 1, 1, 1]), rivals) == 2
+  expect Prices { items: on([line_item(0)], 7) }.ceiling(stocked([2, 1, 1, 1]), rivals) == 2
 }
 
 test "a group shows that two lines of three soles allow two jobs, and not three" {

@@ -1,7 +1,7 @@
 // Draws shops, and writes them out as files in the many ways that a person might.
 import random { Rng }
 import unicode
-import ./shop { Margin, Measure, Mm, Outline, Request, Shop, Sole, Thicknesses, Ticket }
+import ./shop { Margin, Measure, Mm, Outline, Request, Shop, StockLine, Thicknesses, Ticket }
 
 pub fn one_of<T: Copy + Owned>(edit rng: Rng, choices: [T]) -> T {
   choices[rng.below(choices.size)]
@@ -23,7 +23,7 @@ const thicknesses: List<Measure> = [4, 4.001, 10]
 pub fn draw_shop(edit rng: Rng) -> Shop {
   margin = one_of(edit rng, margins)
   step = one_of(edit rng, [1, 500, 10_000])
-  var drawn = Shop { tickets: [], soles: [], margin }
+  var drawn = Shop { tickets: [], stock: [], margin }
   for n in 0..rng.below(8) {
     left = cut(edit rng, 0, step)
     right = cut(edit rng, 0, step)
@@ -37,7 +37,7 @@ pub fn draw_shop(edit rng: Rng) -> Shop {
     outline = cut(edit rng, spare, step)
     material = one_of(edit rng, stocked_materials)
     thickness = one_of(edit rng, stocked_thicknesses)
-    drawn.soles.push(Sole { id: "S{n + 8}", outline, material, thickness })
+    drawn.stock.push(StockLine { id: "S{n + 8}", outline, material, thickness })
   }
 
   drawn
@@ -45,11 +45,11 @@ pub fn draw_shop(edit rng: Rng) -> Shop {
 
 // A shop with as many soles as any other that's drawn, but up to five on a line.
 pub fn draw_boxed_shop(edit rng: Rng) -> Shop {
-  var drawn = draw_shop(edit rng), left = drawn.soles.size
-  for sole in replace(edit drawn.soles, []) {
+  var drawn = draw_shop(edit rng), left = drawn.stock.size
+  for line in replace(edit drawn.stock, []) {
     if left == 0 { break }
     quantity = 1 + rng.below(min(left, 5))
-    drawn.soles.push(Sole { ..sole, quantity })
+    drawn.stock.push(StockLine { ..line, quantity })
     left -= quantity
   }
 
@@ -59,7 +59,7 @@ pub fn draw_boxed_shop(edit rng: Rng) -> Shop {
 // A boxed shop where most tickets ask for something, which may not be in stock.
 pub fn draw_choosy_shop(edit rng: Rng) -> Shop {
   var drawn = draw_boxed_shop(edit rng)
-  for edit sole in drawn.soles { sole.material = one_of(edit rng, materials) }
+  for edit line in drawn.stock { line.material = one_of(edit rng, materials) }
   for edit ticket in drawn.tickets { ticket.request = draw_request(edit rng) }
   drawn
 }
@@ -143,21 +143,21 @@ fn rush_cell(edit rng: Rng, is_rush: Bool) -> Text {
 
 const sole_columns: List<Text> = ["id", "material", "length", "width", "thickness"]
 
-fn sole_cells(edit rng: Rng, sole: Sole) -> List<Text> {
-  sizes = [sole.outline.length, sole.outline.width, sole.thickness]
-  [sole.id, spell_name(edit rng, sole.material)] + sizes.map(size => spell_size(edit rng, size))
+fn sole_cells(edit rng: Rng, line: StockLine) -> List<Text> {
+  sizes = [line.outline.length, line.outline.width, line.thickness]
+  [line.id, spell_name(edit rng, line.material)] + sizes.map(size => spell_size(edit rng, size))
 }
 
 pub fn sole_sheet(edit rng: Rng, drawn: Shop) -> Sheet {
-  rows = drawn.soles.map(sole => sole_cells(edit rng, sole))
+  rows = drawn.stock.map(line => sole_cells(edit rng, line))
   shuffled_sheet(edit rng, sole_columns, rows)
 }
 
 // Has a quantity column, and a few more lines that would fit any shoe but are sold out.
 pub fn boxed_sheet(edit rng: Rng, drawn: Shop) -> Sheet {
-  var rows = drawn.soles.map(sole => {
-    quantity = "{sole.quantity}" + one_of(edit rng, ["", ".0"])
-    sole_cells(edit rng, sole) + [quantity]
+  var rows = drawn.stock.map(line => {
+    quantity = "{line.quantity}" + one_of(edit rng, ["", ".0"])
+    sole_cells(edit rng, line) + [quantity]
   })
 
   for n in 0..rng.below(3) { rows.push(["X{n}", "rubber", "400", "200", "4", "0"]) }

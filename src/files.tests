@@ -1,6 +1,6 @@
 // What the tests of the two files have in common: headers, messages, and short ways to read a file.
-import ./input { read_soles, read_tickets }
-import ./shop { Sole, Ticket }
+import ./input { read_stock, read_tickets }
+import ./shop { StockLine, Ticket }
 
 pub const ticket_header = "id,left_length,left_width,right_length,right_width\n"
 pub const sole_header = "id,length,width,material,thickness\n"
@@ -9,7 +9,7 @@ pub const counted_header = "id,length,width,material,thickness,quantity\n"
 pub const unclosed_quote = "a quote isn't closed on this line, and a cell must stay on one line"
 
 pub fn tickets_in(text: Str) -> List<Ticket> { read_tickets(text).rows }
-pub fn soles_in(text: Str) -> List<Sole> { read_soles(text).rows }
+pub fn soles_in(text: Str) -> List<StockLine> { read_stock(text).rows }
 
 // These give each row that was read as a text, so that one check serves both files.
 pub fn shown_tickets(file: Str) -> List<Text> { tickets_in(file).map(row => "{row}") }

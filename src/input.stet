@@ -5,7 +5,7 @@ import unicode
 import ./cells { AskedMaterials, AskedThickness, Count, Name, TicketId, Urgency }
 import ./names { id_order, material_key, material_spelling }
 import ./rows { Contents, read_rows }
-import ./shop { Measure, Outline, Request, Sole, Ticket }
+import ./shop { Measure, Outline, Request, StockLine, Ticket }
 
 // Each field is a column, and those with defaults are the ones that a file may leave out.
 data TicketRow {
@@ -19,7 +19,7 @@ data TicketRow {
   rush: Urgency = Urgency { is_rush: false },
 }
 
-data SoleRow {
+data StockRow {
   id: Name,
   length: Measure,
   width: Measure,
@@ -29,7 +29,7 @@ data SoleRow {
 }
 
 TicketRow is csv.Csv
-SoleRow is csv.Csv
+StockRow is csv.Csv
 
 pub fn read_tickets(text: Str) -> Contents<Ticket> {
   file = read_rows<TicketRow>(text)
@@ -45,13 +45,13 @@ pub fn read_tickets(text: Str) -> Contents<Ticket> {
   Contents { rows: tickets, ignored_columns: file.ignored_columns }
 }
 
-// Soles that match are side by side, with the smaller ones first, so the search tries those first.
+// Lines that match are side by side, with the smaller ones first, so the search tries those first.
 // A line with none in stock is checked, and then left out.
-pub fn read_soles(text: Str) -> Contents<Sole> {
-  file = read_rows<SoleRow>(text)
+pub fn read_stock(text: Str) -> Contents<StockLine> {
+  file = read_rows<StockRow>(text)
   rows = file.rows.filter(row => row.quantity.soles > 0)
   spellings = material_spellings(rows)
-  var soles = rows.map(row => Sole {
+  var stock = rows.map(row => StockLine {
     id: unicode.trim(row.id),
     outline: Outline { length: row.length, width: row.width },
     material: spellings.get(material_key(row.material)) else panic("each row has one"),
@@ -59,20 +59,20 @@ pub fn read_soles(text: Str) -> Contents<Sole> {
     quantity: row.quantity.soles,
   })
 
-  soles.sort_by(
-    sole => (
-      (sole.material[..], sole.thickness),
-      (sole.outline.length, sole.outline.width),
-      id_order(sole.id),
+  stock.sort_by(
+    line => (
+      (line.material[..], line.thickness),
+      (line.outline.length, line.outline.width),
+      id_order(line.id),
     )
   )
 
-  Contents { rows: soles, ignored_columns: file.ignored_columns }
+  Contents { rows: stock, ignored_columns: file.ignored_columns }
 }
 
 // The plan compares materials letter for letter, so a request has to use the stock's spelling.
-pub fn spell_like_stock(edit tickets: [Ticket], soles: [Sole]) {
-  spellings = Map.of(soles, sole => (material_key(sole.material), sole.material))
+pub fn spell_like_stock(edit tickets: [Ticket], stock: [StockLine]) {
+  spellings = Map.of(stock, line => (material_key(line.material), line.material))
   for edit ticket in tickets {
     for edit name in ticket.request.materials {
       if spellings.get(material_key(name)) is some(stocked) { name = stocked }
@@ -82,7 +82,7 @@ pub fn spell_like_stock(edit tickets: [Ticket], soles: [Sole]) {
 
 // Materials match by their keys, but a key isn't fit to print, as it has "ss" for "ß". So each key
 // gets one of the spellings that were typed. The greatest doesn't depend on the order of the lines.
-fn material_spellings(rows: [SoleRow]) -> Map<Text, Text> {
+fn material_spellings(rows: [StockRow]) -> Map<Text, Text> {
   var spellings = Map<Text, Text>()
   for row in rows {
     spelling = material_spelling(row.material)

@@ -1,4 +1,4 @@
-// Finds a split that settles which kinds of sole a ticket may get, where a kind is a run of soles
+// Finds a split that settles which kinds of sole a ticket may get, where a kind is a run of lines
 // that only pair up with each other.
 //
 // A split within a kind achieves little, since either half can switch to a sole that's nearly the
@@ -19,7 +19,7 @@ pub fn find(relaxed: Relaxation) -> Split? {
   starts = kind_starts(relaxed)
   var splits = List<Split>()
   for share in shares {
-    start = starts.last_where(sole => sole <= share.job.left) else continue
+    start = starts.last_where(line => line <= share.job.left) else continue
     pivot = Job { ticket: share.job.ticket, left: start, right: 0 }
     splits.push_unique(Split { item: ticket_item(pivot.ticket), pivot })
   }
@@ -32,11 +32,11 @@ pub fn find(relaxed: Relaxation) -> Split? {
   })
 }
 
-// Returns the first sole of each kind.
+// Returns the first line of each kind.
 fn kind_starts(relaxed: Relaxation) -> List<Size> {
   var starts = List<Size>()
-  for sole in 0..lines_for_items(relaxed.item_count) {
-    if relaxed.options.all(job => (job.left < sole) == (job.right < sole)) { starts.push(sole) }
+  for line in 0..lines_for_items(relaxed.item_count) {
+    if relaxed.options.all(job => (job.left < line) == (job.right < line)) { starts.push(line) }
   }
 
   starts

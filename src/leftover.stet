@@ -53,12 +53,12 @@ spec fn can_meet(shop: Shop, jobs: [Job], ticket: Size, offer: Offer) -> Bool {
 }
 
 spec fn is_as_offered(shop: Shop, line: Size, offer: Offer) -> Bool {
-  sole = shop.soles.get(line) else return false
-  sole.material == offer.material and sole.thickness == offer.thickness
+  stocked = shop.stock.get(line) else return false
+  stocked.material == offer.material and stocked.thickness == offer.thickness
 }
 
 spec fn has_sole_for(shop: Shop, shoe: Outline) -> Bool {
-  any sole in shop.soles { has_margin(sole.outline, shoe, shop.margin) }
+  any stocked in shop.stock { has_margin(stocked.outline, shoe, shop.margin) }
 }
 
 spec fn has_pair_for(shop: Shop, ticket: Size) -> Bool {
@@ -99,8 +99,8 @@ pub fn explain(shop: Shop, jobs: [Job], ticket: Size) -> Leftover {
   claim result.ticket == ticket and is_true(shop, jobs, result)
   claim has_true_offers(shop, jobs, result)
 
-  left_fits = shop.soles.any(sole => shop.fits(sole, shop.tickets[ticket].left))
-  right_fits = shop.soles.any(sole => shop.fits(sole, shop.tickets[ticket].right))
+  left_fits = shop.stock.any(stocked => shop.fits(stocked, shop.tickets[ticket].left))
+  right_fits = shop.stock.any(stocked => shop.fits(stocked, shop.tickets[ticket].right))
   pairs = shop.fitting_pairs(ticket)
   options = pairs.filter(pair => shop.is_accepted(pair))
   reason: Reason = match (left_fits, right_fits) {
@@ -151,8 +151,8 @@ fn offers_for(shop: Shop, jobs: [Job], ticket: Size, pairs: [Job]) -> List<Offer
   }
 
   var kinds = spare.map(pair => {
-    sole = shop.soles[pair.left]
-    Offer { material: sole.material, thickness: sole.thickness }
+    stocked = shop.stock[pair.left]
+    Offer { material: stocked.material, thickness: stocked.thickness }
   })
 
   prove every offer in kinds { can_meet(shop, jobs, ticket, offer) }

@@ -56,9 +56,9 @@ fn load<T: Owned>(
 
 fn load_shop(options: Options, edit warnings: List<Text>) -> Shop {
   var tickets = load(options.tickets, input.read_tickets, edit warnings)
-  soles = load(options.soles, input.read_soles, edit warnings)
-  input.spell_like_stock(edit tickets, soles)
-  Shop { tickets, soles, margin: options.margin }
+  stock = load(options.soles, input.read_stock, edit warnings)
+  input.spell_like_stock(edit tickets, stock)
+  Shop { tickets, stock, margin: options.margin }
 }
 
 fn main() -> u8 {

@@ -89,7 +89,7 @@ test "the order of the lines doesn't change what's printed" (pile: Pile, shelf: 
   var tickets = sample.tickets.map(
     t => "{t.id},{t.left.length},{t.left.width},{t.right.length},{t.right.width}\n"
   )
-  var soles = sample.soles.map(
+  var soles = sample.stock.map(
     s => "{s.id},{s.outline.length},{s.outline.width},{s.material},{s.thickness}\n"
   )
   with_tool(() => {

@@ -1,5 +1,5 @@
 // The spec, worked out by trying everything. It calls none of the program's functions.
-import ./shop { Outline, Shop, Sole }
+import ./shop { Outline, Shop, StockLine }
 
 pub fn leaves_margin(shop: Shop, sole: Outline, shoe: Outline) -> Bool {
   shoe.length + shop.margin + shop.margin <= sole.length
@@ -8,10 +8,10 @@ pub fn leaves_margin(shop: Shop, sole: Outline, shoe: Outline) -> Bool {
 
 pub fn pair_fits(shop: Shop, ticket: Int, left: Int, right: Int) -> Bool {
   left != right
-    and shop.soles[left].material == shop.soles[right].material
-    and shop.soles[left].thickness == shop.soles[right].thickness
-    and leaves_margin(shop, shop.soles[left].outline, shop.tickets[ticket].left)
-    and leaves_margin(shop, shop.soles[right].outline, shop.tickets[ticket].right)
+    and shop.stock[left].material == shop.stock[right].material
+    and shop.stock[left].thickness == shop.stock[right].thickness
+    and leaves_margin(shop, shop.stock[left].outline, shop.tickets[ticket].left)
+    and leaves_margin(shop, shop.stock[right].outline, shop.tickets[ticket].right)
 }
 
 // True if the pair fits, and the ticket accepts both of its soles.
@@ -24,7 +24,7 @@ pub fn is_allowed_job(shop: Shop, ticket: Int, left: Int, right: Int) -> Bool {
 // This is 1 for the ticket's first choice, 2 for its second, and none for a sole that it refuses.
 pub fn choice(shop: Shop, ticket: Int, line: Int) -> Int? {
   request = shop.tickets[ticket].request
-  sole = shop.soles[line]
+  sole = shop.stock[line]
   if request.thickness is some(range) {
     if sole.thickness < range.least or sole.thickness > range.most { return none }
   }
@@ -43,8 +43,8 @@ pub fn best_counts(shop: Shop) -> (Int, Int, Int) {
   var best_by_set = Map.of_pairs([(u64(0), (0, 0))])
   for ticket in 0..shop.tickets.size {
     before = copy best_by_set
-    for left in 0..shop.soles.size {
-      for right in 0..shop.soles.size {
+    for left in 0..shop.stock.size {
+      for right in 0..shop.stock.size {
         if not is_allowed_job(shop, ticket, left, right) { continue }
         pair = (u64(1) << left) | (u64(1) << right)
         extra = Int(choice(shop, ticket, right) != 1)
@@ -67,7 +67,7 @@ pub fn most_jobs(shop: Shop) -> Int { best_counts(shop).0 }
 
 // The same shop with a line for each sole, which is what the functions above expect.
 pub fn one_per_line(shop: Shop) -> Shop {
-  soles =
-    shop.soles.flat_map(sole => List.filled(Size(sole.quantity), Sole { ..sole, quantity: 1 }))
-  Shop { ..shop, soles }
+  stock =
+    shop.stock.flat_map(line => List.filled(Size(line.quantity), StockLine { ..line, quantity: 1 }))
+  Shop { ..shop, stock }
 }

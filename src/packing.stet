@@ -12,7 +12,7 @@ pub type Item = Int where it >= 0
 pub const allowance: Item = 0
 
 pub fn ticket_item(ticket: Size) -> Item { 2 * ticket + 1 }
-pub fn sole_item(line: Size) -> Item { 2 * line + 2 }
+pub fn line_item(line: Size) -> Item { 2 * line + 2 }
 
 // The position of the ticket or the line that an item stands for, unless it's the allowance.
 pub spec fn position_of(item: Item) -> Int { (item - 1) / 2 }
@@ -23,7 +23,7 @@ pub fn lines_for_items(items: Size) -> Size { items / 2 }
 
 // True if a list of this size has a place for each of the job's items.
 pub spec fn has_places(job: Job, count: Int) -> Bool {
-  ticket_item(job.ticket) < count and sole_item(job.left) < count and sole_item(job.right) < count
+  ticket_item(job.ticket) < count and line_item(job.left) < count and line_item(job.right) < count
 }
 
 // Returns the size of a list that has a place for each item of the options.
@@ -49,11 +49,11 @@ pub fn for_each_item(job: Job, visit: fn(Item)) {
 
 // This and `takes` are for clashes, splits and groups, which are never about the allowance.
 pub fn ticket_and_soles(job: Job) -> [Item; 3] {
-  [ticket_item(job.ticket), sole_item(job.left), sole_item(job.right)]
+  [ticket_item(job.ticket), line_item(job.left), line_item(job.right)]
 }
 
 pub fn takes(job: Job, item: Item) -> Bool {
-  item == ticket_item(job.ticket) or item == sole_item(job.left) or item == sole_item(job.right)
+  item == ticket_item(job.ticket) or item == line_item(job.left) or item == line_item(job.right)
 }
 
 // A list of supplies says how many there are of each item. There's none of one past its end.
@@ -62,8 +62,8 @@ pub fn supply_of(supplies: [Size], item: Item) -> Size { supplies.get(item) else
 // This is 2 if both of the job's soles are that item.
 pub fn need(job: Job, item: Item) -> Int {
   Int(item == ticket_item(job.ticket))
-    + Int(item == sole_item(job.left))
-    + Int(item == sole_item(job.right))
+    + Int(item == line_item(job.left))
+    + Int(item == line_item(job.right))
     + Int(item == allowance and job.is_substitute)
 }
 

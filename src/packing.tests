@@ -40,7 +40,7 @@ test "a split shares out the options that take its item, and keeps the rest in b
   early = Job { ticket: 0, left: 0, right: 1 }
   apart = Job { ticket: 0, left: 2, right: 3 }
   late = Job { ticket: 1, left: 2, right: 0 }
-  halves = Split { item: sole_item(0), pivot: late }.apply([early, apart, late])
+  halves = Split { item: line_item(0), pivot: late }.apply([early, apart, late])
   expect halves.0 == [early, apart] and halves.1 == [apart, late]
 }
 

@@ -4,8 +4,8 @@ part proofs/plan
 import ./advice
 import ./leftover { Leftover }
 import ./packing {
-  Item, allowance, allows_at_most, demand, is_plan_from, is_within, items_for_lines, need,
-  position_of, sole_item, supply_of, ticket_item,
+  Item, allowance, allows_at_most, demand, is_plan_from, is_within, items_for_lines, line_item,
+  need, position_of, supply_of, ticket_item,
 }
 import ./rush
 import ./search
@@ -114,10 +114,10 @@ fn all_supplies(shop: Shop) -> List<Size> {
   claim are_supplies_of(shop, result)
 
   // Items that stand for no ticket or line get 1 too. No job takes them.
-  var supplies = List.filled(items_for_lines(max(shop.tickets.size, shop.soles.size)), Size(1))
+  var supplies = List.filled(items_for_lines(max(shop.tickets.size, shop.stock.size)), Size(1))
   supplies[allowance] = shop.tickets.size
-  for line, sole in shop.soles {
-    supplies[sole_item(line)] = min(sole.quantity, 2 * shop.tickets.size)
+  for line, stocked in shop.stock {
+    supplies[line_item(line)] = min(stocked.quantity, 2 * shop.tickets.size)
   }
 
   supplies

@@ -7,7 +7,7 @@
 import random
 import ./ceiling { Group }
 import ./packing {
-  Item, allowance, has_places, has_room, item_count, for_each_item, supply_of, takes_only_singles,
+  Item, allowance, for_each_item, has_places, has_room, item_count, supply_of, takes_only_singles,
   ticket_item, use_up, weigh_items,
 }
 import ./shop { Job }

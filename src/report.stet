@@ -2,7 +2,7 @@
 import unicode
 import ./leftover { Leftover }
 import ./plan { Plan }
-import ./shop { Job, Mm, Outline, Request, Shop, Sole, Ticket }
+import ./shop { Job, Mm, Outline, Request, Shop, StockLine, Ticket }
 
 const most_rivals_named = 5
 
@@ -31,8 +31,8 @@ fn section(take heading: List<Text>, take rows: List<List<Text>>) -> Text {
 }
 
 fn job_row(shop: Shop, job: Job) -> List<Text> {
-  left = shop.soles[job.left]
-  right = shop.soles[job.right]
+  left = shop.stock[job.left]
+  right = shop.stock[job.right]
   ticket = shop.tickets[job.ticket]
   instead = if job.is_substitute { " (instead of {ticket.request.materials[0]})" } else { "" }
   [title(ticket), label(left), label(right), left.material + instead, "{mm(left.thickness)} mm"]
@@ -83,6 +83,6 @@ fn title(ticket: Ticket) -> Text {
   if ticket.is_rush { "{ticket.id} (rush)" } else { ticket.id }
 }
 
-fn label(sole: Sole) -> Text { "{sole.id} ({size(sole.outline)})" }
+fn label(stocked: StockLine) -> Text { "{stocked.id} ({size(stocked.outline)})" }
 fn size(outline: Outline) -> Text { "{mm(outline.length)} x {mm(outline.width)}" }
 fn mm(amount: Mm) -> Text { amount.text().without_trailing_zeros() }

@@ -7,7 +7,7 @@ part proofs/rush
 
 import ./advice
 import ./packing {
-  Item, allowance, allows_at_most, demand, is_plan_from, is_within, need, sole_item, supply_of,
+  Item, allowance, allows_at_most, demand, is_plan_from, is_within, line_item, need, supply_of,
   ticket_item,
 }
 import ./search
@@ -85,7 +85,7 @@ fn plan_with_rush(
   match search.larger_plan(limited, choices, jobs.size + waiting - 1, [], advice.study) {
     some(found) => {
       proof without_waits(shop, supplies, options, jobs, limited, choices, waiting, found)
-      found.filter(job => job.left != shop.soles.size)
+      found.filter(job => job.left != shop.stock.size)
     }
     none => {
       proof too_few_can_wait(shop, supplies, options, jobs, limited, choices, waiting)
@@ -99,7 +99,7 @@ fn all_waits(shop: Shop) -> List<Job> {
   claim result.size == ticket_count(shop, false)
   claim every job: Job { result.has(job) == is_wait(shop, job) }
 
-  line = shop.soles.size
+  line = shop.stock.size
   var waits = List<Job>()
   for at, ticket in shop.tickets {
     if not ticket.is_rush { waits.push(Job { ticket: at, left: line, right: line }) }
@@ -113,7 +113,7 @@ fn limit(shop: Shop, supplies: [Size], allowed: Size, waiting: Size) -> List<Siz
   proved require waiting <= shop.tickets.size
   claim is_limited(shop, supplies, result, allowed, waiting)
 
-  made_up = sole_item(shop.soles.size)
+  made_up = line_item(shop.stock.size)
   var limited = List.filled_by(max(supplies.size, made_up + 1), item => supply_of(supplies, item))
   limited[allowance] = allowed
   limited[made_up] = 2 * waiting

@@ -1,6 +1,6 @@
 // Short ways for tests to describe a shop.
-import ./packing { allowance, items_for_lines, lines_for_items, sole_item }
-import ./shop { Job, Measure, Mm, Outline, Quantity, Request, Shop, Sole, Thicknesses, Ticket }
+import ./packing { allowance, items_for_lines, line_item, lines_for_items }
+import ./shop { Job, Measure, Mm, Outline, Quantity, Request, Shop, StockLine, Thicknesses, Ticket }
 
 pub fn outline(length: Measure, width: Measure) -> Outline { Outline { length, width } }
 
@@ -25,8 +25,8 @@ pub fn sole(
   material: Str = "rubber",
   thickness: Measure = 4,
   quantity: Quantity = 1,
-) -> Sole {
-  Sole { id, outline: outline(length, width), material, thickness, quantity }
+) -> StockLine {
+  StockLine { id, outline: outline(length, width), material, thickness, quantity }
 }
 
 pub fn job(ticket: Size, left: Size, right: Size) -> Job { Job { ticket, left, right } }
@@ -41,7 +41,7 @@ pub type Shelf = List<Blank> where it.size <= 10
 fn measure(mm: Int) -> Measure { Measure.of(Mm(mm)) else panic("a size is positive") }
 
 pub fn small_shop(pile: Pile, shelf: Shelf) -> Shop {
-  var shop = Shop { tickets: [], soles: [], margin: 1 }
+  var shop = Shop { tickets: [], stock: [], margin: 1 }
   for at, (left, right) in pile {
     shop.tickets.push(Ticket {
       id: "T{at}",
@@ -51,7 +51,7 @@ pub fn small_shop(pile: Pile, shelf: Shelf) -> Shop {
   }
 
   for at, blank in shelf {
-    shop.soles.push(
+    shop.stock.push(
       sole(
         "S{at}",
         measure(273 + blank.cut.length),
@@ -73,7 +73,7 @@ pub fn stocked(quantities: [Size], substitutes: Size = 0) -> List<Size> {
   var supplies = copy singles
   supplies[allowance] = substitutes
   for line in 0..lines_for_items(singles.size) {
-    supplies[sole_item(line)] = quantities.get(line) else 0
+    supplies[line_item(line)] = quantities.get(line) else 0
   }
 
   supplies

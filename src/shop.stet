@@ -22,8 +22,8 @@ pub data Ticket {
 pub data Request { materials: List<Text> = [], thickness: Thicknesses? = none }
 pub data Thicknesses { least: Measure, most: Measure } where least <= most
 
-// A line of stock, which has one or more identical soles.
-pub data Sole {
+// One or more identical soles.
+pub data StockLine {
   id: Text,
   outline: Outline,
   material: Text,
@@ -31,7 +31,7 @@ pub data Sole {
   quantity: Quantity = 1,
 }
 
-pub data Shop { tickets: List<Ticket>, soles: List<Sole>, margin: Margin }
+pub data Shop { tickets: List<Ticket>, stock: List<StockLine>, margin: Margin }
 
 // A ticket and the soles for its left and right shoes, as positions in the shop's lists. Both
 // soles may come from one line. A substitute's material is on its ticket's list, but not first.
@@ -47,8 +47,8 @@ pub spec fn has_margin(sole: Outline, shoe: Outline, margin: Margin) -> Bool {
 // may not accept them.
 pub spec fn is_fitting_pair(shop: Shop, job: Job) -> Bool {
   ticket = shop.tickets.get(job.ticket) else return false
-  left = shop.soles.get(job.left) else return false
-  right = shop.soles.get(job.right) else return false
+  left = shop.stock.get(job.left) else return false
+  right = shop.stock.get(job.right) else return false
 
   (job.left != job.right or left.quantity >= 2)
     and has_margin(left.outline, ticket.left, shop.margin)
@@ -62,18 +62,18 @@ pub spec fn is_later_choice(material: Text, request: Request) -> Bool {
   request.materials.has(material) and request.materials[0] != material
 }
 
-pub spec fn is_as_asked(sole: Sole, request: Request) -> Bool {
-  (request.materials.size == 0 or any name in request.materials { name == sole.material })
+pub spec fn is_as_asked(stocked: StockLine, request: Request) -> Bool {
+  (request.materials.size == 0 or any name in request.materials { name == stocked.material })
     and match request.thickness {
-      some(range) => range.least.units <= sole.thickness.units <= range.most.units
+      some(range) => range.least.units <= stocked.thickness.units <= range.most.units
       none => true
     }
 }
 
 pub spec fn is_valid_job(shop: Shop, job: Job) -> Bool {
   ticket = shop.tickets.get(job.ticket) else return false
-  left = shop.soles.get(job.left) else return false
-  right = shop.soles.get(job.right) else return false
+  left = shop.stock.get(job.left) else return false
+  right = shop.stock.get(job.right) else return false
 
   is_fitting_pair(shop, job)
     and is_as_asked(left, ticket.request)
@@ -103,12 +103,12 @@ pub spec fn rush_jobs(shop: Shop, jobs: [Job]) -> Int { jobs.count(job => is_rus
 pub spec fn is_valid_plan(shop: Shop, jobs: [Job]) -> Bool {
   serves_none_twice(jobs)
     and (every job in jobs { is_valid_job(shop, job) })
-    and every line, sole in shop.soles { promised(jobs, line) <= sole.quantity }
+    and every line, stocked in shop.stock { promised(jobs, line) <= stocked.quantity }
 }
 
 pub spec fn leaves_soles_for(shop: Shop, jobs: [Job], wanted: Job) -> Bool {
-  left = shop.soles.get(wanted.left) else return false
-  right = shop.soles.get(wanted.right) else return false
+  left = shop.stock.get(wanted.left) else return false
+  right = shop.stock.get(wanted.right) else return false
   promised(jobs + [wanted], wanted.left) <= left.quantity
     and promised(jobs + [wanted], wanted.right) <= right.quantity
 }
@@ -118,28 +118,28 @@ fn spans(sole: Measure, shoe: Measure, margin: Margin) -> Bool {
   sole >= shoe and sole - shoe - margin >= margin
 }
 
-pub fn Shop.fits(self, sole: Sole, shoe: Outline) -> Bool {
-  claim result == has_margin(sole.outline, shoe, @margin)
+pub fn Shop.fits(self, stocked: StockLine, shoe: Outline) -> Bool {
+  claim result == has_margin(stocked.outline, shoe, @margin)
   claim never panics
 
-  spans(sole.outline.length, shoe.length, @margin)
-    and spans(sole.outline.width, shoe.width, @margin)
+  spans(stocked.outline.length, shoe.length, @margin)
+    and spans(stocked.outline.width, shoe.width, @margin)
 }
 
-pub fn Sole.matches(self, other: Sole) -> Bool {
+pub fn StockLine.matches(self, other: StockLine) -> Bool {
   @thickness == other.thickness and @material == other.material
 }
 
 pub fn Request.asks_for_something(self) -> Bool { self != Request {} }
 
-fn Request.accepts(self, sole: Sole) -> Bool {
-  claim result == is_as_asked(sole, self)
+fn Request.accepts(self, stocked: StockLine) -> Bool {
+  claim result == is_as_asked(stocked, self)
 
-  if @thickness is some(range) and not (range.least <= sole.thickness <= range.most) {
+  if @thickness is some(range) and not (range.least <= stocked.thickness <= range.most) {
     return false
   }
 
-  @materials.is_empty() or @materials.has(sole.material)
+  @materials.is_empty() or @materials.has(stocked.material)
 }
 
 // This is 0 for the first choice, and for any material if the ticket has no list.
@@ -147,18 +147,18 @@ pub fn Request.place_of(self, material: Text) -> Size { @materials.find(material
 
 // A pair's soles match, so the left one stands for both.
 pub fn Shop.is_accepted(self, pair: Job) -> Bool {
-  @tickets[pair.ticket].request.accepts(@soles[pair.left])
+  @tickets[pair.ticket].request.accepts(@stock[pair.left])
 }
 
 // True if the jobs leave enough of both of the wanted job's soles.
 pub fn Shop.has_soles_for(self, jobs: [Job], wanted: Job) -> Bool {
-  require wanted.left < @soles.size, wanted.right < @soles.size
+  require wanted.left < @stock.size, wanted.right < @stock.size
   claim result == leaves_soles_for(self, jobs, wanted)
 
   needed = if wanted.left == wanted.right { 2 } else { 1 }
   [wanted.left, wanted.right].all(line => {
     jobs.sum(job => Int(job.left == line) + Int(job.right == line))
-      <= @soles[line].quantity - needed
+      <= @stock[line].quantity - needed
   })
 }
 
@@ -169,21 +169,21 @@ pub spec fn lists_pair(options: [Job], job: Job) -> Bool {
 
 // Fills in whether the job is a substitute.
 fn Shop.marked(self, job: Job) -> Job {
-  require job.ticket < @tickets.size, job.left < @soles.size
+  require job.ticket < @tickets.size, job.left < @stock.size
   claim never panics
 
-  Job { ..job, is_substitute: @tickets[job.ticket].request.place_of(@soles[job.left].material) > 0 }
+  Job { ..job, is_substitute: @tickets[job.ticket].request.place_of(@stock[job.left].material) > 0 }
 }
 
 // True if the job's two soles match and fit. Its ticket may still refuse them.
 fn Shop.pair_fits(self, job: Job) -> Bool {
-  require job.ticket < @tickets.size, job.left < @soles.size, job.right < @soles.size
+  require job.ticket < @tickets.size, job.left < @stock.size, job.right < @stock.size
   claim result == is_fitting_pair(self, @marked(job))
 
-  (job.left != job.right or @soles[job.left].quantity >= 2)
-    and @fits(@soles[job.left], @tickets[job.ticket].left)
-    and @fits(@soles[job.right], @tickets[job.ticket].right)
-    and @soles[job.left].matches(@soles[job.right])
+  (job.left != job.right or @stock[job.left].quantity >= 2)
+    and @fits(@stock[job.left], @tickets[job.ticket].left)
+    and @fits(@stock[job.right], @tickets[job.ticket].right)
+    and @stock[job.left].matches(@stock[job.right])
 }
 
 // Returns a job for each pair of soles that fits a ticket, and that it accepts.
@@ -208,7 +208,7 @@ pub fn Shop.fitting_pairs(self, ticket: Size) -> List<Job> {
   }
 
   var options = List<Job>()
-  for second in 0..@soles.size {
+  for second in 0..@stock.size {
     for first in 0..second + 1 {
       invariant every job: Job {
         is_done = max(job.left, job.right) < second

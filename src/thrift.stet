@@ -30,8 +30,8 @@ spec fn place(shop: Shop, job: Job) -> Int {
   claim result >= 0
 
   ticket = shop.tickets.get(job.ticket) else return 0
-  sole = shop.soles.get(job.left) else return 0
-  ticket.request.materials.find(sole.material) else 0
+  stocked = shop.stock.get(job.left) else return 0
+  ticket.request.materials.find(stocked.material) else 0
 }
 
 spec fn total_place(shop: Shop, jobs: [Job]) -> Int { jobs.sum(job => place(shop, job)) }
@@ -41,8 +41,8 @@ spec fn total_area(shop: Shop, jobs: [Job]) -> Int { jobs.sum(job => exact_area(
 spec fn exact_area(shop: Shop, job: Job) -> Int {
   claim result >= 0
 
-  left = shop.soles.get(job.left) else return 0
-  right = shop.soles.get(job.right) else return 0
+  left = shop.stock.get(job.left) else return 0
+  right = shop.stock.get(job.right) else return 0
   left.outline.length.units * left.outline.width.units
     + right.outline.length.units * right.outline.width.units
 }
@@ -132,13 +132,13 @@ proof fn trade_is_valid(shop: Shop, jobs: [Job], at: Size, trade: Job) {
 fn drawbacks(shop: Shop, job: Job) -> (Size, i128) {
   claim result.0 == place(shop, job) and result.1 == exact_area(shop, job)
 
-  (shop.tickets[job.ticket].request.place_of(shop.soles[job.left].material), pair_area(shop, job))
+  (shop.tickets[job.ticket].request.place_of(shop.stock[job.left].material), pair_area(shop, job))
 }
 
 fn pair_area(shop: Shop, job: Job) -> i128 {
   claim result == exact_area(shop, job)
 
-  area(shop.soles[job.left].outline) + area(shop.soles[job.right].outline)
+  area(shop.stock[job.left].outline) + area(shop.stock[job.right].outline)
 }
 
 fn area(outline: Outline) -> i128 { i128(outline.length.units) * outline.width.units }

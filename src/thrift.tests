@@ -2,7 +2,7 @@ import ./samples { asking, sole, ticket }
 
 test "each job moves down to a smaller pair, even one that another job has just freed" {
   tickets = [ticket("medium", 270, 95), ticket("small", 240, 85)]
-  soles = [
+  stock = [
     sole("large", 300, 110),
     sole("large too", 300, 110),
     sole("medium", 270, 95),
@@ -12,21 +12,21 @@ test "each job moves down to a smaller pair, even one that another job has just 
   ]
 
   var jobs: List<Job> = [Job { ticket: 0, left: 0, right: 1 }, Job { ticket: 1, left: 2, right: 3 }]
-  trade_down(Shop { tickets, soles, margin: 0 }, edit jobs)
+  trade_down(Shop { tickets, stock, margin: 0 }, edit jobs)
   expect jobs == [Job { ticket: 0, left: 2, right: 3 }, Job { ticket: 1, left: 4, right: 5 }]
 }
 
 test "jobs move down to a smaller line until it runs out" {
   tickets = List.filled(2, ticket("t", 270, 95))
-  soles = [sole("small", 270, 95, quantity: 3), sole("large", 300, 110, quantity: 4)]
+  stock = [sole("small", 270, 95, quantity: 3), sole("large", 300, 110, quantity: 4)]
   var jobs = List.filled_by(2, at => Job { ticket: at, left: 1, right: 1 })
-  trade_down(Shop { tickets, soles, margin: 0 }, edit jobs)
+  trade_down(Shop { tickets, stock, margin: 0 }, edit jobs)
   expect jobs == [Job { ticket: 0, left: 0, right: 0 }, Job { ticket: 1, left: 0, right: 1 }]
 }
 
 test "a job moves to the earliest material that's left, and then to the least area in it" {
   tickets = [asking("t", ["cork", "leather", "rubber"])]
-  soles = [
+  stock = [
     sole("small", 270, 95, quantity: 2),
     sole("large", 300, 110, material: "leather", quantity: 2),
     sole("medium", 280, 100, material: "leather", quantity: 2),
@@ -34,6 +34,6 @@ test "a job moves to the earliest material that's left, and then to the least ar
   ]
 
   var jobs: List<Job> = [Job { ticket: 0, left: 0, right: 0, is_substitute: true }]
-  trade_down(Shop { tickets, soles, margin: 0 }, edit jobs)
+  trade_down(Shop { tickets, stock, margin: 0 }, edit jobs)
   expect jobs == [Job { ticket: 0, left: 2, right: 2, is_substitute: true }]
 }

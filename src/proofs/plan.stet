@@ -3,14 +3,14 @@ part of plan
 spec fn are_supplies_of(shop: Shop, supplies: [Size]) -> Bool {
   supply_of(supplies, allowance) == shop.tickets.size
     and (every ticket in 0..shop.tickets.size { supply_of(supplies, ticket_item(ticket)) == 1 })
-    and every line, sole in shop.soles {
-      supply_of(supplies, sole_item(line)) == min(sole.quantity, 2 * shop.tickets.size)
+    and every line, stocked in shop.stock {
+      supply_of(supplies, line_item(line)) == min(stocked.quantity, 2 * shop.tickets.size)
     }
 }
 
 proof fn demand_for(jobs: [Job], at: Size) {
   claim demand(jobs, ticket_item(at)) == jobs.count(job => job.ticket == at)
-  claim demand(jobs, sole_item(at)) == promised(jobs, at)
+  claim demand(jobs, line_item(at)) == promised(jobs, at)
 }
 
 // A plan has at most a job for each ticket, so the soles that the search isn't told of are no loss.
@@ -21,7 +21,7 @@ proof fn valid_is_within(shop: Shop, supplies: [Size], jobs: [Job]) {
   pigeonhole_in_range(jobs, job => job.ticket, 0, shop.tickets.size)
   prove every item: Item { demand(jobs, item) <= supply_of(supplies, item) } by {
     at = position_of(item)
-    if item != allowance and at < max(shop.tickets.size, shop.soles.size) { demand_for(jobs, at) }
+    if item != allowance and at < max(shop.tickets.size, shop.stock.size) { demand_for(jobs, at) }
   }
 }
 

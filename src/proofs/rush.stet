@@ -13,14 +13,14 @@ spec fn has_single_tickets(shop: Shop, supplies: [Size]) -> Bool {
 }
 
 spec fn is_real(shop: Shop, job: Job) -> Bool {
-  job.ticket < shop.tickets.size and job.left < shop.soles.size and job.right < shop.soles.size
+  job.ticket < shop.tickets.size and job.left < shop.stock.size and job.right < shop.stock.size
 }
 
 spec fn is_wait(shop: Shop, job: Job) -> Bool {
   job.ticket < shop.tickets.size
     and not is_rush_job(shop, job)
-    and job.left == shop.soles.size
-    and job.right == shop.soles.size
+    and job.left == shop.stock.size
+    and job.right == shop.stock.size
     and not job.is_substitute
 }
 
@@ -39,7 +39,7 @@ spec fn is_limited(
     supply_of(limited, item)
       == if item == allowance {
         allowed
-      } else if item == sole_item(shop.soles.size) {
+      } else if item == line_item(shop.stock.size) {
         2 * waiting
       } else {
         supply_of(supplies, item)
@@ -121,21 +121,21 @@ proof fn without_waits(
   require is_start(shop, supplies, options, jobs), are_choices(shop, options, choices)
   require is_limited(shop, supplies, limited, substitutes(jobs), waiting)
   require is_plan_from(limited, choices, found), found.size >= jobs.size + waiting
-  claim is_as_good(supplies, options, found.filter(job => job.left != shop.soles.size), jobs)
-  claim rush_jobs(shop, found.filter(job => job.left != shop.soles.size))
+  claim is_as_good(supplies, options, found.filter(job => job.left != shop.stock.size), jobs)
+  claim rush_jobs(shop, found.filter(job => job.left != shop.stock.size))
     >= jobs.size + waiting - ticket_count(shop, false)
 
-  real = found.filter(job => job.left != shop.soles.size)
+  real = found.filter(job => job.left != shop.stock.size)
   prove every job in found {
-    if job.left == shop.soles.size {
+    if job.left == shop.stock.size {
       is_wait(shop, job)
     } else {
       options.has(job) and is_real(shop, job)
     }
   }
 
-  prove demand(found, sole_item(shop.soles.size)) == 2 * (found.size - real.size)
-  prove demand(real, sole_item(shop.soles.size)) == 0
+  prove demand(found, line_item(shop.stock.size)) == 2 * (found.size - real.size)
+  prove demand(real, line_item(shop.stock.size)) == 0
   prove demand(jobs, allowance) == substitutes(jobs)
   prove demand(real, allowance) == substitutes(real)
   prove every item: Item { demand(real, item) <= demand(found, item) }
@@ -173,7 +173,7 @@ proof fn too_few_can_wait(
 
     // It's within the limited supplies too, and leaves all of the made-up line.
     prove demand(other, allowance) == substitutes(other)
-    prove demand(other, sole_item(shop.soles.size)) == 0  // So there's room for the waits.
+    prove demand(other, line_item(shop.stock.size)) == 0  // So there's room for the waits.
     if job_count(shop, other, false) + waiting <= ticket_count(shop, false) {
       add_waits(shop, limited, choices, other, waiting, jobs.size + waiting - 1)
     }
@@ -197,8 +197,8 @@ proof fn add_waits(
 
   require allows_at_most(limited, choices, most)
   require job_count(shop, jobs, false) + more <= ticket_count(shop, false)
-  require demand(jobs, sole_item(shop.soles.size)) + 2 * more
-    <= supply_of(limited, sole_item(shop.soles.size))
+  require demand(jobs, line_item(shop.stock.size)) + 2 * more
+    <= supply_of(limited, line_item(shop.stock.size))
   decreases more
   claim jobs.size + more <= most
 
@@ -210,7 +210,7 @@ proof fn add_waits(
         jobs.size + more <= most
       }
     } by {
-      wait = Job { ticket, left: shop.soles.size, right: shop.soles.size }
+      wait = Job { ticket, left: shop.stock.size, right: shop.stock.size }
       add_waits(shop, limited, choices, jobs + [wait], more - 1, most)
     }
   }

@@ -1,7 +1,7 @@
 // A row whose cells are all blank is skipped.
 import server/scenarios
 import ../command { expect_report }
-import ../files { complaint, counted_header, ticket_header, sole_header, soles_in, unclosed_quote }
+import ../files { complaint, counted_header, sole_header, soles_in, ticket_header, unclosed_quote }
 import ../samples { sole }
 
 test "an empty row is skipped wherever it is, and still counts as a line" {

@@ -2,7 +2,7 @@
 import server/scenarios { write_file }
 import ../command { expect_refused, with_tool }
 import ../files {
-  counted_header, all_spaces, complaint, gaps_of, sole_header, soles_in, ticket_header, tickets_in,
+  all_spaces, complaint, counted_header, gaps_of, sole_header, soles_in, ticket_header, tickets_in,
 }
 
 // ## Repeats
