@@ -9,15 +9,15 @@ pub const counted_header = "id,length,width,material,thickness,quantity\n"
 pub const unclosed_quote = "a quote isn't closed on this line, and a cell must stay on one line"
 
 pub fn tickets_in(text: Str) -> List<Ticket> { read_tickets(text).rows }
-pub fn soles_in(text: Str) -> List<StockLine> { read_stock(text).rows }
+pub fn stock_in(text: Str) -> List<StockLine> { read_stock(text).rows }
 
 // These give each row that was read as a text, so that one check serves both files.
 pub fn shown_tickets(file: Str) -> List<Text> { tickets_in(file).map(row => "{row}") }
-pub fn shown_soles(file: Str) -> List<Text> { soles_in(file).map(row => "{row}") }
+pub fn shown_stock(file: Str) -> List<Text> { stock_in(file).map(row => "{row}") }
 
 // Returns the line and the message of the mistake in a file of soles, or else "accepted".
 pub fn complaint(text: Str) -> Text {
-  _ = soles_in(text) catch mistake { return "{mistake.line}: {mistake.message}" }
+  _ = stock_in(text) catch mistake { return "{mistake.line}: {mistake.message}" }
   "accepted"
 }
 

@@ -1,16 +1,16 @@
 import random
 import ./drawn
 import ./model
-import ./samples { Pile, Shelf, asking, outline, rushed, small_shop, sole, ticket }
+import ./samples { Pile, Shelf, asking, outline, rushed, small_shop, stock_line, ticket }
 import ./shop { Ticket }
 
 test "an easy ticket doesn't take the only soles that a hard one can use" {
   tickets = [ticket("small", 240, 85), ticket("large", 290, 105)]
   stock = [
-    sole("a", 300, 115),
-    sole("b", 300, 115),
-    sole("c", 250, 95, material: "leather"),
-    sole("d", 250, 95, material: "leather"),
+    stock_line("a", 300, 115),
+    stock_line("b", 300, 115),
+    stock_line("c", 250, 95, material: "leather"),
+    stock_line("d", 250, 95, material: "leather"),
   ]
 
   expect best_jobs(Shop { tickets, stock, margin: 3 }).sorted_by(job => job.ticket)
@@ -20,7 +20,12 @@ test "an easy ticket doesn't take the only soles that a hard one can use" {
 test "one ticket is given up when that finishes two" {
   uneven = Ticket { id: "uneven", left: outline(290, 105), right: outline(240, 85) }
   tickets = [ticket("large", 290, 105), uneven, uneven]
-  stock = [sole("a", 290, 105), sole("b", 290, 105), sole("c", 240, 85), sole("d", 240, 85)]
+  stock = [
+    stock_line("a", 290, 105),
+    stock_line("b", 290, 105),
+    stock_line("c", 240, 85),
+    stock_line("d", 240, 85),
+  ]
   expect best_jobs(Shop { tickets, stock, margin: 0 }).map(job => job.ticket).sorted() == [1, 2]
 }
 
@@ -41,14 +46,19 @@ test "each ticket that's left over gets its own reason" {
     ticket("only odd soles fit", 310, 110),
   ]
 
-  stock = [sole("a", 320, 120), sole("b", 320, 120, thickness: 5)]
+  stock = [stock_line("a", 320, 120), stock_line("b", 320, 120, thickness: 5)]
   expect make(Shop { tickets, stock, margin: 3 }).leftovers.map(left_over => left_over.reason)
     == [:neither_shoe_fits, :left_does_not_fit, :right_does_not_fit, :no_matching_pair]
 }
 
 test "only the jobs that took a ticket's soles are blamed" {
   tickets = [ticket("large", 290, 105), ticket("large too", 290, 105), ticket("small", 240, 85)]
-  stock = [sole("a", 290, 105), sole("b", 290, 105), sole("c", 240, 85), sole("d", 240, 85)]
+  stock = [
+    stock_line("a", 290, 105),
+    stock_line("b", 290, 105),
+    stock_line("c", 240, 85),
+    stock_line("d", 240, 85),
+  ]
   planned = make(Shop { tickets, stock, margin: 0 })
   [Leftover { ticket: loser, reason: :soles_taken([rival]), could_offer: [] }] =
     planned.leftovers else panic("one large ticket loses to the other")
@@ -60,14 +70,19 @@ test "an odd sole in each of many materials doesn't slow the search" {
   var sample = Shop { tickets: [], stock: [], margin: 3 }
   for n in 0..30 { sample.tickets.push(ticket("T{n}", 270, 95)) }
   for n in 0..60 {
-    sample.stock.push(sole("S{n}", 300, 110, material: "kind {n / 5}"))
+    sample.stock.push(stock_line("S{n}", 300, 110, material: "kind {n / 5}"))
   }
 
   expect best_jobs(sample).size == 24
 }
 
 test "large soles stay on the shelf if smaller ones will do" {
-  stock = [sole("a", 320, 120), sole("b", 280, 101), sole("c", 310, 115), sole("d", 276, 101)]
+  stock = [
+    stock_line("a", 320, 120),
+    stock_line("b", 280, 101),
+    stock_line("c", 310, 115),
+    stock_line("d", 276, 101),
+  ]
   expect best_jobs(Shop { tickets: [ticket("t", 270, 95)], stock, margin: 3 })
     == [Job { ticket: 0, left: 1, right: 3 }]
 }
@@ -91,16 +106,16 @@ test "quantities finish as many jobs as a line for each sole does" (
 
 test "an odd quantity in each of many materials doesn't slow the search" {
   tickets = List.filled_by(30, n => ticket("T{n}", 270, 95))
-  stock = List.filled_by(12, n => sole("S{n}", 300, 110, material: "kind {n}", quantity: 5))
+  stock = List.filled_by(12, n => stock_line("S{n}", 300, 110, material: "kind {n}", quantity: 5))
   expect best_jobs(Shop { tickets, stock, margin: 3 }).size == 24
 }
 
 test "the search is given the same supplies for a thousand of a sole as for any more" {
   tickets = List.filled_by(40, n => ticket("T{n}", 270, 95))
-  thousand = Shop { tickets, stock: [sole("S", 300, 110, quantity: 1000)], margin: 3 }
+  thousand = Shop { tickets, stock: [stock_line("S", 300, 110, quantity: 1000)], margin: 3 }
   more = Shop {
     ..thousand,
-    stock: [sole("S", 300, 110, quantity: each(1_000_000, Int.max_value()))],
+    stock: [stock_line("S", 300, 110, quantity: each(1_000_000, Int.max_value()))],
   }
 
   expect all_supplies(more) == all_supplies(thousand)
@@ -122,7 +137,8 @@ test "whichever tickets are rush, those are the ones that are served" {
   is_rush = [each(true, false), each(true, false), each(true, false), each(true, false)]
   tickets = List.filled_by(4, n => Ticket { ..ticket("T{n}", 270, 95), is_rush: is_rush[n] })
   pairs = each(1..4)
-  done = served(Shop { tickets, stock: [sole("S", 300, 110, quantity: 2 * pairs)], margin: 3 })
+  done =
+    served(Shop { tickets, stock: [stock_line("S", 300, 110, quantity: 2 * pairs)], margin: 3 })
   expect done.size == pairs
   expect done.count(n => is_rush[n]) == min(pairs, is_rush.count(flag => flag))
 }
@@ -130,13 +146,13 @@ test "whichever tickets are rush, those are the ones that are served" {
 test "a rush ticket waits if it would take the place of two jobs" {
   uneven = Ticket { id: "uneven", left: outline(290, 105), right: outline(240, 85) }
   tickets = [rushed(ticket("large", 290, 105)), uneven, uneven]
-  stock = [sole("large", 290, 105, quantity: 2), sole("small", 240, 85, quantity: 2)]
+  stock = [stock_line("large", 290, 105, quantity: 2), stock_line("small", 240, 85, quantity: 2)]
   expect served(Shop { tickets, stock, margin: 0 }) == [1, 2]
 }
 
 test "a rush ticket waits if it would be one more substitute" {
   tickets = [rushed(asking("T0", ["leather", "rubber"])), asking("T1", ["rubber"])]
-  expect served(Shop { tickets, stock: [sole("S", 300, 110, quantity: 2)], margin: 3 }) == [1]
+  expect served(Shop { tickets, stock: [stock_line("S", 300, 110, quantity: 2)], margin: 3 }) == [1]
 }
 
 test "a rush ticket waits if making room for it would add a substitute" {
@@ -145,7 +161,10 @@ test "a rush ticket waits if making room for it would add a substitute" {
     rushed(asking("T1", ["leather", "rubber"])),
     asking("T2", ["rubber"]),
   ]
-  stock = [sole("L", 300, 110, material: "leather", quantity: 2), sole("R", 300, 110, quantity: 2)]
+  stock = [
+    stock_line("L", 300, 110, material: "leather", quantity: 2),
+    stock_line("R", 300, 110, quantity: 2),
+  ]
   expect served(Shop { tickets, stock, margin: 3 }) is [0 | 1, 2]
 }
 

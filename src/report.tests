@@ -1,9 +1,9 @@
-import ./samples { asking, between, sole, ticket }
+import ./samples { asking, between, stock_line, ticket }
 
 // Reports on a shop that has soles for all but one of its tickets, which are all alike.
 fn one_too_many(job_count: Size) -> Text {
   tickets = List.filled_by(job_count + 1, n => ticket("T{n}", 270, 95))
-  stock = List.filled_by(2 * job_count, n => sole("S{n}", 300, 110))
+  stock = List.filled_by(2 * job_count, n => stock_line("S{n}", 300, 110))
   jobs = List.filled_by(job_count, n => Job { ticket: n, left: 2 * n, right: 2 * n + 1 })
   leftovers: List<Leftover> = [Leftover { ticket: job_count, reason: :soles_taken(jobs) }]
   write(Shop { tickets, stock, margin: 3 }, Plan { jobs, leftovers })
@@ -31,7 +31,7 @@ test "the shoe that's too large is named, with its size" {
     right: samples.outline(280, 99.5),
   }
 
-  short = Shop { tickets: [uneven], stock: [sole("S1", 276, 101)], margin: 3 }
+  short = Shop { tickets: [uneven], stock: [stock_line("S1", 276, 101)], margin: 3 }
   expect write(short, plan.make(short)).ends_with("the right shoe (280 x 99.5)\n")
 
   bare = Shop { ..short, stock: [] }
@@ -44,7 +44,7 @@ test "an id can't send commands to the terminal" {
 }
 
 fn expect_reason(left_over: shop.Ticket, reason: Str) {
-  stock = [sole("S", 300, 110, material: "felt", thickness: 9, quantity: 2)]
+  stock = [stock_line("S", 300, 110, material: "felt", thickness: 9, quantity: 2)]
   sample = Shop { tickets: [ticket("T1", 270, 95), left_over], stock, margin: 3 }
   jobs: List<Job> = [Job { ticket: 0, left: 0, right: 0 }]
   planned = Plan { jobs, leftovers: [leftover.explain(sample, jobs, 1)] }

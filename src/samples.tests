@@ -18,7 +18,7 @@ pub fn rushed(take ordinary: Ticket) -> Ticket { Ticket { ..ordinary, is_rush: t
 
 pub fn between(least: Measure, most: Measure) -> Thicknesses { Thicknesses { least, most } }
 
-pub fn sole(
+pub fn stock_line(
   id: Str,
   length: Measure,
   width: Measure,
@@ -52,7 +52,7 @@ pub fn small_shop(pile: Pile, shelf: Shelf) -> Shop {
 
   for at, blank in shelf {
     shop.stock.push(
-      sole(
+      stock_line(
         "S{at}",
         measure(273 + blank.cut.length),
         measure(93 + blank.cut.width),

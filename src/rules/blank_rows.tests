@@ -1,18 +1,18 @@
 // A row whose cells are all blank is skipped.
 import server/scenarios
 import ../command { expect_report }
-import ../files { complaint, counted_header, sole_header, soles_in, ticket_header, unclosed_quote }
-import ../samples { sole }
+import ../files { complaint, counted_header, sole_header, stock_in, ticket_header, unclosed_quote }
+import ../samples { stock_line }
 
 test "an empty row is skipped wherever it is, and still counts as a line" {
   empty = each("", " \t", ",,", ",,,,", " , ,,,,,,\r") + "\n"
   text = "\u{feff}" + empty + sole_header + empty + "S1,300,110,rubber,4\n" + empty
-  expect soles_in(text) == [sole("S1", 300, 110)]
+  expect stock_in(text) == [stock_line("S1", 300, 110)]
   expect complaint(text + "S2,0,110,rubber,4\n") == "6: length: must be more than 0"
 }
 
 test "a row of quoted blanks is empty, but a blank line doesn't close a quote" {
-  expect soles_in(sole_header + `"","",""," ",""`) == []
+  expect stock_in(sole_header + `"","",""," ",""`) == []
   expect complaint(sole_header + "\"S\n,\n1\",300,110,rubber,4") == "2: {unclosed_quote}"
 }
 
@@ -24,8 +24,8 @@ test "a row of quoted blanks above the header, or of a no-break space, is skippe
 test "a row of any number of blank cells is skipped, above the header or below it" {
   blank = each("", " ", "\u{a0}", "\u{200b}", "\"\"", "\" \u{3000}\"")
   empty = List.filled(each(1, 2, 5, 7), blank).join(",") + each("\n", "\r\n")
-  expect soles_in(empty + sole_header + empty + "S1,300,110,rubber,4\n" + empty)
-    == [sole("S1", 300, 110)]
+  expect stock_in(empty + sole_header + empty + "S1,300,110,rubber,4\n" + empty)
+    == [stock_line("S1", 300, 110)]
 }
 
 test "a spreadsheet's blank rows and blank columns are passed over in both files" with scenarios {

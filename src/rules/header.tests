@@ -4,10 +4,10 @@ import server/scenarios
 import ../command { expect_refused, expect_report, with_tool }
 import ../drawn { Sheet, boxed_sheet, draw_rush_shop, haunted, ticket_sheet }
 import ../files {
-  complaint, counted_header, shown_soles, shown_tickets, sole_header, soles_in, ticket_header,
+  complaint, counted_header, shown_stock, shown_tickets, sole_header, stock_in, ticket_header,
 }
 import ../lines { Mistake }
-import ../samples { sole }
+import ../samples { stock_line }
 
 // ## Missing and repeated headings
 
@@ -69,8 +69,8 @@ test "an invisible character doesn't let a heading repeat" with scenarios {
 
 test "an invisible character doesn't count inside a heading's quotes, or beside them" {
   heading = each("\"quantity\u{200b}\"", "\"quantity\"\u{200b}", "\u{feff}\"quantity\"")
-  expect soles_in("{sole_header.trim()},{heading}\nS1,300,110,rubber,4,2")
-    == [sole("S1", 300, 110, quantity: 2)]
+  expect stock_in("{sole_header.trim()},{heading}\nS1,300,110,rubber,4,2")
+    == [stock_line("S1", 300, 110, quantity: 2)]
 }
 
 fn expect_header_goes_by_looks(
@@ -95,5 +95,5 @@ test "headers that look the same are read the same, and so are repeats" (seed: u
   var rng = random.new(seed)
   sample = draw_rush_shop(edit rng)
   expect_header_goes_by_looks(edit rng, ticket_sheet(edit rng, sample), shown_tickets)
-  expect_header_goes_by_looks(edit rng, boxed_sheet(edit rng, sample), shown_soles)
+  expect_header_goes_by_looks(edit rng, boxed_sheet(edit rng, sample), shown_stock)
 }

@@ -2,7 +2,7 @@
 import server/scenarios { write_file }
 import ../command { expect_refused, with_tool }
 import ../files {
-  all_spaces, complaint, counted_header, gaps_of, sole_header, soles_in, ticket_header, tickets_in,
+  all_spaces, complaint, counted_header, gaps_of, sole_header, stock_in, ticket_header, tickets_in,
 }
 
 // ## Repeats
@@ -45,8 +45,8 @@ test "two ids that differ only in the kind or width of a gap are one id used twi
 }
 
 test "an id's capitals and accents count" {
-  soles = soles_in(sole_header + "e,1,1,a,1\nE,1,1,a,1\n\u{e9},1,1,a,1\n")
-  expect soles.map(read => read.id).join(" ") == "E e \u{e9}"
+  stock = stock_in(sole_header + "e,1,1,a,1\nE,1,1,a,1\n\u{e9},1,1,a,1\n")
+  expect stock.map(read => read.id).join(" ") == "E e \u{e9}"
 }
 
 test "a name that can't be seen is blank" {
@@ -67,6 +67,6 @@ test "an id's place in the order depends on how it looks, and not on its bytes" 
 
   tickets = tickets_in(ticket_header + "{second},1,1,1,1\n{first},1,1,1,1\n")
   expect tickets.map(ticket => ticket.id) == [first, second]
-  soles = soles_in(sole_header + "{second},1,1,a,1\n{first},1,1,a,1\n")
-  expect soles.map(read => read.id) == [first, second]
+  stock = stock_in(sole_header + "{second},1,1,a,1\n{first},1,1,a,1\n")
+  expect stock.map(read => read.id) == [first, second]
 }

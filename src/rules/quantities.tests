@@ -3,25 +3,25 @@ import random
 import server/scenarios
 import ../command { audit_drawn_shop, expect_refused, expect_report, print_plan, with_tool }
 import ../drawn { draw_boxed_shop, draw_shop }
-import ../files { complaint, counted_header, sole_header, soles_in, ticket_header, tickets_in }
-import ../samples { sole }
+import ../files { complaint, counted_header, sole_header, stock_in, ticket_header, tickets_in }
+import ../samples { stock_line }
 
 // ## Reading a quantity
 
 test "a quantity is a whole number, however it's written" {
   two = each("2", " 2 ", "2.0", "2.0000", "02", "\"2\"")
-  expect soles_in(counted_header + "S1,300,110,rubber,4,{two}")
-    == [sole("S1", 300, 110, quantity: 2)]
+  expect stock_in(counted_header + "S1,300,110,rubber,4,{two}")
+    == [stock_line("S1", 300, 110, quantity: 2)]
 }
 
 test "a quantity isn't refused for being large" {
   huge = each("9223372036854775807", "9223372036854775808", "9".repeat(400) + ".00")
-  expect soles_in(counted_header + "S1,300,110,rubber,4,{huge}")[0].quantity == Int.max_value()
+  expect stock_in(counted_header + "S1,300,110,rubber,4,{huge}")[0].quantity == Int.max_value()
 }
 
 test "only the heading quantity counts, and only for soles" {
-  expect soles_in("qty,{sole_header}0,S1,300,110,rubber,4") == [sole("S1", 300, 110)]
-  expect soles_in(" QUANTITY ,{sole_header}0,S1,300,110,rubber,4") == []
+  expect stock_in("qty,{sole_header}0,S1,300,110,rubber,4") == [stock_line("S1", 300, 110)]
+  expect stock_in(" QUANTITY ,{sole_header}0,S1,300,110,rubber,4") == []
   expect tickets_in("quantity,{ticket_header}none,T1,270,95,270,95")
     == tickets_in(ticket_header + "T1,270,95,270,95")
 }
@@ -72,7 +72,7 @@ test "a blank, fractional or negative quantity is pointed out" with scenarios {
 
 test "a line with quantity 0 is left out, and doesn't change how a material is spelled" {
   text = counted_header + "A,300,110,wei\u{df},4,0\nB,300,110,weiss,4,1\n"
-  expect soles_in(text) == [sole("B", 300, 110, material: "weiss")]
+  expect stock_in(text) == [stock_line("B", 300, 110, material: "weiss")]
 }
 
 test "a line with quantity 0 is still checked, and its id still can't repeat" {

@@ -4,11 +4,11 @@ import server/scenarios
 import ../command { expect_refused, with_tool }
 import ../drawn { Sheet, draw_rush_shop, draw_shop, sole_sheet, ticket_sheet, typed }
 import ../files {
-  complaint, shown_soles, shown_tickets, sole_header, soles_in, ticket_header, tickets_in,
+  complaint, shown_stock, shown_tickets, sole_header, stock_in, ticket_header, tickets_in,
   unclosed_quote,
 }
 import ../lines { Mistake }
-import ../samples { sole }
+import ../samples { stock_line }
 
 // ## Notes
 
@@ -16,7 +16,7 @@ const noted_header = "id,length,width,material,thickness,note\n"
 
 test "a note on one line may have commas, numbers and quotes, and be of any length" {
   note = each("sizes, tried: 41, 42, 43, 44, 45", "heel 2\"\"", "\"\"", "heel, ".repeat(200_000))
-  expect soles_in(noted_header + "S1,300,110,rubber,4,\"{note}\"") == [sole("S1", 300, 110)]
+  expect stock_in(noted_header + "S1,300,110,rubber,4,\"{note}\"") == [stock_line("S1", 300, 110)]
 }
 
 test "a note of several lines is refused, whatever is in it" {
@@ -115,7 +115,7 @@ test "wherever two stray quotes land, the file is refused or every row is read" 
   tickets = ticket_sheet(edit rng, sample)
   soles = sole_sheet(edit rng, sample)
   expect_no_row_lost(edit rng, tickets, file => (tickets_in(file) catch _ { return none }).size)
-  expect_no_row_lost(edit rng, soles, file => (soles_in(file) catch _ { return none }).size)
+  expect_no_row_lost(edit rng, soles, file => (stock_in(file) catch _ { return none }).size)
 }
 
 const stray_marks: List<Text> = ["\"", "\"", "\"", "\"new", "2\"", "\"\""]
@@ -156,7 +156,7 @@ test "a file is refused, or each line is one row, just as if it were the only on
   soles = sole_sheet(edit rng, sample)
   for _ in 0..20 {
     expect_one_row_a_line(draw_marked_lines(edit rng, tickets), shown_tickets)
-    expect_one_row_a_line(draw_marked_lines(edit rng, soles), shown_soles)
+    expect_one_row_a_line(draw_marked_lines(edit rng, soles), shown_stock)
   }
 }
 
@@ -185,5 +185,5 @@ test "a line break in any cell is refused, on the line where its quote opens" (s
   sample = draw_rush_shop(edit rng)
   line_break = each("\n", "\r\n", "\r")
   expect_breaks_refused(ticket_sheet(edit rng, sample), line_break, shown_tickets)
-  expect_breaks_refused(sole_sheet(edit rng, sample), line_break, shown_soles)
+  expect_breaks_refused(sole_sheet(edit rng, sample), line_break, shown_stock)
 }

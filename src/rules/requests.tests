@@ -3,7 +3,7 @@ import unicode
 import server/scenarios
 import ../command { audit_drawn_shop, audited_reports, expect_refused, expect_report, with_tool }
 import ../drawn { draw_choosy_shop }
-import ../files { counted_header, odd_words, sole_header, soles_in, ticket_header, tickets_in }
+import ../files { counted_header, odd_words, sole_header, stock_in, ticket_header, tickets_in }
 import ../input { spell_like_stock }
 import ../lines { Mistake }
 import ../samples { between }
@@ -80,10 +80,10 @@ test "a backward range or a repeated name is pointed out" with scenarios {
 test "a request matches the stock however either is spelled, and takes the stock's spelling" {
   word = each(odd_words + ["cr\u{ea}pe", "cre\u{302}pe", "\u{130}pek"])
   spellings: List<Text> = [word, unicode.upper(word)]
-  soles = soles_in(sole_header + "S1,300,110,{each(spellings)},4")
+  stock = stock_in(sole_header + "S1,300,110,{each(spellings)},4")
   var tickets = asking_for("Cork|{each(spellings)}", "")
-  spell_like_stock(edit tickets, soles)
-  expect tickets[0].request.materials == ["cork", soles[0].material]
+  spell_like_stock(edit tickets, stock)
+  expect tickets[0].request.materials == ["cork", stock[0].material]
 }
 
 test "a request matches the stock under another spelling, and prints as the stock's"

@@ -9,9 +9,9 @@ import ../command {
 import ../drawn {
   boxed_sheet, draw_choosy_shop, draw_rush_shop, haunted, one_of, plain, ticket_sheet,
 }
-import ../files { counted_header, sole_header, soles_in, ticket_header, tickets_in }
+import ../files { counted_header, sole_header, stock_in, ticket_header, tickets_in }
 import ../lines { Mistake }
-import ../samples { sole }
+import ../samples { stock_line }
 import ../shop { Ticket }
 
 // ## Reading the column
@@ -31,7 +31,7 @@ test "no or a blank is the same as having no rush column" {
 }
 
 test "a rush column is ignored for soles" {
-  expect soles_in("rush,{sole_header}Friday,S1,300,110,rubber,4") == [sole("S1", 300, 110)]
+  expect stock_in("rush,{sole_header}Friday,S1,300,110,rubber,4") == [stock_line("S1", 300, 110)]
 }
 
 test "any other word for rush is refused" {
@@ -299,7 +299,7 @@ test "a ticket's id can't end in (rush)" with scenarios {
 }
 
 test "a sole's id may end in (rush), and a ticket's still can't be blank" {
-  expect soles_in(sole_header + "S1 (rush),300,110,rubber,4") == [sole("S1 (rush)", 300, 110)]
+  expect stock_in(sole_header + "S1 (rush),300,110,rubber,4") == [stock_line("S1 (rush)", 300, 110)]
   expect tickets_in(ticket_header + "\u{200b},270,95,270,95") fails Mistake {
     line: 2,
     message: "id: can't be blank",
