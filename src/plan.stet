@@ -21,7 +21,6 @@ pub fn make(shop: Shop) -> Plan {
   claim is_valid_plan(shop, result.jobs)
   claim is_unbeaten(shop, result.jobs)
   claim thrift.is_thrifty(shop, result.jobs)
-  claim passes_over_no_rush(shop, result.jobs)
 
   // No customer is forgotten, or told two things.
   claim every ticket in 0..shop.tickets.size {
@@ -39,7 +38,6 @@ pub fn make(shop: Shop) -> Plan {
   claim never panics except ["deep recursion"]
 
   jobs = best_jobs(shop)
-  proof no_swap_helps(shop, jobs)
   var leftovers = List<Leftover>()
   for ticket in 0..shop.tickets.size {
     invariant every other in 0..shop.tickets.size {
@@ -68,22 +66,19 @@ spec fn beats(shop: Shop, a: [Job], b: [Job]) -> Bool {
   rush_jobs(shop, a) > rush_jobs(shop, b)
 }
 
-// Nobody who paid for rush waits while one ordinary job holds the soles that they need, unless
-// handing those over would add a substitute.
-spec fn passes_over_no_rush(shop: Shop, jobs: [Job]) -> Bool {
-  every at in 0..jobs.size {
-    every wanted: Job { not is_passed_over(shop, jobs, at, wanted) }
-  }
-}
+// This isn't a further rule, since it follows from `is_unbeaten`. It guards the wording of `beats`:
+// if an edit left rush out of that, `make` would still be proved, and only this would fail. It says
+// that one ordinary job only keeps a rush ticket waiting if the swap would add a substitute.
+pub proof fn unbeaten_puts_rush_first(shop: Shop, jobs: List<Job>, at: Size, wanted: Job) {
+  require is_valid_plan(shop, jobs), is_unbeaten(shop, jobs)
+  require at < jobs.size, not is_rush_job(shop, jobs[at])
+  require is_rush_job(shop, wanted), every job in jobs { job.ticket != wanted.ticket }
+  require is_valid_job(shop, wanted), leaves_soles_for(shop, jobs.without(at), wanted)
+  claim wanted.is_substitute and not jobs[at].is_substitute
 
-spec fn is_passed_over(shop: Shop, jobs: [Job], at: Int, wanted: Job) -> Bool {
-  held = jobs.get(at) else return false
-  is_rush_job(shop, wanted)
-    and not is_rush_job(shop, held)
-    and (every job in jobs { job.ticket != wanted.ticket })
-    and is_valid_job(shop, wanted)
-    and leaves_soles_for(shop, jobs.without(at), wanted)
-    and (held.is_substitute or not wanted.is_substitute)
+  swapped: List<Job> = jobs.with_item_at(at, wanted)
+  thrift.trade_is_valid(shop, jobs, at, wanted)
+  prove not beats(shop, swapped, jobs)
 }
 
 fn best_jobs(shop: Shop) -> List<Job> {

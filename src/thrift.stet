@@ -119,9 +119,11 @@ fn best_trade(shop: Shop, jobs: [Job], at: Size) -> Job? {
   trades.min_by(trade => drawbacks(shop, trade))
 }
 
-proof fn trade_is_valid(shop: Shop, jobs: [Job], at: Size, trade: Job) {
+// A job may give way to another for the same ticket, or for one that's left over.
+pub proof fn trade_is_valid(shop: Shop, jobs: [Job], at: Size, trade: Job) {
   require at < jobs.size, is_valid_plan(shop, jobs), is_valid_job(shop, trade)
-  require trade.ticket == jobs[at].ticket, leaves_soles_for(shop, jobs.without(at), trade)
+  require trade.ticket == jobs[at].ticket or every job in jobs { job.ticket != trade.ticket }
+  require leaves_soles_for(shop, jobs.without(at), trade)
   claim is_valid_plan(shop, jobs.with_item_at(at, trade))
 
   prove every line: Int {

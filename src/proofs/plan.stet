@@ -78,29 +78,3 @@ proof fn no_pair_is_spare(shop: Shop, jobs: List<Job>, ticket: Size) {
     }
   }
 }
-
-proof fn no_swap_helps(shop: Shop, jobs: List<Job>) {
-  require is_valid_plan(shop, jobs), is_unbeaten(shop, jobs)
-  claim passes_over_no_rush(shop, jobs)
-
-  prove every at in 0..jobs.size {
-    every wanted: Job { not is_passed_over(shop, jobs, at, wanted) }
-  } by {
-    if is_passed_over(shop, jobs, at, wanted) {
-      swapped: List<Job> = jobs.with_item_at(at, wanted)
-      swap_is_better(shop, jobs, at, wanted)
-      prove is_valid_plan(shop, swapped) and beats(shop, swapped, jobs)
-    }
-  }
-}
-
-// The rush ticket takes the ordinary one's place, which costs no job and adds no substitute.
-proof fn swap_is_better(shop: Shop, jobs: [Job], at: Size, wanted: Job) {
-  require at < jobs.size, is_valid_plan(shop, jobs), is_passed_over(shop, jobs, at, wanted)
-  claim is_valid_plan(shop, jobs.with_item_at(at, wanted))
-  claim beats(shop, jobs.with_item_at(at, wanted), jobs)
-
-  prove every line: Int {
-    promised(jobs.with_item_at(at, wanted), line) == promised(jobs.without(at) + [wanted], line)
-  }
-}
