@@ -10,15 +10,15 @@ import sys
 import tempfile
 
 sys.path.insert(0, str(pathlib.Path(__file__).resolve().parent.parent / "test"))
-from busy_shop import count_jobs
-from tight_shop import tight_shop
+from checks import checked_jobs
+from shops import tight_shop
 
 
 def check(seed):
     with tempfile.TemporaryDirectory() as folder:
         os.chdir(folder)
         try:
-            count_jobs(*tight_shop(seed, 50))
+            checked_jobs(tight_shop(seed, 50))
         except Exception as failure:
             return f"seed {seed}: {failure!r}"
 
