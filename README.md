@@ -1,10 +1,35 @@
 # Sole Blank Matcher
 
-Matches shoe repair tickets to the soles in stock, so that a cobbler finishes as many jobs as
-possible, with soles that the customers accept. It prints which two soles go to each job, and why any
+This command helps a cobbler decide which replacement soles to use for which repairs. You give it a
+file of repair tickets and a file of the soles in stock. It finishes as many jobs as the stock
+allows, with soles that the customers accept, and prints which two soles go to each job and why any
 ticket is left over.
 
-Build it with `stet release -o out/solematch`, and try it on the sample files:
+## Running it
+
+Build the program, and then run it on the two sample files, from the top of this project:
+
+    $ stet release -o out/solematch
+
+    $ cat sample/tickets.csv
+    id,left_length,left_width,right_length,right_width
+    T1,245,88,245,88
+    T2,288,104,290,105
+    T3,270,96,262,94
+    T4,286,102,286,102
+    T5,310,112,304,110
+    T6,296,108,296,108
+
+    $ cat sample/soles.csv
+    id,length,width,material,thickness
+    S1,300,112,rubber,4
+    S2,300,112,rubber,4
+    S3,255,95,leather,5
+    S4,260,98,leather,5
+    S5,276,102,crepe,6
+    S6,270,100,crepe,6
+    S7,312,118,rubber,6
+    S8,305,115,leather,3.5
 
     $ out/solematch sample/tickets.csv sample/soles.csv --margin 3
     3 of 6 tickets can be finished with a 3 mm margin.
@@ -19,12 +44,13 @@ Build it with `stet release -o out/solematch`, and try it on the sample files:
     T5         no sole leaves the margin on the left shoe (310 x 112)
     T6         a sole fits each shoe, but no two of one material and thickness fit both
 
-The margin is the spare edge on every side, so with `--margin 3` a 270 x 95 shoe needs a sole of at
-least 276 x 101. No count in the report has a thousands separator.
+A job needs two soles of the same material and thickness, each large enough to leave the margin
+around its shoe. The margin is the spare edge for trimming, on every side, so with `--margin 3` a
+270 x 95 shoe needs a sole of at least 276 x 101. No count in the report has a thousands separator.
 
 ## The files
 
-Both are CSV, with a header line. Sizes are in millimeters, with up to three decimal places.
+Both files are CSV, with a header line. Sizes are in millimeters, with up to three decimal places.
 
 | File | One line for each | Columns |
 |-|-|-|
@@ -111,9 +137,6 @@ column, each line is one sole.
 - Only the heading `quantity` counts, in capitals or not, and only in the soles file. Others, such
   as `qty`, are ignored and named, and each line is then one sole.
 
-Use `quantity` for identical soles, as it's faster than a line for each. One shop with 80 tickets and
-150 soles took 30 seconds with a line for each sole, and 0.15 with quantities.
-
 ### Limits
 
 None of these gets a warning.
@@ -131,12 +154,30 @@ None of these gets a warning.
 | 0 | The plan was printed, even if tickets are left over. |
 | 2 | There's a mistake in a file or on the command line, or a file can't be read. |
 | 3 | The plan couldn't be written out, as on a full disk. |
+| 101 | The program crashed, or the text of `--help` couldn't be written. |
 | 141 | The program that was reading the plan went away, as `head` may. Nothing more is printed. |
+
+## How long it takes
+
+Most shops with up to 50 tickets and 100 soles take under a second. Requests and rush tickets add
+some time, and a shop with 1,000 tickets can take half a minute. A quantity of a million costs no
+more than one of a thousand.
+
+**A tight shop can be slow.** The hard shops have barely enough stock, in several materials. With 50
+tickets, one in a hundred of those took over 4 seconds, and the slowest took about a minute. With 80
+tickets, some took more than a minute and a half. Nothing bounds the time, and nothing is printed
+until the plan is known.
+
+Memory grows with the number of matching pairs of lines. A shop with 40 tickets and 1,000 lines that
+all match and all fit took 1.5 GB.
+
+It helps to use `quantity` for identical soles. One shop with 80 tickets and 150 soles took 30
+seconds with a line for each sole, and 0.15 seconds with quantities.
 
 ## What's proved
 
-For any tickets, soles and margin, the plan keeps these rules, which cover quantities, requests and
-rush tickets too. A *valid* plan is any that keeps the first three.
+The compiler proves that the plan keeps these rules for any tickets, soles and margin. A *valid* plan
+is any that keeps the first three.
 
 - Both shoes of each job get the full margin, and its two soles match in material and thickness.
 - No job has a material or thickness that its ticket doesn't accept. A job is marked as a substitute
@@ -158,70 +199,41 @@ rush tickets too. A *valid* plan is any that keeps the first three.
 - Working out the plan always ends, though it may take long. It can only crash by running out of
   memory or stack.
 
-**Reading the files and printing the report are only tested.** The rules are proved for the tickets
-and soles as they were read. So if a `quantity`, `material`, `thickness` or `rush` column is ignored
-because its heading isn't recognized, the plan takes no account of it. Look for it on standard error.
-
-The rules are stated in src/plan.stet, in terms from src/shop.stet, src/leftover.stet and
+The rules are stated on `make` in src/plan.stet, in terms from src/shop.stet, src/leftover.stet and
 src/thrift.stet. src/main.stet proves that this plan is the one that's handed to the report.
 
 ## What's only tested
 
-- Reading the files, refusing mistakes in them, refusing a repeated id, and telling which spellings
-  are one material. On drawn shops, each of several slips is tried in every column of both files,
-  and two stray quotes at every pair of cells.
-- That each line is one row, read from its own cells. Drawn files get ditto marks in up to four
-  columns, short rows, and a line break in each cell.
-- That invisible characters count nowhere in a header.
-- That every column with something in it is either used or named as ignored.
-- Reading a quantity, refusing a bad one, and leaving out a line that has none.
-- Reading a request, refusing a bad one, and matching its names to the stock's spellings.
-- Reading the `rush` column, refusing a bad cell, and that a column with no `yes` gives the same report
-  as no column.
-- Refusing a ticket's id that ends in `(rush)`, so that only a rush ticket prints like one.
-- That quantities come to the same as a line for each sole. The proved rules count each line's
-  soles, and drawn shops are checked against the rules for single soles (src/audit.tests and
-  test/boxed_shop.py).
-- Putting the plan into words. On drawn shops, every printed id, size, material, thickness, substitute,
-  rush mark, reason and offer is compared with the files by code that calls none of the program's
-  functions (src/audit.tests). test/busy_shop.py checks plans for up to 100 tickets and 300 soles.
-- That the very same plan is printed, whatever order the lines are in.
-- The exit codes, that reading and printing don't crash, and that busy or tight shops finish in good
-  time, as do those with large quantities, requests (test/choosy_shop.py) or rush tickets
-  (test/rush_shop.py).
+**Reading the files and printing the report are only tested.** The rules above are proved for the
+tickets and soles as they were read. So if a `quantity`, `material`, `thickness` or `rush` column is
+ignored because its heading isn't recognized, the plan takes no account of it. Look for its name on
+standard error.
 
-Any index or sum in reading and printing that isn't proved safe is checked at run time. A failed
-check stops the program with 101, as does output from `--help` that can't be written.
+- The tests of reading check that mistakes are refused, that no row or column is lost without a
+  word, and that the right spellings count as one id or one material.
+- The tests of printing draw shops at random, and compare every word of the report with the files.
+- Other tests check that the order of the lines doesn't change the plan, and that a quantity comes
+  to the same as a line for each sole.
+- The exit codes and the speed are only tested too, as is that reading and printing don't crash.
 
-## How it searches, and how fast
+## Working on it
 
-It's an exact branch-and-bound search (src/search.stet). A linear program suggests a plan, along
-with prices that show that none is larger, and proved code checks both. If they don't settle it,
-the search divides the options in two, by itself if no useful split is suggested. A poor suggestion
-can cost time, memory and stack, but never a job. If the plan has substitutes, the search runs again
-with limits on them, and bisects for the lowest limit that still finishes as many jobs. If a rush
-ticket then waits while an ordinary one is served, it bisects again, for the most ordinary tickets
-that can wait (src/rush.stet).
+The plan comes from an exact branch-and-bound search. A linear program suggests a plan, along with
+prices that show that none is larger, and proved code checks both. So a poor suggestion can cost
+time, memory and stack, but never a job. Further searches then find the fewest substitutes and the
+most rush tickets.
 
-Most shops with up to 50 tickets and 100 soles take under a second. The hard ones have barely enough
-stock, in several materials. Of 2,000 such shops with 50 tickets, one in a hundred took over 4
-seconds, and the slowest about a minute. Of 400 with 80 tickets, at least two took more than a
-minute and a half. Nothing bounds the time, and nothing is printed until the plan is known.
-After a change to the search, run slow/tight_shops.py.
+| To change | Start in |
+|-|-|
+| How the files are read | src/input.stet, which uses rows.stet, lines.stet, cells.stet and names.stet |
+| The rules of a plan | src/shop.stet and src/plan.stet |
+| The search | src/search.stet, which takes its suggestions from advice.stet |
+| The report | src/report.stet |
+| The tests of one rule | src/rules, which has a file for each subject |
+| The tests of the built program | The scripts in test/, which share shops.py, program.py and checks.py |
 
-Those shops had no requests. With requests, of 45,000 shops with 40 tickets and 30 lines of up to 10
-soles, the slowest took 0.2 seconds. The extra searches do slow the hard shops: of 200 with 40 tickets
-and 80 lines of one sole that barely fits, 12 took over a second, and the slowest 19 seconds. Eight
-shops with 1,000 tickets and 30 lines took from 2 to 15 seconds.
+Check a change with `stet prove --thorough` and `stet test --thorough --scripts`. After a change to
+the search, run slow/tight_shops.py as well.
 
-With ten rush tickets among 40, and 30 lines of up to 10 soles, the slowest of 20,000 shops took 0.2
-seconds. Rush adds searches too: eight shops with 1,000 tickets, 250 of them rush, took up to 31
-seconds, and up to 12 without rush.
-
-Memory grows with the number of matching pairs of lines: 40 tickets and 1,000 lines that all match
-and all fit took 1.5 GB.
-
-The search counts a line's soles, and never lists them, so a million cost no more than a thousand.
-With either on each of 30 lines (five sizes in six materials), 40 tickets took 0.01 seconds, and
-1,000 tickets took 0.3 seconds and 66 MB. Of 4,000 shops with 50 tickets and barely enough stock, in
-quantities of up to 10, the slowest took under a second.
+The spec functions, src/model.tests and src/audit.tests look like copies of the code that they
+check. Keep them separate from it, since one slip would otherwise change both.
