@@ -76,9 +76,9 @@ pub proof fn unbeaten_puts_rush_first(shop: Shop, jobs: List<Job>, at: Size, wan
   require is_valid_job(shop, wanted), leaves_soles_for(shop, jobs.without(at), wanted)
   claim wanted.is_substitute and not jobs[at].is_substitute
 
-  swapped: List<Job> = jobs.with_item_at(at, wanted)
+  // The swap is a valid plan with as many jobs and one more rush ticket, and yet it's no better.
   thrift.trade_is_valid(shop, jobs, at, wanted)
-  prove not beats(shop, swapped, jobs)
+  prove not beats(shop, jobs.with_item_at(at, wanted), jobs)
 }
 
 fn best_jobs(shop: Shop) -> List<Job> {

@@ -169,8 +169,6 @@ proof fn too_few_can_wait(
       job_count(shop, other, false) + waiting > ticket_count(shop, false)
     }
   } by {
-    prove every job in other { is_real(shop, job) }
-
     // It's within the limited supplies too, and leaves all of the made-up line.
     prove demand(other, allowance) == substitutes(other)
     prove demand(other, line_item(shop.stock.size)) == 0  // So there's room for the waits.
